@@ -1,0 +1,119 @@
+// Exact geometry on whole numbers. As in SVG, x grows to the right and y grows downward.
+
+// About 3.5 meters. It's far beyond any press, and keeps all arithmetic on lengths in range.
+pub const max_points = 10_000
+
+// A side of a block or a panel, in printer's points.
+pub type Length = Int where 1 <= it <= max_points
+
+pub data Point { x: Int, y: Int }
+pub Point is Ordered
+
+pub data Extent { width: Int, height: Int }
+
+pub Extent is Shown {
+  fn text(self) -> Text { "{@width}x{@height}" }
+}
+
+// Reads a size in whole points, such as "24x12".
+pub fn parse_extent(text: Str) -> Extent? {
+  (width, some(height)) = text.cut('x') else return none
+  Extent { width: try Length.of(try width.to_int()), height: try Length.of(try height.to_int()) }
+}
+
+pub fn Extent.area(self) -> Int { @width * @height }
+
+pub fn Extent.turned(self, turn: Turn) -> Extent {
+  match turn {
+    :upright | :half => self
+    :quarter | :three_quarters => Extent { width: @height, height: @width }
+  }
+}
+
+pub fn Extent.at(self, left: Int, top: Int) -> Rect {
+  Rect { left, top, right: left + @width, bottom: top + @height }
+}
+
+pub data Rect { left: Int, top: Int, right: Int, bottom: Int }
+
+pub fn Rect.extent(self) -> Extent { Extent { width: @right - @left, height: @bottom - @top } }
+
+pub fn Rect.is_empty(self) -> Bool { @right <= @left or @bottom <= @top }
+
+// Whether the rectangle covers the unit square whose top left corner is (x, y).
+pub spec fn covers(rect: Rect, x: Int, y: Int) -> Bool {
+  rect.left <= x < rect.right and rect.top <= y < rect.bottom
+}
+
+pub fn Rect.encloses(self, other: Rect) -> Bool {
+  @left <= other.left and other.right <= @right and @top <= other.top and other.bottom <= @bottom
+}
+
+pub fn Rect.overlaps(self, other: Rect) -> Bool {
+  @left < other.right and other.left < @right and @top < other.bottom and other.top < @bottom
+}
+
+// Returns what's left when `hole` is cut out, as rectangles that don't overlap.
+pub fn Rect.without(self, hole: Rect) -> List<Rect> {
+  claim every x: Int, y: Int {
+    result.count(part => covers(part, x, y))
+      == if covers(self, x, y) and not covers(hole, x, y) { 1 } else { 0 }
+  }
+
+  if hole.is_empty() or not @overlaps(hole) { return [self] }
+  top = max(@top, hole.top)
+  bottom = min(@bottom, hole.bottom)
+  var parts = List<Rect>()
+  if @top < top { parts.push(Rect { ..self, bottom: top }) }
+  if @left < hole.left {
+    parts.push(Rect { left: @left, top, right: hole.left, bottom })
+  }
+
+  if hole.right < @right {
+    parts.push(Rect { left: hole.right, top, right: @right, bottom })
+  }
+
+  if bottom < @bottom { parts.push(Rect { ..self, top: bottom }) }
+  parts
+}
+
+// How far something is turned clockwise, as it prints.
+pub table Turn   | degrees: Int {
+  upright        | 0
+  quarter        | 90
+  half           | 180
+  three_quarters | 270
+}
+
+// One of the eight ways to lay a box down: mirrored left to right or not, and then turned.
+pub data Motion { is_mirrored: Bool = false, turn: Turn = :upright }
+
+pub const mirror = Motion { is_mirrored: true }
+
+// Where a point of a box lands. The box's top left corner is the origin, before and after.
+pub fn Point.moved(self, motion: Motion, box: Extent) -> Point {
+  x = if motion.is_mirrored { box.width - @x } else { @x }
+  match motion.turn {
+    :upright => Point { x, y: @y }
+    :quarter => Point { x: box.height - @y, y: x }
+    :half => Point { x: box.width - x, y: box.height - @y }
+    :three_quarters => Point { x: @y, y: box.width - x }
+  }
+}
+
+pub fn Rect.moved(self, motion: Motion, box: Extent) -> Rect {
+  a = Point { x: @left, y: @top }.moved(motion, box)
+  b = Point { x: @right, y: @bottom }.moved(motion, box)
+  Rect { left: min(a.x, b.x), top: min(a.y, b.y), right: max(a.x, b.x), bottom: max(a.y, b.y) }
+}
+
+// Positive if the path through a, b and c curls clockwise, and negative if it curls the other way.
+spec fn handedness(a: Point, b: Point, c: Point) -> Int {
+  (b.x - a.x) * (c.y - a.y) - (b.y - a.y) * (c.x - a.x)
+}
+
+// No turn makes a left-handed curl right-handed, and every reflection does.
+pub proof fn only_mirrors_change_hands(motion: Motion, box: Extent, a: Point, b: Point, c: Point) {
+  claim handedness(a.moved(motion, box), b.moved(motion, box), c.moved(motion, box))
+    == if motion.is_mirrored { -handedness(a, b, c) } else { handedness(a, b, c) }
+}
