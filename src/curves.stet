@@ -1,0 +1,152 @@
+// Lines and Bézier curves, and the part of SVG's path notation that describes them.
+import scan { Scanner }
+import vectors { Vec2, vec2 }
+import ./geometry { Extent, Motion, Point, max_points }
+
+// Strokes are kept in whole thousandths of a point, so that turning and mirroring them is exact.
+pub const fine_per_point = 1000
+
+pub type Vector = Vec2<F64>
+
+// The control points of a line, a quadratic curve or a cubic one.
+pub data Curve { points: List<Point> } where 2 <= points.size <= 4
+pub Curve is Ordered
+
+pub fn Curve.start(self) -> Point { @points[0] }
+pub fn Curve.end(self) -> Point { @points[@points.size - 1] }
+pub fn Curve.reversed(self) -> Curve { Curve { points: @points.reversed() } }
+
+// The same for a curve and its reverse.
+pub fn Curve.undirected(self) -> Curve {
+  backward = @reversed()
+  if backward < self { backward } else { self }
+}
+
+pub fn Curve.moved(self, motion: Motion, box: Extent) -> Curve {
+  Curve { points: @points.map(point => point.moved(motion, box)) }
+}
+
+// The place that's reached as `t` goes from 0 at the start to 1 at the end.
+pub fn Curve.at(self, t: F64) -> Vector {
+  var places = @points.map(point => vec2(F64(point.x), F64(point.y)))
+  for last in reverse 1..places.size {
+    for i in 0..last { places[i] = places[i].mix(places[i + 1], t) }
+  }
+
+  places[0]
+}
+
+// Whether the curve stays in the box, give or take a hundredth of a point. Its control points
+// needn't.
+pub fn Curve.stays_in(self, box: Extent) -> Bool {
+  slack = F64(fine_per_point) / 100.0
+  for sample in 0..=64 {
+    place = @at(F64(sample) / 64.0)
+    if not (-slack <= place.x <= F64(box.width) + slack) { return false }
+    if not (-slack <= place.y <= F64(box.height) + slack) { return false }
+  }
+
+  true
+}
+
+// Reads a number of points, to the nearest thousandth.
+pub fn parse_fine(text: Str) -> Int? {
+  limit = max_points * fine_per_point
+  ((try text.to_float()) * F64(fine_per_point)).round().to_int(-limit, limit)
+}
+
+pub data PathError { message: Text }
+
+const separators = ascii_set(" \t,")
+const digits = ascii_set("0123456789")
+const number_starts = ascii_set("0123456789+-.")
+
+fn has_number(edit scanner: Scanner) -> Bool {
+  scanner.skip_while(separators)
+  scanner.peek_byte() is some(byte) and number_starts.has(byte)
+}
+
+fn read_number(edit scanner: Scanner) -> Int {
+  if not has_number(edit scanner) { fail PathError { message: "the path is missing a number" } }
+  start = scanner.offset()
+  _ = scanner.eat("-") or scanner.eat("+")
+  scanner.skip_while(digits)
+  if scanner.eat(".") { scanner.skip_while(digits) }
+  text = scanner.text_since(start)
+  parse_fine(text)
+    else fail PathError { message: "{text} isn't a number of points, up to {max_points}" }
+}
+
+fn read_point(edit scanner: Scanner, origin: Point) -> Point {
+  x = origin.x + read_number(edit scanner)
+  Point { x, y: origin.y + read_number(edit scanner) }
+}
+
+// Reads the commands M, L, H, V, Q, C and Z, and their relative forms in lower case.
+// A command that leaves the pen where it was adds no curve.
+pub fn parse_path(text: Str) -> List<Curve> {
+  if text.trim().get(0) is not some('M' | 'm') {
+    fail PathError { message: "a path has to start with M" }
+  }
+
+  var scanner = scan.new(text.trim()), path = List<Curve>(), command: Char = 'M'
+  var pen = Point { x: 0, y: 0 }, first = pen
+  while not scanner.is_at_end() {
+    // Further numbers repeat the last command.
+    if not has_number(edit scanner) or command is 'Z' | 'z' { command = scanner.next() else break }
+    is_relative = command is 'a'..='z'
+    origin = if is_relative { pen } else { Point { x: 0, y: 0 } }
+    var points: List<Point> = [pen]
+    match command.lower_ascii() {
+      'm' => {
+        first = read_point(edit scanner, origin)
+        points = [first]
+        command = if is_relative { 'l' } else { 'L' }
+      }
+      'l' => points.push(read_point(edit scanner, origin))
+      'h' => points.push(Point { ..pen, x: origin.x + read_number(edit scanner) })
+      'v' => points.push(Point { ..pen, y: origin.y + read_number(edit scanner) })
+      'q' => for _ in 0..2 { points.push(read_point(edit scanner, origin)) }
+      'c' => for _ in 0..3 { points.push(read_point(edit scanner, origin)) }
+      'z' => points.push(first)
+      else => fail PathError { message: "a path can use M, L, H, V, Q, C and Z, but not {command}" }
+    }
+
+    pen = points[points.size - 1]
+    if points.any(point => point != pen) { path.push(Curve { points }) }
+  }
+
+  path
+}
+
+// Splits a path wherever the pen is lifted.
+fn runs(path: [Curve]) -> List<List<Curve>> {
+  var found = List<List<Curve>>()
+  for i, curve in path {
+    if i == 0 or path[i - 1].end() != curve.start() { found.push([]) }
+    found[found.size - 1].push(curve)
+  }
+
+  found
+}
+
+pub fn is_closed(path: [Curve]) -> Bool {
+  runs(path).all(run => run[0].start() == run[run.size - 1].end())
+}
+
+pub fn to_points(fine: Int) -> F64 { F64(fine) / F64(fine_per_point) }
+
+fn point_text(point: Point) -> Text { "{to_points(point.x)} {to_points(point.y)}" }
+
+pub fn path_text(path: [Curve]) -> Text {
+  var words = List<Text>()
+  for run in runs(path) {
+    words.push("M {point_text(run[0].start())}")
+    for curve in run {
+      words.push(["L", "Q", "C"][curve.points.size - 2])
+      words.append(curve.points[1..].map(point_text))
+    }
+  }
+
+  words.join(" ")
+}

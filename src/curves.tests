@@ -1,0 +1,51 @@
+fn rewritten(text: Str) -> Text { path_text(parse_path(text)) }
+
+test "every command is read" {
+  expect rewritten("M 1 2 L 3 4 H 5 V 6 Q 7 8 9 10 C 1 1 2 2 3.25 3 Z")
+    == "M 1 2 L 3 4 L 5 4 L 5 6 Q 7 8 9 10 C 1 1 2 2 3.25 3 L 1 2"
+  expect rewritten("m1,2 2,2h2v2q1 0 1-1.5.5.5 1 1z m1 1l1 0")
+    == "M 1 2 L 3 4 L 5 4 L 5 6 Q 6 6 6 4.5 Q 6.5 5 7 5.5 L 1 2 M 2 3 L 3 3"
+  expect rewritten("M 1 1 L 1 1 Z") == ""
+}
+
+test "a bad path says what's wrong" {
+  expect parse_path(each("", "L 1 1", "1 1")) fails PathError {
+    message: "a path has to start with M",
+  }
+
+  expect parse_path(each("M", "M 1 1 Q 1 2 3", "M 1 L")) fails PathError {
+    message: "the path is missing a number",
+  }
+
+  expect parse_path("M 0 0 A 1 1") fails PathError {
+    message: "a path can use M, L, H, V, Q, C and Z, but not A",
+  }
+
+  expect parse_path("M 0 0 Z 1") fails PathError {
+    message: "a path can use M, L, H, V, Q, C and Z, but not 1",
+  }
+
+  expect parse_path("M 0 10001") fails PathError {
+    message: "10001 isn't a number of points, up to 10000",
+  }
+
+  expect parse_fine(each("nan", "inf", "-", ".")) is none
+}
+
+test "a path reads back as it was written" (cubics: List<[(i16, i16); 4]>) {
+  path = cubics
+    .map(cubic => Curve { points: cubic.map(((x, y)) => Point { x, y }) })
+    .filter(curve => curve.points.any(point => point != curve.start()))
+  expect parse_path("M 0 0 {path_text(path)}") == path
+}
+
+test "a control point may leave the box, but the curve may not" {
+  box = Extent { width: 10_000, height: 10_000 }
+  expect parse_path("M 0 5 Q 5 -5 10 5")[0].stays_in(box)
+  expect not parse_path(each("M 0 5 Q 5 -6 10 5", "M 0 5 H 10.1"))[0].stays_in(box)
+}
+
+test "a path is closed only if each of its outlines is" {
+  expect is_closed(parse_path("M 0 0 H 9 V 9 Z M 6 2 H 7 V 3 L 6 2"))
+  expect not is_closed(parse_path("M 0 0 H 9 V 9 M 6 2 H 7 L 0 0"))
+}
