@@ -1,0 +1,63 @@
+import ./case
+import ./geometry { Motion }
+
+fn face_of(strokes: Str) -> Face { case.parse("ornament a 24x24 quantity 1\n{strokes}")[0].face }
+
+fn places(strokes: Str) -> List<Text> {
+  find(face_of(strokes)).map(tip => "{curves.to_points(tip.at.x)},{curves.to_points(tip.at.y)}")
+}
+
+test "a stem has a tip wherever it ends at an edge" {
+  expect places("stem 1 M 0 12 H 24") == ["0,12", "24,12"]
+  expect places("stem 1 M 12 24 C 12 24 12 9 5 9") == ["12,24"]
+  expect places("stem 1 M 9 9 L 0.5 0.5") == ["0,0"]
+  expect places("stem 1 M 5 5 L 9 9\ndot 0 0 3").is_empty()
+}
+
+test "ink that stops within half a point reaches the edge" {
+  expect places("stem 2 M 1.5 12 H 22.4") == ["0,12"]
+}
+
+test "a stem that grazes an edge has no tip there" {
+  expect places(each("stem 1 M 5 0 H 19", "stem 1 M 5 9 Q 5 0 12 0 Q 19 0 19 9")).is_empty()
+}
+
+test "a fork, or a stem that's drawn in parts, has one tip at an edge" {
+  expect places("stem 1 M 12 24 Q 12 12 5 12 M 12 24 Q 12 12 19 12") == ["12,24"]
+  expect places("stem 1 M 12 12 Q 9 20 12 23.5 L 12.3 24") == ["12.3,24"]
+}
+
+test "a leaf that's cut off by an edge has a tip as wide as the cut" {
+  expect find(face_of("leaf M 24 10 V 14 L 5 12 Z")) == [
+    Tip { at: Point { x: 24_000, y: 12_000 }, heading: vec2(1.0, 0.0), weight: 4000, bend: 0.0 },
+  ]
+}
+
+test "tips move with their face" (motion: Motion) {
+  face = face_of("stem 1 M 0 7 C 9 7 15 9 15 24\nleaf M 4 0 H 8 L 6 5 Z")
+  expect find(face.moved(motion)).map(tip => tip.at).sorted()
+    == find(face).map(tip => tip.at.moved(motion, face.fine_extent())).sorted()
+}
+
+// How well the only tip of one block runs into that of its neighbor on the right.
+fn quality(left: Str, right: Str) -> Int {
+  a = find(face_of(left))[0]
+  b = find(face_of(right))[0].shifted(24, 0)
+  expect join_quality(a, b) == join_quality(b, a)
+  join_quality(a, b)
+}
+
+test "a join loses quality for a step, a kink or a change of weight" {
+  straight = "stem 1 M 12 12 H 24"
+  expect quality(straight, "stem 1 M 0 12 H 12") == 100
+  expect quality(straight, "stem 1 M 0 12.25 H 12") == 75
+  expect quality(straight, "stem 1 M 0 13 H 12") == 0
+  expect quality(straight, "stem 1 M 0 12 L 6 6") == 73
+  expect quality(straight, "stem 2 M 0 12 H 12") == 50
+}
+
+test "a curl that carries on beats one that reverses" {
+  arch = "stem 1 M 16 20 Q 16 12 24 12"
+  expect quality(arch, "stem 1 M 0 12 Q 8 12 8 20") == 100
+  expect quality(arch, "stem 1 M 0 12 Q 8 12 8 4") == 86
+}
