@@ -14,6 +14,13 @@ pub Quantity is Shown {
   }
 }
 
+pub fn Quantity.exceeds(self, used: Int) -> Bool {
+  match self {
+    :only(count) => count > used
+    :plenty => true
+  }
+}
+
 // A kind of block. A spacer is a sort whose face is blank.
 pub data Sort { name: Text, quantity: Quantity, face: Face }
 

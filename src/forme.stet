@@ -52,12 +52,7 @@ pub fn Forme.new(sorts: Frozen<List<Sort>>, panel: Panel) -> Forme {
   Forme { sorts, panel, pieces: [], gaps: panel.bounds().without(panel.title) }
 }
 
-pub fn Forme.has_spare(self, sort: Int) -> Bool {
-  match @sorts[sort].quantity {
-    :only(owned) => @used(sort) < owned
-    :plenty => true
-  }
-}
+pub fn Forme.has_spare(self, sort: Int) -> Bool { @sorts[sort].quantity.exceeds(@used(sort)) }
 
 pub fn Forme.used(self, sort: Int) -> Int { @pieces.count(piece => piece.pose.sort == sort) }
 
@@ -71,23 +66,9 @@ pub fn Forme.set(edit self, pose: Pose, left: Int, top: Int) -> Bool {
   if not @panel.has_room_for(rect) or not @has_spare(pose.sort) { return false }
   if @pieces.any(piece => piece.rect.overlaps(rect)) { return false }
 
-  @gaps = cut_out(@gaps, rect)
+  @gaps = geometry.cut_out(@gaps, rect)
   @pieces.push(Piece { pose, rect })
   true
-}
-
-fn cut_out(gaps: [Rect], hole: Rect) -> List<Rect> {
-  claim every x: Int, y: Int {
-    result.count(gap => covers(gap, x, y))
-      == if covers(hole, x, y) { 0 } else { gaps.count(gap => covers(gap, x, y)) }
-  }
-
-  var left_over = List<Rect>()
-  for gap in gaps {
-    if gap.overlaps(hole) { left_over.append(gap.without(hole)) } else { left_over.push(gap) }
-  }
-
-  left_over
 }
 
 // Whether the forme can be locked up and lifted without anything falling out.

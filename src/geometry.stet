@@ -117,3 +117,17 @@ pub proof fn only_mirrors_change_hands(motion: Motion, box: Extent, a: Point, b:
   claim handedness(a.moved(motion, box), b.moved(motion, box), c.moved(motion, box))
     == if motion.is_mirrored { -handedness(a, b, c) } else { handedness(a, b, c) }
 }
+
+pub fn cut_out(gaps: [Rect], hole: Rect) -> List<Rect> {
+  claim every x: Int, y: Int {
+    result.count(gap => covers(gap, x, y))
+      == if covers(hole, x, y) { 0 } else { gaps.count(gap => covers(gap, x, y)) }
+  }
+
+  var left_over = List<Rect>()
+  for gap in gaps {
+    if gap.overlaps(hole) { left_over.append(gap.without(hole)) } else { left_over.push(gap) }
+  }
+
+  left_over
+}

@@ -1,0 +1,44 @@
+fn gap(width: Int, height: Int, left: Int = 0, top: Int = 0) -> Rect {
+  Extent { width, height }.at(left, top)
+}
+
+fn laid(spacers: Str, gaps: [Rect]) -> List<Rect> {
+  :filled(pieces) = plan(case.parse(spacers), gaps) else panic("stuck")
+  pieces.map(piece => piece.rect)
+}
+
+test "large spacers go first, until they run out" {
+  expect laid("spacer 6x6 quantity plenty\nspacer 12x6 quantity 1", [gap(24, 6)])
+    == [gap(12, 6), gap(6, 6, 12), gap(6, 6, 18)]
+}
+
+test "a spacer can stand on end, and lie across two gaps" {
+  expect laid("spacer 12x6 quantity 1", [gap(6, 4, 0, 8), gap(6, 8)]) == [gap(6, 12)]
+}
+
+test "a spacer that leaves an awkward gap is taken back" {
+  expect laid("spacer 36x12 quantity 9\nspacer 24x12 quantity 9", [gap(48, 12)])
+    == [gap(24, 12), gap(24, 12, 24)]
+}
+
+test "no gaps need no spacers" { expect laid("spacer 6x6 quantity 0", []).is_empty() }
+
+test "spacers that are too few or too large leave a gap" {
+  expect plan(case.parse("spacer 6x6 quantity 3"), [gap(24, 6)]) == :stuck(144)
+  expect plan(case.parse("spacer 6x6 quantity plenty"), [gap(25, 6)]) == :stuck(6)
+}
+
+type Side = Int where 1 <= it <= 100
+
+test "the usual spacers fill the space around any hole" (
+  width: Side,
+  height: Side,
+  hole: [Side; 4],
+) {
+  gaps = gap(width, height).without(gap(hole[0], hole[1], hole[2], hole[3]))
+  rects = laid("", gaps)
+  expect area_of(rects) == area_of(gaps)
+  var uncovered = gaps
+  for rect in rects { uncovered = cut_out(uncovered, rect) }
+  expect uncovered.is_empty()
+}
