@@ -44,3 +44,10 @@ fn Catalog.add(edit self, sort: Int, upright: Face, count: Int) {
 
 // The look with exactly these strokes, if some block that she owns can print it.
 pub fn Catalog.find(self, face: Face) -> Int? { try @by_likeness.get(face.likeness()) }
+
+// The mean area of the looks, in square points.
+pub fn Catalog.average_area(self) -> Int {
+  require not @looks.is_empty()
+
+  @looks.sum(look => look.face.extent.area()) / @looks.size
+}

@@ -1,0 +1,151 @@
+// An arrangement of ornaments that the search is trying, and its score.
+import graph { UnionFind }
+import ./catalog { Catalog }
+import ./curves { fine_per_point }
+import ./geometry { Point, Rect }
+import ./panel { Panel }
+import ./tips { Quality, Tip, join_quality }
+
+pub data Placement { look: Int, rect: Rect }
+
+// What each thing is worth. A tip that continues earns its join's quality, up to 100.
+pub const loose_tip_cost = 250
+pub const extra_vine_cost = 200
+pub const ink_worth = 100       // for covering the area of her average ornament
+pub const framing_worth = 3000  // for lining the whole of the title's edge, or the panel's
+
+pub data Score {
+  total: Int,
+  joined_tips: Int,
+  loose_tips: Int,
+  quality: Int,  // summed over the tips
+  vines: Int,    // groups of ornaments that stems connect
+}
+
+// A tip in its place on the panel, and how well it continues so far.
+pub data PlacedTip { placement: Int, index_in_look: Int, tip: Tip, quality: Quality = 0 }
+
+// The panel is divided into this many rows and columns of cells, to find neighbors quickly.
+const cells_across = 24
+
+pub type Layout {
+  catalog: read Catalog,
+  panel: Panel,
+  pub readonly placements: List<Placement> = [],
+  pub readonly tips: List<PlacedTip> = [],
+  first_tips: List<Int> = [0],  // where each placement's tips start, and then where the last's end
+  cells: List<List<Int>>,       // the placements that overlap or touch each cell
+  links: UnionFind = UnionFind.new(),
+  vines: Int = 0,
+}
+
+pub fn Layout.new(catalog: Catalog, panel: Panel) -> Layout {
+  Layout { catalog, panel, cells: List.filled(cells_across * cells_across, List<Int>()) }
+}
+
+pub fn Layout.clear(edit self) {
+  @placements.clear()
+  @tips.clear()
+  @first_tips.truncate(1)
+  for edit cell in @cells { cell.clear() }
+  @links = UnionFind.new()
+  @vines = 0
+}
+
+fn Layout.column(self, x: Int) -> Int { x * cells_across / (@panel.extent.width + 1) }
+fn Layout.row(self, y: Int) -> Int { y * cells_across / (@panel.extent.height + 1) }
+
+// Whether a block here would be inside the panel, and clear of the title and of every ornament.
+pub fn Layout.is_free(self, rect: Rect) -> Bool {
+  if not @panel.has_room_for(rect) { return false }
+  for row in @row(rect.top)..=@row(rect.bottom) {
+    for column in @column(rect.left)..=@column(rect.right) {
+      if @cells[row * cells_across + column].any(other => @placements[other].rect.overlaps(rect)) {
+        return false
+      }
+    }
+  }
+
+  true
+}
+
+fn touches(rect: Rect, fine: Point) -> Bool {
+  rect.left * fine_per_point <= fine.x <= rect.right * fine_per_point
+    and rect.top * fine_per_point <= fine.y <= rect.bottom * fine_per_point
+}
+
+// Calls `visit` with the index of each tip that continues this one, whose block is at `rect`.
+pub fn Layout.each_join(self, tip: Tip, rect: Rect, visit: fn(Int, Quality)) {
+  cell = @row(tip.at.y / fine_per_point) * cells_across + @column(tip.at.x / fine_per_point)
+  for neighbor in @cells[cell] {
+    if not touches(@placements[neighbor].rect, tip.at) { continue }
+    for other in @first_tips[neighbor]..@first_tips[neighbor + 1] {
+      if not touches(rect, @tips[other].tip.at) { continue }
+      quality = join_quality(tip, @tips[other].tip)
+      if quality > 0 { visit(other, quality) }
+    }
+  }
+}
+
+// The placement has to be on free ground.
+pub fn Layout.add(edit self, placement: Placement) {
+  index = @placements.size
+  rect = placement.rect
+  look = @catalog.looks[placement.look]
+  if not look.tips.is_empty() { @vines += 1 }
+  var joins = List<(Int, Quality)>()
+  for index_in_look, tip in look.tips {
+    var placed = PlacedTip {
+      placement: index,
+      index_in_look,
+      tip: tip.shifted(rect.left, rect.top),
+    }
+
+    joins.clear()
+    @each_join(placed.tip, rect, (other, quality) => joins.push((other, quality)))
+    for (other, quality) in joins {
+      placed.quality = max(placed.quality, quality)
+      @tips[other].quality = max(@tips[other].quality, quality)
+      if @links.union(index, @tips[other].placement) { @vines -= 1 }
+    }
+
+    @tips.push(placed)
+  }
+
+  @placements.push(placement)
+  @first_tips.push(@tips.size)
+  for row in @row(rect.top)..=@row(rect.bottom) {
+    for column in @column(rect.left)..=@column(rect.right) {
+      @cells[row * cells_across + column].push(index)
+    }
+  }
+}
+
+// The length of the frame's outline that a block lies along, from inside or outside.
+fn length_along(frame: Rect, rect: Rect) -> Int {
+  width = max(0, min(frame.right, rect.right) - max(frame.left, rect.left))
+  height = max(0, min(frame.bottom, rect.bottom) - max(frame.top, rect.top))
+  width * [frame.top, frame.bottom].count(y => y == rect.top or y == rect.bottom)
+    + height * [frame.left, frame.right].count(x => x == rect.left or x == rect.right)
+}
+
+fn Layout.framing(self, frame: Rect) -> Int {
+  perimeter = 2 * (frame.extent().width + frame.extent().height)
+  framing_worth * @placements.sum(placement => length_along(frame, placement.rect)) / perimeter
+}
+
+pub fn Layout.score(self) -> Score {
+  quality = @tips.sum(tip => Int(tip.quality))
+  loose_tips = @tips.count(tip => tip.quality == 0)
+  ink = ink_worth * @placements.sum(placement => placement.rect.extent().area())
+    / @catalog.average_area()
+  framing = @framing(@panel.title) + @framing(@panel.bounds())
+  costs = loose_tip_cost * loose_tips + extra_vine_cost * max(@vines - 1, 0)
+  Score {
+    total: quality + ink + framing - costs,
+    joined_tips: @tips.size - loose_tips,
+    loose_tips,
+    quality,
+    vines: @vines,
+  }
+}
