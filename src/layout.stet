@@ -2,7 +2,7 @@
 import graph { UnionFind }
 import ./catalog { Catalog }
 import ./curves { fine_per_point }
-import ./geometry { Point, Rect }
+import ./geometry { Rect }
 import ./panel { Panel }
 import ./tips { Quality, Tip, join_quality }
 
@@ -69,18 +69,13 @@ pub fn Layout.is_free(self, rect: Rect) -> Bool {
   true
 }
 
-fn touches(rect: Rect, fine: Point) -> Bool {
-  rect.left * fine_per_point <= fine.x <= rect.right * fine_per_point
-    and rect.top * fine_per_point <= fine.y <= rect.bottom * fine_per_point
-}
-
 // Calls `visit` with the index of each tip that continues this one, whose block is at `rect`.
 pub fn Layout.each_join(self, tip: Tip, rect: Rect, visit: fn(Int, Quality)) {
   cell = @row(tip.at.y / fine_per_point) * cells_across + @column(tip.at.x / fine_per_point)
   for neighbor in @cells[cell] {
-    if not touches(@placements[neighbor].rect, tip.at) { continue }
+    if not tip.touches(@placements[neighbor].rect) { continue }
     for other in @first_tips[neighbor]..@first_tips[neighbor + 1] {
-      if not touches(rect, @tips[other].tip.at) { continue }
+      if not @tips[other].tip.touches(rect) { continue }
       quality = join_quality(tip, @tips[other].tip)
       if quality > 0 { visit(other, quality) }
     }

@@ -2,7 +2,7 @@
 import vectors { vec2 }
 import ./curves { Curve, Vector, fine_per_point }
 import ./face { Face }
-import ./geometry { Extent, Point }
+import ./geometry { Extent, Point, Rect }
 
 // The end of a stroke. Its place and weight are in thousandths of a point.
 pub data Tip {
@@ -92,6 +92,12 @@ pub fn find(face: Face) -> List<Tip> {
 // The tip's place in a panel, if its block's top left corner is there, in points.
 pub fn Tip.shifted(self, left: Int, top: Int) -> Tip {
   Tip { ..self, at: Point { x: @at.x + left * fine_per_point, y: @at.y + top * fine_per_point } }
+}
+
+// Whether the tip is on a block or its outline. The block's place is in points.
+pub fn Tip.touches(self, rect: Rect) -> Bool {
+  rect.left * fine_per_point <= @at.x <= rect.right * fine_per_point
+    and rect.top * fine_per_point <= @at.y <= rect.bottom * fine_per_point
 }
 
 pub type Quality = Int where 0 <= it <= 100

@@ -1,0 +1,216 @@
+// Grows vines on a panel, an orbit at a time, and never beyond her stock.
+import random { Rng }
+import ./case { Sort }
+import ./catalog { Catalog }
+import ./curves { fine_per_point }
+import ./geometry { Extent }
+import ./layout { Layout, Placement, loose_tip_cost }
+import ./panel { Panel, Symmetry }
+import ./pattern { Orbit, Pattern }
+import ./tips { Tip, join_quality }
+
+// How far chance can sway the choice of a block, in the units of the score.
+const whim = 250
+
+pub type Grower {
+  catalog: read Catalog,
+  panel: Panel,
+  pattern: Pattern,
+  usable_looks: List<Int>,
+  pitch: Int,  // the largest length that divides every side of the usable looks
+  sequels: List<List<List<Placement>>>,  // by look and tip, what continues it if it's at the origin
+  used: List<Int>,  // by family
+  pub readonly orbits: List<Orbit> = [],
+  pub readonly layout: Layout,
+}
+
+fn common_unit(extents: [Extent]) -> Int {
+  var unit = 0
+  for extent in extents { unit = unit.gcd(extent.width).gcd(extent.height) }
+  unit
+}
+
+// The multiple of `unit` points that's nearest to a length in thousandths.
+fn nearest_multiple(fine: Int, unit: Int) -> Int {
+  (fine + unit * fine_per_point / 2).floor_div(unit * fine_per_point) * unit
+}
+
+// Returns none if she has no ornament that suits the symmetry.
+pub fn Grower.of(sorts: [Sort], catalog: Catalog, panel: Panel, symmetry: Symmetry) -> Grower? {
+  pattern = Pattern(catalog, panel.extent, symmetry)
+  usable_looks =
+    List.filled_by(catalog.looks.size, look => look).filter(look => pattern.can_use(look))
+  if usable_looks.is_empty() { return none }
+
+  // Blocks may be staggered, but only by lengths that her metal could make up.
+  stagger =
+    common_unit(sorts.filter(sort => sort.quantity.exceeds(0)).map(sort => sort.face.extent))
+  sequels = catalog.looks.map(look => {
+    look.tips.map(tip => find_sequels(catalog, usable_looks, look.face.extent, tip, stagger))
+  })
+
+  Grower {
+    catalog,
+    panel,
+    pattern,
+    usable_looks,
+    pitch: common_unit(usable_looks.map(look => catalog.looks[look].face.extent)),
+    sequels,
+    used: List.filled(catalog.family_stock.size, 0),
+    layout: Layout(catalog, panel),
+  }
+}
+
+fn find_sequels(
+  catalog: Catalog,
+  looks: [Int],
+  block: Extent,
+  tip: Tip,
+  stagger: Int,
+) -> List<Placement> {
+  var found = List<Placement>()
+  for look in looks {
+    for other in catalog.looks[look].tips {
+      left = nearest_multiple(tip.at.x - other.at.x, stagger)
+      top = nearest_multiple(tip.at.y - other.at.y, stagger)
+      rect = catalog.looks[look].face.extent.at(left, top)
+      if not rect.overlaps(block.at(0, 0)) and join_quality(tip, other.shifted(left, top)) > 0 {
+        found.push(Placement { look, rect })
+      }
+    }
+  }
+
+  found
+}
+
+// Starts again from orbits that have stood together before.
+pub fn Grower.reset(edit self, take orbits: List<Orbit>) {
+  @layout.clear()
+  @orbits.clear()
+  for edit count in @used { count = 0 }
+  for orbit in take orbits { @add(orbit) }
+}
+
+fn Grower.add(edit self, take orbit: Orbit) {
+  for member in orbit {
+    @layout.add(member)
+    @used[@family(member)] += 1
+  }
+
+  @orbits.push(orbit)
+}
+
+fn Grower.family(self, placement: Placement) -> Int { @catalog.looks[placement.look].family }
+
+// The seed's orbit, if there's room for it and she has the blocks.
+fn Grower.affordable_orbit(self, seed: Placement) -> Orbit? {
+  if @used[@family(seed)] >= @catalog.family_stock[@family(seed)] { return none }
+
+  // The layout is symmetrical, so if the seed's place is free, its images' places are too.
+  if not @layout.is_free(seed.rect) { return none }
+  orbit = try @pattern.orbit(seed)
+  for member in orbit {
+    family = @family(member)
+    needed = orbit.count(other => @family(other) == family)
+    if @used[family] + needed > @catalog.family_stock[family] { return none }
+  }
+
+  orbit
+}
+
+// Whether there's free ground just beyond a tip, for another block to continue it.
+fn Grower.has_room_beyond(self, tip: Tip) -> Bool {
+  x = tip.at.x + if tip.heading.x < 0.0 { -1 } else { 0 }
+  y = tip.at.y + if tip.heading.y < 0.0 { -1 } else { 0 }
+  @layout.is_free(
+    Extent { width: 1, height: 1 }.at(x.floor_div(fine_per_point), y.floor_div(fine_per_point))
+  )
+}
+
+// A quick guess at what an orbit adds to the score. `opening` is the worth of a tip that may yet be
+// continued.
+fn Grower.promise(self, orbit: Orbit, opening: Int) -> Int {
+  seed = orbit[0]
+  var total = 0
+  for own_tip in @catalog.looks[seed.look].tips {
+    tip = own_tip.shifted(seed.rect.left, seed.rect.top)
+    var best = 0
+    @layout.each_join(tip, seed.rect, (_, quality) => best = max(best, quality))
+    for image in orbit[1..] {
+      if not tip.touches(image.rect) { continue }
+      for other in @catalog.looks[image.look].tips {
+        best = max(best, join_quality(tip, other.shifted(image.rect.left, image.rect.top)))
+      }
+    }
+
+    total += if best > 0 {
+      2 * best
+    } else if @has_room_beyond(tip) {
+      opening
+    } else {
+      -loose_tip_cost
+    }
+  }
+
+  total
+}
+
+// Adds a promising block at one of the layout's tips. Returns false if none will go there.
+pub fn Grower.continue_tip(edit self, index: Int, opening: Int, edit rng: Rng) -> Bool {
+  placed = @layout.tips[index]
+  from = @layout.placements[placed.placement]
+  var best: Orbit? = none, best_worth = Int.min_value()
+  for sequel in @sequels[from.look][placed.index_in_look] {
+    rect =
+      sequel.rect.extent().at(from.rect.left + sequel.rect.left, from.rect.top + sequel.rect.top)
+    orbit = @affordable_orbit(Placement { look: sequel.look, rect }) else continue
+    worth = @promise(orbit, opening) + rng.below(whim)
+    if worth > best_worth {
+      best = orbit
+      best_worth = worth
+    }
+  }
+
+  @add(best else return false)
+  true
+}
+
+// Along one axis, a place for a block: centered, against one of the guides, or some pitches from
+// one.
+fn random_position(size: Int, span: Int, guides: [Int], pitch: Int, edit rng: Rng) -> Int {
+  if rng.chance(0.15) { return (span - size) / 2 }
+  flush = guides[rng.below(guides.size)] - if rng.chance(0.5) { size } else { 0 }
+  if rng.chance(0.5) {
+    flush
+  } else {
+    flush.floor_mod(pitch) + pitch * rng.below(span.ceil_div(pitch))
+  }
+}
+
+// Starts a vine at a random place. Returns false if a number of tries find no room.
+pub fn Grower.plant(edit self, edit rng: Rng) -> Bool {
+  Extent { width, height } = @panel.extent
+  title = @panel.title
+  for _ in 0..30 {
+    look = @usable_looks[rng.below(@usable_looks.size)]
+    block = @catalog.looks[look].face.extent
+    left = random_position(
+      block.width,
+      width,
+      [0, title.left, width / 2, title.right, width],
+      @pitch,
+      edit rng,
+    )
+    top = random_position(
+      block.height,
+      height,
+      [0, title.top, height / 2, title.bottom, height],
+      @pitch,
+      edit rng,
+    )
+    @add(@affordable_orbit(Placement { look, rect: block.at(left, top) }) else continue)
+    return true
+  }
+
+  false
+}
