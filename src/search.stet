@@ -1,0 +1,126 @@
+// Simulated annealing: prune a patch of the layout, let it grow back, and keep what scores well.
+import random { Rng }
+import ./case { Sort }
+import ./catalog { Catalog }
+import ./forme { Piece }
+import ./geometry { Rect, cut_out }
+import ./grower { Grower }
+import ./layout { Placement, Score }
+import ./panel { Panel, Symmetry }
+import ./pattern { Orbit }
+import ./spacing
+
+// Ornaments, and the spacers that fill the rest of the panel.
+pub data Proposal { score: Score, ornaments: List<Placement>, spacers: List<Piece> }
+
+// These are in the units of the score, for each motion of the symmetry, and were tuned on the
+// sample case.
+const first_temperature = 160.0
+const last_temperature = 30.0
+
+// What it costs a layout if none of the panel can be filled. It steers toward those that can.
+const unfilled_cost = 100_000
+
+const max_pruned = 6
+
+fn distance_squared(a: Rect, b: Rect) -> Int {
+  (a.left + a.right - b.left - b.right).pow(2) + (a.top + a.bottom - b.top - b.bottom).pow(2)
+}
+
+// Removes a few orbits that are close together.
+fn prune(edit orbits: List<Orbit>, edit rng: Rng) {
+  if orbits.is_empty() { return }
+  center = orbits[rng.below(orbits.size)][0].rect
+  for _ in 0..rng.below(max_pruned + 1) {
+    nearest = orbits.find_min_by(orbit => {
+      orbit.map(member => distance_squared(member.rect, center)).min()
+        else panic("an orbit has its seed")
+    })
+
+    _ = orbits.swap_remove(nearest else return)
+  }
+}
+
+// Adds up to `limit` orbits. Returns how many orbits there were when the score was best, and that
+// score.
+fn regrow(edit grower: Grower, limit: Int, edit rng: Rng) -> (Int, Score)? {
+  opening = rng.between(-150, 150)  // Some rounds favor branching out, and others finishing off.
+  var best: (Int, Score)? = none, dead_ends = List<Int>()
+  for _ in 0..limit {
+    if not grow_once(edit grower, edit dead_ends, opening, edit rng) { break }
+    score = grower.layout.score()
+    if best is some((_, high)) and high.total >= score.total { continue }
+    best = (grower.orbits.size, score)
+  }
+
+  best
+}
+
+// Continues a loose tip, or if none can be continued, plants a new vine.
+fn grow_once(edit grower: Grower, edit dead_ends: List<Int>, opening: Int, edit rng: Rng) -> Bool {
+  var loose = List<Int>()
+  for index, tip in grower.layout.tips {
+    if tip.quality == 0 and not dead_ends.has(index) { loose.push(index) }
+  }
+
+  rng.shuffle(edit loose)
+  for index in loose {
+    if grower.continue_tip(index, opening, edit rng) { return true }
+    dead_ends.push(index)
+  }
+
+  grower.plant(edit rng)
+}
+
+fn gaps_around(panel: Panel, ornaments: [Placement]) -> List<Rect> {
+  var gaps = panel.bounds().without(panel.title)
+  for ornament in ornaments { gaps = cut_out(gaps, ornament.rect) }
+  gaps
+}
+
+// Returns the best layout that it met that has an ornament, and that her spacers can fill.
+pub fn run(
+  sorts: [Sort],
+  catalog: Catalog,
+  panel: Panel,
+  symmetry: Symmetry,
+  rounds: Int,
+  take rng: Rng,
+) -> Proposal? {
+  var grower = try Grower.of(sorts, catalog, panel, symmetry)
+  var current = List<Orbit>(), current_worth = -F64.infinity(), best: Proposal? = none
+  start = first_temperature * F64(symmetry.motions().size)
+  for round in 0..rounds {
+    var kept = copy current
+    prune(edit kept, edit rng)
+    if rng.chance(0.3) { prune(edit kept, edit rng) }  // This lets two patches trade scarce blocks.
+
+    // Some rounds have to end with fewer ornaments, since her spacers may only fit around fewer.
+    pruned = current.size - kept.size
+    limit = if rng.chance(0.2) { rng.between(1, pruned + 1) } else { pruned + rng.between(1, 4) }
+    grower.reset(kept)
+    (count, score) = regrow(edit grower, limit, edit rng) else continue
+
+    temperature = start * (last_temperature / first_temperature).pow(F64(round) / F64(rounds))
+    threshold = current_worth + temperature * (1.0 - rng.float()).ln()
+    var worth = F64(score.total)
+    if worth < threshold { continue }
+
+    // Fitting spacers is slow, so only a layout that would be the best so far is put to that test.
+    orbits = grower.orbits[..count]
+    if score.total > (best?.score.total else Int.min_value()) {
+      ornaments = orbits.flat_map(orbit => orbit)
+      match spacing.plan(sorts, gaps_around(panel, ornaments)) {
+        :filled(spacers) => best = Proposal { score, ornaments, spacers }
+        :stuck(area) => worth -= F64(unfilled_cost * area) / F64(panel.extent.area())
+      }
+    }
+
+    if worth >= threshold {
+      current = copy orbits
+      current_worth = worth
+    }
+  }
+
+  best
+}

@@ -1,0 +1,41 @@
+import ./geometry { Extent }
+
+const border = """
+  ornament bend 12x12 quantity 4
+    stem 1 M 6 12 V 6 H 12
+  ornament rule 12x12 quantity 14
+    stem 1 M 0 6 H 12
+  """
+
+// Searches a panel of 6 by 5 squares, whose title leaves a ring of 18 squares.
+fn best_ring(text: Str, symmetry: Symmetry, seed: Int = 1) -> Proposal? {
+  sorts = case.parse(text)
+  panel = Panel(Extent { width: 72, height: 60 }, Extent { width: 48, height: 36 })
+  run(sorts, Catalog(sorts), panel, symmetry, 1000, random.new(seed))
+}
+
+test "it finds the one border that has no loose tip, with no block to spare" {
+  found = best_ring(
+    "{border}\nspacer 12x12 quantity 0",
+    each(:four_way, :left_right, :half_turn),
+    each(1..=3),
+  )
+  expect found?.score is some(Score { joined_tips: 36, loose_tips: 0, quality: 3600, vines: 1, .. })
+}
+
+test "it sets an ornament that spoils the score if that's the only way to fill the panel" {
+  crosses =
+    "ornament cross 12x12 quantity 18\nstem 1 M 0 6 H 12 M 6 0 V 12 M 0 0 L 12 12 M 12 0 L 0 12"
+  expect best_ring("{crosses}\nspacer 12x12 quantity 0", :four_way)?.ornaments.size == 18
+}
+
+test "it leaves gaps of the shape that her spacers have" {
+  found = best_ring("ornament dot 12x12 quantity 8\ndot 6 6 2\nspacer 36x12 quantity 4", :half_turn)
+  expect found?.ornaments.size == 6 and found?.spacers.size == 4
+}
+
+test "it finds nothing if her metal can't fill the panel, or no ornament fits" {
+  expect best_ring("ornament dot 12x12 quantity 8\ndot 6 6 2\nspacer 12x12 quantity 9", :half_turn)
+    is none
+  expect best_ring("ornament dot 13x13 quantity 8\ndot 6.5 6.5 2", :half_turn) is none
+}
