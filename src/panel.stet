@@ -55,8 +55,10 @@ pub fn Panel.has_room_for(self, rect: Rect) -> Bool {
   @bounds().encloses(rect) and not @title.overlaps(rect)
 }
 
+pub fn Panel.is_unchanged_by(self, motion: Motion) -> Bool {
+  @extent.turned(motion.turn) == @extent and @title.moved(motion, @extent) == @title
+}
+
 pub fn Panel.allows(self, symmetry: Symmetry) -> Bool {
-  symmetry.motions().all(motion => {
-    @extent.turned(motion.turn) == @extent and @title.moved(motion, @extent) == @title
-  })
+  symmetry.motions().all(motion => @is_unchanged_by(motion))
 }

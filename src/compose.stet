@@ -1,0 +1,109 @@
+// Runs many searches, picks a varied few of their layouts, and sets those in metal.
+import cores
+import random
+import ./case { Sort }
+import ./catalog { Catalog }
+import ./forme { Forme }
+import ./layout { Placement, Score }
+import ./panel { Panel, Symmetry }
+import ./search { Proposal }
+
+pub data Request {
+  panel: Panel,
+  symmetries: List<Symmetry>,
+  designs: Size,  // how many are wanted
+  rounds: Int,    // of each search
+  seed: Int,
+}
+
+pub type Design {
+  pub readonly symmetry: Symmetry,
+  pub readonly score: Score,
+  pub readonly forme: Forme,
+}
+  claim @forme.is_full() and @forme.has_symmetry(@symmetry)
+
+data Candidate { symmetry: Symmetry, proposal: Proposal }
+
+// The search is trusted with nothing that could spoil a forme. A refusal here is a bug in it.
+fn set_in_metal(
+  sorts: Frozen<List<Sort>>,
+  catalog: Catalog,
+  panel: Panel,
+  candidate: Candidate,
+) -> Design {
+  Candidate { symmetry, proposal } = candidate
+  var forme = Forme(sorts, panel)
+  for ornament in proposal.ornaments {
+    pose = catalog.looks[ornament.look].poses.first_where(each => forme.has_spare(each.sort))
+      else panic("the search overdrew her stock")
+    if not forme.set(pose, ornament.rect.left, ornament.rect.top) {
+      panic("an ornament has no room")
+    }
+  }
+
+  for spacer in proposal.spacers {
+    if not forme.set(spacer.pose, spacer.rect.left, spacer.rect.top) {
+      panic("a spacer can't be set")
+    }
+  }
+
+  if not forme.is_full() { panic("the spacers left a gap") }
+  if not forme.has_symmetry(symmetry) { panic("the design isn't symmetrical") }
+  Design { symmetry, score: proposal.score, forme }
+}
+
+// Whether one layout is just the other, or the other turned or seen in a mirror.
+fn is_same_design(catalog: Catalog, panel: Panel, a: [Placement], b: [Placement]) -> Bool {
+  a.size == b.size and Symmetry.eight_way.motions().any(motion => {
+    panel.is_unchanged_by(motion) and a.all(placement => {
+      look = catalog.find(catalog.looks[placement.look].face.moved(motion)) else return false
+      b.has(Placement { look, rect: placement.rect.moved(motion, panel.extent) })
+    })
+  })
+}
+
+// Takes the best of each symmetry before the second best of any, and returns them best first.
+fn shortlist(catalog: Catalog, request: Request, take found: List<Candidate>) -> List<Candidate> {
+  // A layout that was found under two symmetries keeps the name of the richer one.
+  found.sort_by(each => (-each.proposal.score.total, -each.symmetry.motions().size))
+  var ranked = List<(Int, Candidate)>()
+  for candidate in take found {
+    is_repeat = ranked.any(((_, other)) => {
+      is_same_design(catalog, request.panel, other.proposal.ornaments, candidate.proposal.ornaments)
+    })
+
+    rank = ranked.count(((_, other)) => other.symmetry == candidate.symmetry)
+    if not is_repeat { ranked.push((rank, candidate)) }
+  }
+
+  ranked.sort_by(((rank, _)) => rank)
+  ranked.first_items(request.designs)
+    .map(((_, candidate)) => candidate)
+    .sorted_by(each => -each.proposal.score.total)
+}
+
+// Returns up to the number of designs wanted, all different and best first.
+pub fn designs(sorts: [Sort], request: Request) -> List<Design> {
+  require not request.symmetries.is_empty()
+  require request.symmetries.all(symmetry => request.panel.allows(symmetry))
+
+  catalog = Catalog(sorts)
+  kinds = request.symmetries.size
+  searches = List.filled_by(2 * request.designs.round_up(kinds), index => index)
+  found = cores.map(searches, index => {
+    symmetry = request.symmetries[index % kinds]
+    search.run(
+      sorts,
+      catalog,
+      request.panel,
+      symmetry,
+      request.rounds,
+      random.stream(request.seed, index),
+    ).map(proposal => Candidate { symmetry, proposal })
+  })
+
+  shared_sorts = Frozen.of(copy sorts)
+  shortlist(catalog, request, found.filter_map(each => each))
+    .map(candidate => set_in_metal(shared_sorts, catalog, request.panel, candidate))
+}

@@ -1,0 +1,132 @@
+import ./geometry { Extent }
+
+const vine_case: Str = embed "../examples/vine.case"
+
+fn request_for(panel: Panel, rounds: Int, seed: Int = 1) -> Request {
+  Request {
+    panel,
+    symmetries: Symmetry.all.filter(kind => panel.allows(kind)),
+    designs: 4,
+    rounds,
+    seed,
+  }
+}
+
+fn book_panel() -> Panel {
+  Panel(Extent { width: 240, height: 288 }, Extent { width: 144, height: 96 })
+}
+
+test "the sample case gives a design of each symmetry, best first" {
+  found = designs(case.parse(vine_case), request_for(book_panel(), 100))
+  expect Set.of(found.map(design => design.symmetry)).size == 4
+  expect found.map(design => -design.score.total).is_sorted()
+}
+
+fn pieces_for(seed: Int) -> List<List<forme.Piece>> {
+  designs(case.parse(vine_case), request_for(book_panel(), 20, seed))
+    .map(design => design.forme.pieces)
+}
+
+test "a seed repeats its designs, and another gives others" {
+  first = pieces_for(1)
+  expect first == pieces_for(1)
+  expect first != pieces_for(2)
+}
+
+test "a design is offered once, under its richest symmetry, and may mix sorts that print alike" {
+  bend = "12x12 quantity 2\nstem 1 M 6 12 V 6 H 12"
+  sorts = case.parse(
+    "ornament a {bend}\nornament b {bend}\nornament rule 12x12 quantity 4\nstem 1 M 0 6 H 12"
+  )
+  panel = Panel(Extent { width: 36, height: 36 }, Extent { width: 12, height: 12 })
+  expect designs(sorts, request_for(panel, 300)).map(design => design.symmetry) == [:eight_way]
+}
+
+test "a case with no ornaments gives no designs" {
+  sorts = case.parse(each("", "ornament a 6x6 quantity 0\ndot 3 3 1"))
+  expect designs(sorts, request_for(book_panel(), 10)).is_empty()
+}
+
+// The rest of this file makes up small jobs, and judges their designs a square point at a time.
+type Side = Int where 1 <= it <= 3
+type Few = Int where 0 <= it <= 9
+data Block { width: Side, height: Side, owned: Few, other_hand: Few, dot_x: Few, dot_y: Few }
+
+// Each ornament has a stem across its middle, and one dot that may give it a hand.
+fn case_text(blocks: [Block], long_spacers: Few, small_spacers: Few?) -> Text {
+  small = small_spacers.map(count => "{count}") else "plenty"
+  var text = "spacer 4x2 quantity {long_spacers}\nspacer 2x2 quantity {small}\n"
+  for i, block in blocks {
+    (width, height) = (2 * block.width, 2 * block.height)
+    text.add("ornament a{i} {width}x{height} quantity {block.owned}\n")
+    text.add("stem 0.2 M 0 {block.height} H {width}\n")
+    text.add("dot {block.dot_x % width} {block.dot_y % height} 0.{i + 1}\n")
+    text.add("ornament b{i} {width}x{height} quantity {block.other_hand}\nmirror of a{i}\n")
+  }
+
+  text
+}
+
+fn expect_exact_fill(forme: Forme) {
+  Extent { width, height } = forme.panel.extent
+  var layers = List.filled(height, List.filled(width, 0))
+  for rect in forme.pieces.map(piece => piece.rect) + [forme.panel.title] {
+    for y in rect.top..rect.bottom {
+      for x in rect.left..rect.right { layers[y][x] += 1 }
+    }
+  }
+
+  expect layers.all(row => row.all(count => count == 1))
+}
+
+// Each dot's place and radius, found by turning its block a quarter at a time.
+fn printed_dots(forme: Forme) -> List<(Int, Int, Int)> {
+  forme.ornaments().map(piece => {
+    face = forme.sorts[piece.pose.sort].face
+    var x = face.dots[0].center.x / 1000, y = face.dots[0].center.y / 1000
+    var width = face.extent.width, height = face.extent.height
+    for _ in 0..piece.pose.turn.degrees / 90 {
+      swap(edit x, edit y)
+      swap(edit width, edit height)
+      x = width - x
+    }
+
+    (piece.rect.left + x, piece.rect.top + y, face.dots[0].radius)
+  })
+}
+
+fn expect_symmetry(design: Design) {
+  Extent { width, height } = design.forme.panel.extent
+  dots = printed_dots(design.forme)
+  kind = design.symmetry
+  for (x, y, radius) in dots {
+    if kind is :left_right | :four_way | :eight_way { expect dots.has((width - x, y, radius)) }
+    if kind is :top_bottom | :four_way | :eight_way { expect dots.has((x, height - y, radius)) }
+    if kind is :half_turn { expect dots.has((width - x, height - y, radius)) }
+    if kind is :pinwheel | :eight_way { expect dots.has((height - y, x, radius)) }
+  }
+}
+
+test "any design is within her stock, exactly full and symmetrical" (
+  blocks: [Block; 3],
+  long_spacers: Few,
+  small_spacers: Few?,
+  sides: [Side; 4],
+  is_raised: Bool,
+  seed: Int,
+) {
+  sorts = case.parse(case_text(blocks, long_spacers, small_spacers))
+  title = Extent { width: 2 * sides[0], height: 2 * sides[1] }
+  extent = Extent { width: title.width + 4 * sides[2], height: title.height + 4 * sides[3] }
+  panel = Panel(extent, title, if is_raised { 0 } else { none })
+  for design in designs(sorts, request_for(panel, 10, seed)) {
+    for index, sort in sorts {
+      used = design.forme.pieces.count(piece => piece.pose.sort == index)
+      if sort.quantity is :only(owned) { expect used <= owned }
+    }
+
+    expect not design.forme.ornaments().is_empty()
+    expect_exact_fill(design.forme)
+    expect_symmetry(design)
+  }
+}
