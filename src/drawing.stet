@@ -62,8 +62,8 @@ fn title_svg(area: Rect, lines: [Text]) -> List<Html> {
 const margin = 24
 
 pub fn proof_svg(forme: Forme, caption: Str, title: [Text]) -> Text {
-  faces =
-    forme.ornaments().map(piece => face_svg(forme.face(piece), piece.rect.left, piece.rect.top))
+  faces = forme.ornaments()
+    .map(piece => face_svg(forme.face(piece.pose), piece.rect.left, piece.rect.top))
   Extent { width, height } = forme.panel.extent
   view = Rect { left: -margin, top: -margin, right: width + margin, bottom: height + margin }
   sheet(caption, view, 1, faces + title_svg(forme.panel.title, title))

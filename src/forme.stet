@@ -83,9 +83,9 @@ pub fn Forme.is_full(self) -> Bool {
   @gaps.is_empty()
 }
 
-// What a piece prints.
-pub fn Forme.face(self, piece: Piece) -> Face {
-  @sorts[piece.pose.sort].face.moved(Motion { turn: piece.pose.turn })
+// What a block prints in this pose.
+pub fn Forme.face(self, pose: Pose) -> Face {
+  @sorts[pose.sort].face.moved(Motion { turn: pose.turn })
 }
 
 pub fn Forme.ornaments(self) -> List<Piece> {
@@ -94,7 +94,7 @@ pub fn Forme.ornaments(self) -> List<Piece> {
 
 // Compares the strokes themselves, so it doesn't rely on the pairs that the search believes in.
 pub fn Forme.has_symmetry(self, symmetry: Symmetry) -> Bool {
-  printed = Map.of(@ornaments(), piece => (piece.rect, @face(piece)))
+  printed = Map.of(@ornaments(), piece => (piece.rect, @face(piece.pose)))
   @panel.allows(symmetry) and symmetry.motions().all(motion => printed.all((rect, face) => {
     printed.get(rect.moved(motion, @panel.extent)) is some(image)
       and image.likeness() == face.moved(motion).likeness()
