@@ -15,6 +15,11 @@ pub Extent is Shown {
   fn text(self) -> Text { "{@width}x{@height}" }
 }
 
+pub Extent is FromText {
+  misfit = "must be a size such as 24x12, in whole points from 1 to 10000"
+  fn read(text: Str) -> Extent? { parse_extent(text) }
+}
+
 // Reads a size in whole points, such as "24x12".
 pub fn parse_extent(text: Str) -> Extent? {
   (width, some(height)) = text.cut('x') else return none

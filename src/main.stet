@@ -3,17 +3,46 @@ import cli
 import io
 import system
 import ./case { Sort }
+import ./compose { Design, Request }
+import ./drawing
+import ./geometry { Extent }
 import ./inventory
+import ./panel { Panel, Symmetry }
+import ./setting
 
 // Composes symmetrical panels from a case of printer's flowers. All lengths are in points.
 data Arguments { command: Command }
 
 type Command =
+  | compose(case: cli.File, Options)  // write a proof and a setting diagram of each design
   | inspect(case: cli.File)  // list where each ornament's strokes reach its edges, and its pair
+
+data Options {
+  panel: Extent,        // the rectangle to fill
+  title: Extent,        // the room to leave for the title
+  title_top: Int?,      // how far down the title starts, if it isn't centered
+  text: List<Text>,     // a line of the title, to show on the proofs
+  symmetry: Symmetry?,  // left-right, top-bottom, four-way, half-turn, pinwheel or eight-way
+  designs: Count = 4,   // how many designs to look for
+  effort: Count = 20,   // how long to search, in thousands of rounds
+  seed: Int = 1,        // another seed gives other designs
+  out: cli.File,        // the folder to write to
+}
+
+type Count = u16 where it >= 1
 
 Arguments is cli.Cli { command as "COMMAND" }
 
+Options is cli.Cli {
+  panel as "--panel WxH"
+  title as "--title WxH"
+  text as "--text LINE"
+  symmetry as "--symmetry KIND"
+  out as "--out FOLDER"
+}
+
 table Trouble | exit_code: u8 {
+  no_design   | 1
   bad_input   | 2
   lost_output | 3
 }
@@ -33,8 +62,86 @@ fn print(text: Str) {
   }
 }
 
+fn make_request(options: Options) -> Request {
+  panel = Panel(options.panel, options.title, options.title_top) catch e {
+    fail Failure { trouble: :bad_input, message: e.message }
+  }
+
+  var symmetries = Symmetry.all.filter(symmetry => panel.allows(symmetry))
+  if options.symmetry is some(wanted) {
+    if not panel.allows(wanted) {
+      fail Failure {
+        trouble: :bad_input,
+        message: "the panel and its title area don't have {wanted} symmetry",
+      }
+    }
+
+    symmetries = [wanted]
+  }
+
+  Request {
+    panel,
+    symmetries,
+    designs: options.designs,
+    rounds: 1000 * Int(options.effort),
+    seed: options.seed,
+  }
+}
+
+fn summary(design: Design) -> Text {
+  score = design.score
+  ornaments = design.forme.ornaments().size
+  spacers = design.forme.pieces.size - ornaments
+  metal =
+    "{ornaments.with_noun("ornament", "ornaments")} and {spacers.with_noun("spacer", "spacers")}"
+  tips = score.joined_tips + score.loose_tips
+  if tips == 0 { return "{metal}, with no stems to continue" }
+  "{metal}, {score.vines.with_noun("vine", "vines")}, {score.joined_tips} of {tips} tips joined, continuity {score.quality / tips}%"
+}
+
+fn save(picture: Str, path: Path, case_file: cli.File) {
+  if io.is_same_file(path, case_file.path()) {
+    fail Failure { trouble: :bad_input, message: "a picture would replace the case file" }
+  }
+
+  io.save(path, picture)
+}
+
+// Returns a report of what it saved.
+fn save_designs(designs: [Design], case_file: cli.File, options: Options) -> Text {
+  folder = options.out.path()
+  io.make_folders(folder)
+  var report = ""
+  for index, design in designs {
+    caption = "Design {index + 1}: {design.symmetry}, score {design.score.total}"
+    (proof_name, setting_name) = ("proof-{index + 1}.svg", "setting-{index + 1}.svg")
+    save(drawing.proof_svg(design.forme, caption, options.text), "{folder}/{proof_name}", case_file)
+    save(setting.diagram_svg(design.forme, caption), "{folder}/{setting_name}", case_file)
+    report.add("{caption} ({proof_name}, {setting_name})\n  {summary(design)}\n")
+  }
+
+  report
+}
+
+fn compose_panel(case_file: cli.File, options: Options) -> Text {
+  request = make_request(options)
+  designs = compose.designs(read_case(case_file), request)
+  if designs.is_empty() {
+    fail Failure {
+      trouble: :no_design,
+      message: "found no design: one needs ornaments that fit beside the title, the copies or "
+        + "pairs that the symmetry calls for, and spacers that fill the rest exactly",
+    }
+  }
+
+  save_designs(designs, case_file, options) catch io.Error(e) {
+    fail Failure { trouble: :lost_output, message: "{e}" }
+  }
+}
+
 fn run(command: Command) {
   match command {
+    :compose(file, options) => print(compose_panel(file, options))
     :inspect(file) => print(inventory.report(read_case(file)))
   }
 }

@@ -1,5 +1,5 @@
 // These tests run the real main on a simulated machine.
-import server/scenarios { CommandResult, run_command }
+import server/scenarios { CommandResult, read_file, run_command, write_file }
 
 const small_case = """
   ornament bend 12x12 quantity 4
@@ -57,5 +57,53 @@ test "a case that can't be read is refused" with scenarios {
   with_tool(() => {
     expect run_command("inspect x") == refusal(2, "\"x\": no such file or folder")
     expect run_command("inspect bad") == refusal(2, "line 2: a has no strokes")
+  })
+}
+
+fn compose_ring(options: Str, case_file: Str = "small") -> CommandResult {
+  run_command("compose {case_file} --panel 36x36 --effort 1 --designs 1 {options}")
+}
+
+test "compose saves a proof and a setting diagram, and reports on them" with scenarios {
+  with_tool(() => {
+    expect compose_ring("--title 12x12 --text Odes --text 1927 --out a/b").stdout.lines() == [
+      "Design 1: eight-way, score 8400 (proof-1.svg, setting-1.svg)",
+      "  8 ornaments and 0 spacers, 1 vine, 16 of 16 tips joined, continuity 100%",
+    ]
+
+    printed = read_file("a/b/proof-1.svg") else panic("no proof")
+    expect printed.count("<svg x=") == 8
+      and printed.contains(">Odes<")
+      and printed.contains(">1927<")
+    expect read_file("a/b/setting-1.svg")?.contains(">bend: 4 of 4<") == true
+  })
+}
+
+test "compose refuses a panel that can't be made as asked" with scenarios {
+  with_tool(() => {
+    expect compose_ring("--title 48x12 --out o")
+      == refusal(2, "the title doesn't fit inside the panel")
+    expect compose_ring("--title 12x12 --title-top 0 --symmetry half-turn --out o")
+      == refusal(2, "the panel and its title area don't have half-turn symmetry")
+    expect compose_ring("--title 12 --out o").exit_code == 2
+    expect compose_ring("--title 12x12 --symmetry round --out o").exit_code == 2
+  })
+}
+
+test "compose saves nothing if it finds no design" with scenarios {
+  with_tool(() => {
+    outcome = compose_ring("--title {each("36x36", "10x12")} --out o")
+    expect outcome.exit_code == 1 and outcome.stderr.starts_with("fleurons: found no design")
+    expect read_file("o/proof-1.svg") is none
+  })
+}
+
+test "compose reports a folder that it can't make, and never overwrites the case" with scenarios {
+  with_tool(() => {
+    expect compose_ring("--title 12x12 --out bad").exit_code == 3
+    write_file("proof-1.svg", small_case)
+    expect compose_ring("--title 12x12 --out .", "proof-1.svg")
+      == refusal(2, "a picture would replace the case file")
+    expect read_file("proof-1.svg") == small_case
   })
 }

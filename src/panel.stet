@@ -10,6 +10,17 @@ pub table Symmetry | label: Str {
   top_bottom       | "top-bottom"
 }
 
+pub Symmetry is Shown {
+  fn text(self) -> Text { @label }
+}
+
+pub Symmetry is FromText {
+  misfit = "must be left-right, top-bottom, four-way, half-turn, pinwheel or eight-way"
+  fn read(text: Str) -> Symmetry? {
+    try Symmetry.all.first_where(symmetry => symmetry.label == text)
+  }
+}
+
 // Every motion that leaves a design of this symmetry unchanged, starting with the one that does
 // nothing.
 pub fn Symmetry.motions(self) -> List<Motion> {
