@@ -93,14 +93,9 @@ pub fn designs(sorts: [Sort], request: Request) -> List<Design> {
   searches = List.filled_by(2 * request.designs.round_up(kinds), index => index)
   found = cores.map(searches, index => {
     symmetry = request.symmetries[index % kinds]
-    search.run(
-      sorts,
-      catalog,
-      request.panel,
-      symmetry,
-      request.rounds,
-      random.stream(request.seed, index),
-    ).map(proposal => Candidate { symmetry, proposal })
+    var rng = random.stream(request.seed, index)
+    search.run(sorts, catalog, request.panel, symmetry, request.rounds, edit rng)
+      .map(proposal => Candidate { symmetry, proposal })
   })
 
   shared_sorts = Frozen.of(copy sorts)

@@ -1,7 +1,8 @@
 // An arrangement of ornaments that the search is trying, and its score.
 import graph { UnionFind }
+import vectors { vec2 }
 import ./catalog { Catalog }
-import ./curves { fine_per_point }
+import ./curves { Vector, fine_per_point }
 import ./geometry { Rect }
 import ./panel { Panel }
 import ./tips { Quality, Tip, join_quality }
@@ -10,7 +11,8 @@ pub data Placement { look: Int, rect: Rect }
 
 // What each thing is worth. A tip that continues earns its join's quality, up to 100.
 pub const loose_tip_cost = 250
-pub const extra_vine_cost = 200
+pub const extra_vine_cost = 400
+pub const lean_cost = 30_000    // for leaning by the panel's whole width or height
 pub const ink_worth = 100       // for covering the area of her average ornament
 pub const framing_worth = 3000  // for lining the whole of the title's edge, or the panel's
 
@@ -20,6 +22,7 @@ pub data Score {
   loose_tips: Int,
   quality: Int,  // summed over the tips
   vines: Int,    // groups of ornaments that stems connect
+  lean: Int,     // what it lost by being lopsided
 }
 
 // A tip in its place on the panel, and how well it continues so far.
@@ -124,9 +127,32 @@ fn length_along(frame: Rect, rect: Rect) -> Int {
     + height * [frame.left, frame.right].count(x => x == rect.left or x == rect.right)
 }
 
+data Mass { area: F64 = 0.0, moment: Vector = Vector.zero() }
+
+fn Mass.add(edit self, rect: Rect, density: F64) {
+  area = density * F64(rect.extent().area())
+  @area += area
+  @moment += vec2(F64(rect.left + rect.right), F64(rect.top + rect.bottom)).scale(area / 2.0)
+}
+
+fn Mass.center(self) -> Vector { @moment.scale(1.0 / @area) }
+
 fn Layout.framing(self, frame: Rect) -> Int {
   perimeter = 2 * (frame.extent().width + frame.extent().height)
   framing_worth * @placements.sum(placement => length_along(frame, placement.rect)) / perimeter
+}
+
+// What it costs that the ornaments' center of gravity is away from that of the space around the
+// title.
+fn Layout.lean(self) -> Int {
+  if @placements.is_empty() { return 0 }
+  var ink = Mass {}, space = Mass {}
+  for placement in @placements { ink.add(placement.rect, 1.0) }
+  space.add(@panel.bounds(), 1.0)
+  space.add(@panel.title, -1.0)
+  offset = ink.center() - space.center()
+  share = offset.x.abs() / F64(@panel.extent.width) + offset.y.abs() / F64(@panel.extent.height)
+  (F64(lean_cost) * share).round().to_int() else panic("both centers are in the panel")
 }
 
 pub fn Layout.score(self) -> Score {
@@ -135,12 +161,14 @@ pub fn Layout.score(self) -> Score {
   ink = ink_worth * @placements.sum(placement => placement.rect.extent().area())
     / @catalog.average_area()
   framing = @framing(@panel.title) + @framing(@panel.bounds())
-  costs = loose_tip_cost * loose_tips + extra_vine_cost * max(@vines - 1, 0)
+  lean = @lean()
+  costs = lean + loose_tip_cost * loose_tips + extra_vine_cost * max(@vines - 1, 0)
   Score {
     total: quality + ink + framing - costs,
     joined_tips: @tips.size - loose_tips,
     loose_tips,
     quality,
     vines: @vines,
+    lean,
   }
 }

@@ -36,7 +36,8 @@ fn score_of(blocks: [(Int, Turn, Int, Int)]) -> Score {
 test "joins earn their quality, and loose tips cost" {
   expect score_of([(rule, :upright, 1, 1), (rule, :upright, 13, 1), (bud, :upright, 25, 1)])
     == Score {
-      total: 300 + 3 * ink_worth - loose_tip_cost,
+      total: 300 + 3 * ink_worth - loose_tip_cost - 17920,
+      lean: 17920,
       joined_tips: 4,
       loose_tips: 1,
       quality: 300,
@@ -54,10 +55,20 @@ test "a stem continues through a corner" {
     is Score { quality: 200, vines: 1, .. }
 }
 
+test "a lopsided layout loses more than a balanced one" {
+  expect score_of([(dot, :upright, 0, 38), (dot, :upright, 48, 38)]).lean == 87
+  expect score_of([(dot, :upright, 0, 38), (dot, :upright, 12, 38)]).lean == 9087
+}
+
+fn earned_by_dot(left: Int, top: Int) -> Int {
+  score = score_of([(dot, :upright, left, top)])
+  score.total + score.lean
+}
+
 test "lining the title or the panel earns a share of the framing" {
-  expect score_of([(dot, :upright, 1, 1)]).total == ink_worth
-  expect score_of([(dot, :upright, 24, 54)]).total == ink_worth + framing_worth / 4
-  expect score_of([(dot, :upright, 0, 0)]).total == ink_worth + framing_worth * 24 / 300
+  expect earned_by_dot(1, 1) == ink_worth
+  expect earned_by_dot(24, 54) == ink_worth + framing_worth / 4
+  expect earned_by_dot(0, 0) == ink_worth + framing_worth * 24 / 300
 }
 
 type Slot = Int where 0 <= it <= 8

@@ -24,7 +24,7 @@ data Options {
   text: List<Text>,     // a line of the title, to show on the proofs
   symmetry: Symmetry?,  // left-right, top-bottom, four-way, half-turn, pinwheel or eight-way
   designs: Count = 4,   // how many designs to look for
-  effort: Count = 20,   // how long to search, in thousands of rounds
+  effort: Count = 50,   // how long to search, in thousands of rounds
   seed: Int = 1,        // another seed gives other designs
   out: cli.File,        // the folder to write to
 }

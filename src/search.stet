@@ -15,8 +15,8 @@ pub data Proposal { score: Score, ornaments: List<Placement>, spacers: List<Piec
 
 // These are in the units of the score, for each motion of the symmetry, and were tuned on the
 // sample case.
-const first_temperature = 160.0
-const last_temperature = 30.0
+const first_temperature = 120.0
+const last_temperature = 20.0
 
 // What it costs a layout if none of the panel can be filled. It steers toward those that can.
 const unfilled_cost = 100_000
@@ -85,7 +85,7 @@ pub fn run(
   panel: Panel,
   symmetry: Symmetry,
   rounds: Int,
-  take rng: Rng,
+  edit rng: Rng,
 ) -> Proposal? {
   var grower = try Grower.of(sorts, catalog, panel, symmetry)
   var current = List<Orbit>(), current_worth = -F64.infinity(), best: Proposal? = none

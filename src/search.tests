@@ -11,7 +11,8 @@ const border = """
 fn best_ring(text: Str, symmetry: Symmetry, seed: Int = 1) -> Proposal? {
   sorts = case.parse(text)
   panel = Panel(Extent { width: 72, height: 60 }, Extent { width: 48, height: 36 })
-  run(sorts, Catalog(sorts), panel, symmetry, 1000, random.new(seed))
+  var rng = random.new(seed)
+  run(sorts, Catalog(sorts), panel, symmetry, 1000, edit rng)
 }
 
 test "it finds the one border that has no loose tip, with no block to spare" {
