@@ -25,6 +25,18 @@ pub type Design {
 
 data Candidate { symmetry: Symmetry, proposal: Proposal }
 
+// A richer symmetry leaves the search less freedom to earn points, but looks better.
+table symmetry_bonus(symmetry: Symmetry) -> Int {
+  :left_right or :top_bottom or :half_turn => 0
+  :four_way or :pinwheel                   => 2000
+  :eight_way                               => 5000
+}
+
+fn Candidate.new(symmetry: Symmetry, take proposal: Proposal) -> Candidate {
+  proposal.score.total += symmetry_bonus(symmetry)
+  Candidate { symmetry, proposal }
+}
+
 // The search is trusted with nothing that could spoil a forme. A refusal here is a bug in it.
 fn set_in_metal(
   sorts: Frozen<List<Sort>>,
@@ -65,8 +77,7 @@ fn is_same_design(catalog: Catalog, panel: Panel, a: [Placement], b: [Placement]
 
 // Takes the best of each symmetry before the second best of any, and returns them best first.
 fn shortlist(catalog: Catalog, request: Request, take found: List<Candidate>) -> List<Candidate> {
-  // A layout that was found under two symmetries keeps the name of the richer one.
-  found.sort_by(each => (-each.proposal.score.total, -each.symmetry.motions().size))
+  found.sort_by(each => -each.proposal.score.total)
   var ranked = List<(Int, Candidate)>()
   for candidate in take found {
     is_repeat = ranked.any(((_, other)) => {
@@ -95,7 +106,7 @@ pub fn designs(sorts: [Sort], request: Request) -> List<Design> {
     symmetry = request.symmetries[index % kinds]
     var rng = random.stream(request.seed, index)
     search.run(sorts, catalog, request.panel, symmetry, request.rounds, edit rng)
-      .map(proposal => Candidate { symmetry, proposal })
+      .map(proposal => Candidate(symmetry, proposal))
   })
 
   shared_sorts = Frozen.of(copy sorts)

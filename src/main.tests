@@ -67,7 +67,7 @@ fn compose_ring(options: Str, case_file: Str = "small") -> CommandResult {
 test "compose saves a proof and a setting diagram, and reports on them" with scenarios {
   with_tool(() => {
     expect compose_ring("--title 12x12 --text Odes --text 1927 --out a/b").stdout.lines() == [
-      "Design 1: eight-way, score 8400 (proof-1.svg, setting-1.svg)",
+      "Design 1: eight-way, score 13400 (proof-1.svg, setting-1.svg)",
       "  8 ornaments and 0 spacers, 1 vine, 16 of 16 tips joined, continuity 100%",
     ]
 
