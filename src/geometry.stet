@@ -28,6 +28,9 @@ pub fn parse_extent(text: Str) -> Extent? {
 
 pub fn Extent.area(self) -> Int { @width * @height }
 
+// The largest length that divides both sides.
+pub fn Extent.unit(self) -> Int { @width.gcd(@height) }
+
 pub fn Extent.turned(self, turn: Turn) -> Extent {
   match turn {
     :upright | :half => self

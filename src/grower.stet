@@ -26,7 +26,7 @@ pub type Grower {
 
 fn common_unit(extents: [Extent]) -> Int {
   var unit = 0
-  for extent in extents { unit = unit.gcd(extent.width).gcd(extent.height) }
+  for extent in extents { unit = unit.gcd(extent.unit()) }
   unit
 }
 

@@ -51,12 +51,26 @@ fn shared_area(a: Rect, b: Rect) -> Int {
 // A spacer that's been laid, and what's needed to take it back.
 data Choice { shape: Int, rect: Rect, gaps_before: List<Rect> }
 
-// Some spacer's corner has to go in the first empty corner, so this tries each there in turn.
-pub fn plan(sorts: [Sort], empty: [Rect]) -> Plan {
-  var least_area = area_of(empty)
-  if not has_spacers_for(sorts, least_area) { return :stuck(least_area) }
-
+pub fn plan(sorts: [Sort], gaps: [Rect]) -> Plan {
+  area = area_of(gaps)
+  if not has_spacers_for(sorts, area) { return :stuck(area) }
   shapes = spacer_shapes(sorts)
+  with_all = pack(sorts, shapes, gaps)
+  if with_all is :filled(_) { return with_all }
+
+  // An odd size that's laid early is too far back to retreat to, so try sizes that go together.
+  for unit in Set.of(shapes.map(shape => shape.extent.unit())) {
+    matching = shapes.filter(shape => shape.extent.unit() % unit == 0)
+    if matching.size == shapes.size or area % (unit * unit) != 0 { continue }
+    if pack(sorts, matching, gaps) is :filled(pieces) { return :filled(pieces) }
+  }
+
+  with_all
+}
+
+// Some spacer's corner has to go in the first empty corner, so this tries each there in turn.
+fn pack(sorts: [Sort], shapes: [Shape], empty: [Rect]) -> Plan {
+  var least_area = area_of(empty)
   var gaps = copy empty, choices = List<Choice>(), used = List.filled(sorts.size, 0)
   var first_untried = 0, retreats = 0
   while gaps.find_min_by(gap => (gap.top, gap.left)) is some(first) {
@@ -73,6 +87,9 @@ pub fn plan(sorts: [Sort], empty: [Rect]) -> Plan {
       choices.push(Choice { shape, rect, gaps_before: replace(edit gaps, gaps_after) })
       used[shapes[shape].pose.sort] += 1
       first_untried = 0
+
+      // No retreat can reach this far back, and on a large panel these lists would fill the memory.
+      if choices.size > max_retreats { choices[choices.size - max_retreats - 1].gaps_before = [] }
     } else {
       least_area = min(least_area, area_of(gaps))
       retreats += 1

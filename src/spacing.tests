@@ -42,3 +42,9 @@ test "the usual spacers fill the space around any hole" (
   for rect in rects { uncovered = cut_out(uncovered, rect) }
   expect uncovered.is_empty()
 }
+
+test "a few spacers of an odd size don't spoil a fill that the others can make" {
+  expect laid("spacer 14x14 quantity 2\nspacer 12x6 quantity 99\nspacer 6x6 quantity plenty", [
+    gap(96, 96),
+  ]).size == 157
+}
