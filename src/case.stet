@@ -26,6 +26,11 @@ pub data Sort { name: Text, quantity: Quantity, face: Face }
 
 pub fn Sort.is_spacer(self) -> Bool { @face.is_blank() }
 
+// Every length that her metal can make up is a multiple of this. It's 0 if she owns nothing.
+pub fn finest_step(sorts: [Sort]) -> Int {
+  geometry.common_unit(sorts.filter(sort => sort.quantity.exceeds(0)).map(sort => sort.face.extent))
+}
+
 pub data CaseError { line: Int, message: Text }
 
 // What's wrong with the line that's being read.

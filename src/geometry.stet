@@ -31,6 +31,13 @@ pub fn Extent.area(self) -> Int { @width * @height }
 // The largest length that divides both sides.
 pub fn Extent.unit(self) -> Int { @width.gcd(@height) }
 
+// The largest length that divides every side, or 0 if there are none.
+pub fn common_unit(extents: [Extent]) -> Int {
+  var unit = 0
+  for extent in extents { unit = unit.gcd(extent.unit()) }
+  unit
+}
+
 pub fn Extent.turned(self, turn: Turn) -> Extent {
   match turn {
     :upright | :half => self

@@ -3,7 +3,7 @@ import random { Rng }
 import ./case { Sort }
 import ./catalog { Catalog }
 import ./curves { fine_per_point }
-import ./geometry { Extent }
+import ./geometry { Extent, common_unit }
 import ./layout { Layout, Placement, loose_tip_cost }
 import ./panel { Panel, Symmetry }
 import ./pattern { Orbit, Pattern }
@@ -24,12 +24,6 @@ pub type Grower {
   pub readonly layout: Layout,
 }
 
-fn common_unit(extents: [Extent]) -> Int {
-  var unit = 0
-  for extent in extents { unit = unit.gcd(extent.unit()) }
-  unit
-}
-
 // The multiple of `unit` points that's nearest to a length in thousandths.
 fn nearest_multiple(fine: Int, unit: Int) -> Int {
   (fine + unit * fine_per_point / 2).floor_div(unit * fine_per_point) * unit
@@ -43,8 +37,7 @@ pub fn Grower.of(sorts: [Sort], catalog: Catalog, panel: Panel, symmetry: Symmet
   if usable_looks.is_empty() { return none }
 
   // Blocks may be staggered, but only by lengths that her metal could make up.
-  stagger =
-    common_unit(sorts.filter(sort => sort.quantity.exceeds(0)).map(sort => sort.face.extent))
+  stagger = case.finest_step(sorts)
   sequels = catalog.looks.map(look => {
     look.tips.map(tip => find_sequels(catalog, usable_looks, look.face.extent, tip, stagger))
   })

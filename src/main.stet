@@ -125,7 +125,16 @@ fn save_designs(designs: [Design], case_file: cli.File, options: Options) -> Tex
 
 fn compose_panel(case_file: cli.File, options: Options) -> Text {
   request = make_request(options)
-  designs = compose.designs(read_case(case_file), request)
+  sorts = read_case(case_file)
+  step = case.finest_step(sorts)
+  if step > 0 and request.panel.spans().first_where(span => span % step != 0) is some(span) {
+    fail Failure {
+      trouble: :no_design,
+      message: "the case's metal comes in steps of {step} points, so it can't fill a span of {span}",
+    }
+  }
+
+  designs = compose.designs(sorts, request)
   if designs.is_empty() {
     fail Failure {
       trouble: :no_design,

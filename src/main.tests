@@ -92,8 +92,10 @@ test "compose refuses a panel that can't be made as asked" with scenarios {
 
 test "compose saves nothing if it finds no design" with scenarios {
   with_tool(() => {
-    outcome = compose_ring("--title {each("36x36", "10x12")} --out o")
+    outcome = compose_ring("--title 36x36 --out o")
     expect outcome.exit_code == 1 and outcome.stderr.starts_with("fleurons: found no design")
+    expect compose_ring("--title 10x12 --out o")
+      == refusal(1, "the case's metal comes in steps of 12 points, so it can't fill a span of 13")
     expect read_file("o/proof-1.svg") is none
   })
 }

@@ -66,6 +66,14 @@ pub fn Panel.has_room_for(self, rect: Rect) -> Bool {
   @bounds().encloses(rect) and not @title.overlaps(rect)
 }
 
+// The lengths that rows and columns of metal have to make up.
+pub fn Panel.spans(self) -> List<Int> {
+  var lengths: List<Int> = [@title.left, @title.top, @extent.height - @title.bottom]
+  if @title.extent().height < @extent.height { lengths.push(@extent.width) }
+  if @title.extent().width < @extent.width { lengths.push(@extent.height) }
+  lengths
+}
+
 pub fn Panel.is_unchanged_by(self, motion: Motion) -> Bool {
   @extent.turned(motion.turn) == @extent and @title.moved(motion, @extent) == @title
 }

@@ -33,3 +33,8 @@ test "two motions of a symmetry make another of its motions" {
     expect motions.all(motion => images.has(image.moved(motion, size(9, 9))))
   }
 }
+
+test "no column of metal runs past a title that's as wide as the panel" {
+  expect Panel(size(100, 80), size(40, 20), 10).spans() == [30, 10, 50, 100, 80]
+  expect Panel(size(100, 81), size(100, 21)).spans() == [0, 30, 30, 100]
+}
