@@ -13,7 +13,7 @@ fn in_chase(rect: Rect, panel: Panel) -> Rect {
     covers(result, x, y) == covers(rect, panel.extent.width - 1 - x, y)
   }
 
-  rect.moved(mirror, panel.extent)
+  Rect { ..rect, left: panel.extent.width - rect.right, right: panel.extent.width - rect.left }
 }
 
 table Metal | color: Str {
