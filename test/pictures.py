@@ -97,10 +97,10 @@ def check(case, width, height, title, symmetry, *options):
 
 
 for kind in ["left-right", "top-bottom", "four-way", "half-turn", "pinwheel", "eight-way"]:
-    ornaments, summary = check(VINE, 216, 216, "72x72", kind)
+    ornaments, summary = check(VINE, 216, 216, "72x72", kind, "--effort", "5")
     assert ornaments >= 40 and re.search(r" (\d+) of \1 tips joined", summary), summary
 
 # A poster of odd measures, from 1,500 ornaments and the usual spacers.
 foundry = re.sub(r"quantity \d+", "quantity 100", re.sub(r"(?m)^spacer.*", "", VINE))
-ornaments, summary = check(foundry, 865, 1151, "289x287", "four-way", "--effort", "3")
+ornaments, summary = check(foundry, 865, 1151, "289x287", "four-way", "--effort", "1")
 assert ornaments >= 600, summary
