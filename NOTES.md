@@ -4,6 +4,8 @@
 - Are spacers part of her limited stock? The spec doesn't say. If the case lists spacers, only those
   are used, in the quantities given. If it lists none, she is taken to have plenty of the usual sizes.
 - Must the spacers be symmetrical too? They don't print, so they needn't be.
+- How alike must a left and a right be? Their strokes have to mirror each other to a thousandth of a
+  point, curve for curve, in any order or direction. `inspect` shows which blocks were paired.
 
 ## Rules that must always hold
 1. No design asks for more of a block than I own.
@@ -12,3 +14,18 @@
 4. A design has the symmetry that it names, stroke for stroke, so a reflection uses a true pair.
 5. The setting diagram is the mirror image of the proof, and shows every spacer.
 6. A stem counts as continuing only where it really meets a stem on a neighboring block.
+
+## Other rules
+- Sides of blocks, panels and titles are whole points, from 1 to 10,000.
+- The title is centered from side to side, and is refused if centering it would take half a point.
+- A symmetrical block is its own pair, and may straddle an axis. Sorts that print alike share a stock.
+- A stem's center line has to stay on its block. Ink that spreads past the edge is cut off.
+- A stem has a tip where it ends with its ink within half a point of an edge, unless it meets that
+  edge at under about 10 degrees. A leaf has one where a straight side lies on an edge. Dots have none.
+- Tips join only if their blocks touch, at a side or a corner, and their ink overlaps.
+- Every design has at least one ornament. Loose tips lower its score, but don't rule it out.
+- The best design of each symmetry is offered before a second of any. One that's only another turned
+  or mirrored is left out, so there may be fewer than were asked for.
+- The same case, options and seed give the same designs.
+- A run replaces the pictures that it names in its report, one at a time, and leaves other files in
+  the folder alone, including higher-numbered pictures from an earlier run.
