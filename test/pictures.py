@@ -1,5 +1,5 @@
 #!/usr/bin/env python3
-"""Runs the built program, and checks the rules on nothing but the SVG files that it saves."""
+"""Runs the built program, and checks the rules on nothing but the case and what the run gives her."""
 import os
 import re
 import subprocess
@@ -7,7 +7,8 @@ from collections import Counter
 from pathlib import Path
 from xml.etree import ElementTree
 
-SVG = "{http://www.w3.org/2000/svg}"
+from blocks import SVG, read_blocks, read_case
+
 VINE = (Path(__file__).parent.parent / "examples" / "vine.case").read_text()
 
 
@@ -15,32 +16,23 @@ def box(element):
     return tuple(int(element.get(name)) for name in ("x", "y", "width", "height"))
 
 
-def ink(block):
-    """The control points and dots of one block, in thousandths of a point from its corner."""
-    numbers = []
-    for mark in block:
-        text = mark.get("d") or f"{mark.get('cx')} {mark.get('cy')}"
-        numbers += [round(1000 * float(word)) for word in re.findall(r"[-\d.]+", text)]
-    return set(zip(numbers[::2], numbers[1::2]))
+def moved(blocks, move):
+    return sorted(block.moved(move) for block in blocks)
 
 
-def blocks(root):
-    return [block for block in root.iter(SVG + "svg") if block is not root]
-
-
-def ink_on_panel(panel_blocks):
-    return {
-        (1000 * box(block)[0] + x, 1000 * box(block)[1] + y)
-        for block in panel_blocks
-        for x, y in ink(block)
+def check_symmetry(printed, symmetry, right, bottom):
+    mirror = lambda x, y: (right - x, y)
+    flip = lambda x, y: (x, bottom - y)
+    quarter_turn = lambda x, y: (bottom - y, x)
+    moves = {
+        "left-right": [mirror],
+        "top-bottom": [flip],
+        "four-way": [mirror, flip],
+        "half-turn": [lambda x, y: (right - x, bottom - y)],
+        "pinwheel": [quarter_turn],
+        "eight-way": [mirror, quarter_turn],
     }
-
-
-def turns(block):
-    points, (_, _, width, height) = ink(block), box(block)
-    for _ in range(4):
-        yield frozenset(points)
-        points, width, height = {(1000 * height - y, x) for x, y in points}, height, width
+    assert printed and all(moved(printed, move) == sorted(printed) for move in moves[symmetry])
 
 
 def check_fill(setting, width, height):
@@ -52,14 +44,18 @@ def check_fill(setting, width, height):
     assert layers == {(x, y): 1 for x in range(width) for y in range(height)}
 
 
-def check_stock(case, setting, in_chase, in_pick_list):
-    """Each block in the chase is a turn of one in the pick list, and she owns enough of those."""
+def check_stock(case, setting, printed):
+    """Each block in the proof is a turn of one in her case, and she owns enough of those."""
     owned = dict(re.findall(r"^ornament (\S+) \S+ quantity (\d+)", case, re.M))
     owned.update(re.findall(r"^(spacer \S+) quantity (\d+)", case, re.M))
     notes = "\n".join(text.text for text in setting.iter(SVG + "text"))
     listed = {name: int(count) for name, count in re.findall(r"(.+): (\d+) of ", notes)}
-    names = {turn: name for name, block in zip(listed, in_pick_list) for turn in turns(block)}
-    used = Counter(names[frozenset(ink(block))] for block in in_chase)
+    names = {
+        repr(block.turned(quarters).at(0, 0)): name
+        for name, block in read_case(case).items()
+        for quarters in range(4)
+    }
+    used = Counter(names[repr(block.at(0, 0))] for block in printed)
     for rect in setting.iter(SVG + "rect"):
         if rect.get("class") == "spacer":
             used[f"spacer {max(box(rect)[2:])}x{min(box(rect)[2:])}"] += 1
@@ -73,26 +69,15 @@ def check(case, width, height, title, symmetry, *options):
     report = subprocess.check_output(
         [os.environ["PROGRAM"], *command.split(), "--symmetry", symmetry, *options], text=True
     )
-    printed = ink_on_panel(blocks(ElementTree.parse("out/proof-1.svg").getroot()))
-    setting = ElementTree.parse("out/setting-1.svg").getroot()
-    in_chase = [block for block in blocks(setting) if box(block)[0] < width]
-
     right, bottom = 1000 * width, 1000 * height
-    mirrored = {(right - x, y) for x, y in printed}
-    flipped = {(x, bottom - y) for x, y in printed}
-    turned = {(bottom - y, x) for x, y in printed}
-    images = {
-        "left-right": [mirrored],
-        "top-bottom": [flipped],
-        "four-way": [mirrored, flipped],
-        "half-turn": [{(right - x, y) for x, y in flipped}],
-        "pinwheel": [turned],
-        "eight-way": [mirrored, turned],
-    }
-    assert printed and all(image == printed for image in images[symmetry])
-    assert ink_on_panel(in_chase) == mirrored
+    printed = read_blocks(ElementTree.parse("out/proof-1.svg").getroot())
+    setting = ElementTree.parse("out/setting-1.svg").getroot()
+    in_chase = [block for block in read_blocks(setting) if block.rect.left < right]
+
+    check_symmetry(printed, symmetry, right, bottom)
+    assert sorted(in_chase) == moved(printed, lambda x, y: (right - x, y))
     check_fill(setting, width, height)
-    check_stock(case, setting, in_chase, blocks(setting)[len(in_chase):])
+    check_stock(case, setting, printed)
     return len(in_chase), report
 
 
