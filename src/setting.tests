@@ -46,3 +46,25 @@ test "the pick list counts the sorts that are used, and no others" {
   expect not svg.contains("spacer 1x1")
   expect svg.count(">12x6<") == 2
 }
+
+// In the order that they're drawn, which is the chase and then the pick list.
+fn keys_in(svg: Str) -> List<Text> {
+  lines_from(svg, "  fill='#fff'>").map(line => "{line.trim_suffix("</text>")}")
+}
+
+test "a key counts the ornaments that she lists, used or not, and no spacers" {
+  sorts = case.parse("""
+    spacer 6x6 quantity 1
+    ornament lost 6x6 quantity 0
+      dot 1 1 1
+    ornament second 6x6 quantity 1
+      dot 2 1 1
+    spacer 12x6 quantity 1
+    ornament twin 6x6 quantity 2
+      dot 2 1 1
+    """)
+  var forme =
+    Forme(Frozen.of(sorts), Panel(Extent { width: 48, height: 6 }, Extent { width: 12, height: 6 }))
+  for i, sort in [4, 2, 4] { expect forme.set(Pose { sort, turn: :half }, 6 * i, 0) }
+  expect keys_in(diagram_svg(forme, "Design 1")) == ["3", "2", "3", "2", "3"]
+}

@@ -4,16 +4,16 @@ import os
 import re
 import subprocess
 from collections import Counter
+from itertools import product
 from pathlib import Path
 from xml.etree import ElementTree
 
-from blocks import SVG, read_blocks, read_case
+from blocks import fine, read_blocks, read_case
+from diagram import Diagram
 
 VINE = (Path(__file__).parent.parent / "examples" / "vine.case").read_text()
-
-
-def box(element):
-    return tuple(int(element.get(name)) for name in ("x", "y", "width", "height"))
+USUAL_SIDES = [1, 2, 3, 6, 12, 18, 24, 36, 48]
+USUAL_SPACERS = {f"spacer {long}x{short}": "plenty" for long, short in product(USUAL_SIDES, repeat=2)}
 
 
 def moved(blocks, move):
@@ -35,32 +35,38 @@ def check_symmetry(printed, symmetry, right, bottom):
     assert printed and all(moved(printed, move) == sorted(printed) for move in moves[symmetry])
 
 
-def check_fill(setting, width, height):
+def check_fill(diagram, width, height):
     layers = Counter()
-    for rect in setting.iter(SVG + "rect"):
-        left, top, across, down = box(rect)
-        if rect.get("class") and left < width:
-            layers.update((x, y) for x in range(left, left + across) for y in range(top, top + down))
-    assert layers == {(x, y): 1 for x in range(width) for y in range(height)}
+    for _, (left, top, right, bottom) in diagram.bodies:
+        layers.update(product(range(left, right, 1000), range(top, bottom, 1000)))
+    assert layers == {(1000 * x, 1000 * y): 1 for x in range(width) for y in range(height)}
+    assert diagram.rects("ornament") == sorted(each.metal.rect for each in diagram.in_chase)
+    for rect in diagram.rects("spacer"):
+        sides = [rect.right - rect.left, rect.bottom - rect.top]
+        assert sorted(map(fine, diagram.label(rect).split("x"))) == sorted(sides)
 
 
-def check_stock(case, setting, printed):
-    """Each block in the proof is a turn of one in her case, and she owns enough of those."""
+def check_keys(case, diagram, printed, right):
+    """If she picks each block by its key number and turns it by its foot, it prints the proof."""
+    owned, names = read_case(case), diagram.names_by_key()
+    assert all(list(owned).index(name) + 1 == key for key, name in names.items())
+    for metal, key, quarters in diagram.in_pick_list:
+        assert quarters == 0 and metal.moved(lambda x, y: (-x, y)).at(0, 0) == owned[names[key]]
+    assert sorted(printed) == sorted(
+        owned[names[key]].turned(quarters).at(right - metal.rect.right, metal.rect.top)
+        for metal, key, quarters in diagram.in_chase
+    )
+
+
+def check_stock(case, diagram):
+    """The pick list counts what's in the chase, and she owns that many."""
     owned = dict(re.findall(r"^ornament (\S+) \S+ quantity (\d+)", case, re.M))
-    owned.update(re.findall(r"^(spacer \S+) quantity (\d+)", case, re.M))
-    notes = "\n".join(text.text for text in setting.iter(SVG + "text"))
-    listed = {name: int(count) for name, count in re.findall(r"(.+): (\d+) of ", notes)}
-    names = {
-        repr(block.turned(quarters).at(0, 0)): name
-        for name, block in read_case(case).items()
-        for quarters in range(4)
-    }
-    used = Counter(names[repr(block.at(0, 0))] for block in printed)
-    for rect in setting.iter(SVG + "rect"):
-        if rect.get("class") == "spacer":
-            used[f"spacer {max(box(rect)[2:])}x{min(box(rect)[2:])}"] += 1
-    assert used == listed
-    assert all(used[name] <= int(quantity) for name, quantity in owned.items())
+    owned.update(re.findall(r"^(spacer \S+) quantity (\w+)", case, re.M) or USUAL_SPACERS)
+    used = diagram.sorts_in_chase()
+    assert sorted(line[1:] for line in diagram.lines) == sorted(
+        (name, str(count), owned[name]) for name, count in used.items()
+    )
+    assert all(owned[name] == "plenty" or count <= int(owned[name]) for name, count in used.items())
 
 
 def check(case, width, height, title, symmetry, *options):
@@ -71,13 +77,14 @@ def check(case, width, height, title, symmetry, *options):
     )
     right, bottom = 1000 * width, 1000 * height
     printed = read_blocks(ElementTree.parse("out/proof-1.svg").getroot())
-    setting = ElementTree.parse("out/setting-1.svg").getroot()
-    in_chase = [block for block in read_blocks(setting) if block.rect.left < right]
+    diagram = Diagram(ElementTree.parse("out/setting-1.svg").getroot(), right)
+    in_chase = sorted(ornament.metal for ornament in diagram.in_chase)
 
     check_symmetry(printed, symmetry, right, bottom)
-    assert sorted(in_chase) == moved(printed, lambda x, y: (right - x, y))
-    check_fill(setting, width, height)
-    check_stock(case, setting, printed)
+    assert in_chase == moved(printed, lambda x, y: (right - x, y))
+    check_fill(diagram, width, height)
+    check_keys(case, diagram, printed, right)
+    check_stock(case, diagram)
     return len(in_chase), report
 
 
