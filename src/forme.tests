@@ -57,3 +57,38 @@ test "a reflection takes both hands of a pair, and a half turn takes two of one 
   expect symmetries(left_hook(), left_hook(each(:upright, :quarter, :three_quarters))).is_empty()
   expect symmetries(left_hook(), right_hook, at: 47).is_empty()
 }
+
+// Whether one block, and the mirror image of another, make a left-right design.
+fn is_true_pair(left: Str, other: Str) -> Bool {
+  sorts = case.parse("""
+    ornament left 12x12 quantity 1
+    {left}
+    ornament other 12x12 quantity 0
+    {other}
+    ornament right 12x12 quantity 1
+    mirror of other
+    """)
+  var forme = Forme(Frozen.of(sorts), row().panel)
+  expect forme.set(Pose { sort: 0, turn: :half }, 0, 0)
+  expect forme.set(Pose { sort: 2, turn: :half }, 48, 0)
+  forme.has_symmetry(:left_right)
+}
+
+test "two blocks aren't a pair just because their control points mirror each other" {
+  (leaf, hole) = ("M 2 1 H 5 V 5 L 2 4 Z", "M 3 2 H 4 V 3 Z")
+  (strokes, near_miss): (Text, Text) = each(
+    ("stem 1 M 2 2 L 4 3", "stem 1.001 M 2 2 L 4 3"),
+    ("stem 1 M 2 2 H 4 V 3", "stem 1 M 2 2 Q 4 2 4 3"),
+    ("stem 1 M 2 2 H 4 V 3", "stem 1 M 4 2 H 2 L 4 3"),
+    ("stem 1 M 2 2 C 4 2 4 3 3 4", "stem 1 M 2 2 C 4 3 4 2 3 4"),
+    ("stem 1 M 2 2 H 4\nstem 2 M 2 5 H 4", "stem 2 M 2 2 H 4\nstem 1 M 2 5 H 4"),
+    ("leaf {leaf}", "leaf M 2 1 L 5 5 V 1 L 2 4 Z"),
+    ("leaf {leaf}", "stem 1 {leaf}"),
+    ("leaf {leaf} {hole}", "leaf {leaf}\nleaf {hole}"),
+    ("leaf {leaf} {hole} {hole}", "leaf {leaf} {leaf} {hole}"),
+    ("dot 2 1 0.5", "dot 2 1 0.501"),
+  )
+
+  expect is_true_pair(strokes, strokes) and is_true_pair(near_miss, near_miss)
+  expect not is_true_pair(strokes, near_miss) and not is_true_pair(near_miss, strokes)
+}

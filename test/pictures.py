@@ -6,14 +6,20 @@ import subprocess
 from collections import Counter
 from itertools import product
 from pathlib import Path
+from random import Random
 from xml.etree import ElementTree
 
-from blocks import fine, read_blocks, read_case
+import made_up
+from blocks import Rect, fine, read_blocks, read_case
 from diagram import Diagram
 
 VINE = (Path(__file__).parent.parent / "examples" / "vine.case").read_text()
 USUAL_SIDES = [1, 2, 3, 6, 12, 18, 24, 36, 48]
 USUAL_SPACERS = {f"spacer {long}x{short}": "plenty" for long, short in product(USUAL_SIDES, repeat=2)}
+DESIGN = re.compile(
+    r"Design \d+: (?P<symmetry>\S+), score \S+ \((?P<proof>\S+), (?P<setting>\S+)\)\n"
+    r"  (?P<summary>.*)\n"
+)
 
 
 def moved(blocks, move):
@@ -69,30 +75,62 @@ def check_stock(case, diagram):
     assert all(owned[name] == "plenty" or count <= int(owned[name]) for name, count in used.items())
 
 
-def check(case, width, height, title, symmetry, *options):
-    Path("job.case").write_text(case)
-    command = f"compose job.case --panel {width}x{height} --title {title} --designs 1 --out out"
-    report = subprocess.check_output(
-        [os.environ["PROGRAM"], *command.split(), "--symmetry", symmetry, *options], text=True
-    )
+def check_design(case, width, height, title, design):
+    """Returns how many ornaments it has."""
     right, bottom = 1000 * width, 1000 * height
-    printed = read_blocks(ElementTree.parse("out/proof-1.svg").getroot())
-    diagram = Diagram(ElementTree.parse("out/setting-1.svg").getroot(), right)
+    printed = read_blocks(ElementTree.parse(f"out/{design['proof']}").getroot())
+    diagram = Diagram(ElementTree.parse(f"out/{design['setting']}").getroot(), right)
     in_chase = sorted(ornament.metal for ornament in diagram.in_chase)
 
-    check_symmetry(printed, symmetry, right, bottom)
+    check_symmetry(printed, design["symmetry"], right, bottom)
     assert in_chase == moved(printed, lambda x, y: (right - x, y))
+    assert diagram.rects("title") == [title]
     check_fill(diagram, width, height)
     check_keys(case, diagram, printed, right)
     check_stock(case, diagram)
-    return len(in_chase), report
+    return len(printed)
+
+
+def check(case, panel, title, options, title_top=None):
+    """Checks every design of a run, and returns each one's count of ornaments and its report."""
+    (width, height), (across, down) = panel, title
+    command = f"compose job.case --panel {width}x{height} --title {across}x{down} --out out {options}"
+    left, top = (width - across) // 2, (height - down) // 2
+    if title_top is not None:
+        command, top = f"{command} --title-top {title_top}", title_top
+    title_area = Rect(*map(fine, (left, top, left + across, top + down)))
+
+    print(command)
+    Path("job.case").write_text(case)
+    report = subprocess.check_output([os.environ["PROGRAM"], *command.split()], text=True)
+    designs = list(DESIGN.finditer(report))
+    assert designs and "".join(design[0] for design in designs) == report
+    return [(check_design(case, width, height, title_area, each), each[0]) for each in designs]
 
 
 for kind in ["left-right", "top-bottom", "four-way", "half-turn", "pinwheel", "eight-way"]:
-    ornaments, summary = check(VINE, 216, 216, "72x72", kind, "--effort", "5")
+    options = f"--symmetry {kind} --designs 1 --effort 5"
+    [(ornaments, summary)] = check(VINE, (216, 216), (72, 72), options)
+    assert kind in summary
     assert ornaments >= 40 and re.search(r" (\d+) of \1 tips joined", summary), summary
+
+check(VINE, (192, 264), (96, 72), "--designs 2 --effort 1", title_top=48)
 
 # A poster of odd measures, from 1,500 ornaments and the usual spacers.
 foundry = re.sub(r"quantity \d+", "quantity 100", re.sub(r"(?m)^spacer.*", "", VINE))
-ornaments, summary = check(foundry, 865, 1151, "289x287", "four-way", "--effort", "1")
-assert ornaments >= 600, summary
+options = "--symmetry four-way --designs 1 --effort 1"
+[(ornaments, summary)] = check(foundry, (865, 1151), (289, 287), options)
+assert ornaments >= 600 and "four-way" in summary, summary
+
+# The title is centered, raised, at the very top, or as wide as the panel and at its foot.
+PANELS = [
+    ((60, 60), (12, 12), None),
+    ((72, 48), (24, 12), None),
+    ((60, 72), (24, 18), 9),
+    ((66, 48), (18, 15), 0),
+    ((48, 60), (48, 12), 48),
+]
+for seed in range(40):
+    panel, title, title_top = PANELS[seed % len(PANELS)]
+    options = f"--designs 6 --effort 1 --seed {seed}"
+    check(made_up.case(Random(seed)), panel, title, options, title_top)

@@ -1,0 +1,54 @@
+"""Makes up untidy cases, with false pairs and with stems that only nearly meet."""
+
+LEAF = "M 2 1 L 5 1 L 5 5 L 2 4 Z"
+HOLE = "M 3 2 L 4 2 L 4 3 Z"
+
+# In each of these, the two have the same control points but print differently.
+NEAR_MISSES = [
+    (["stem 0.5 M 2 2 L 4 3"], ["stem 0.501 M 2 2 L 4 3"]),
+    (["stem 0.5 M 2 2 L 4 2 L 4 3"], ["stem 0.5 M 2 2 Q 4 2 4 3"]),
+    (["stem 0.5 M 2 2 L 4 2 L 4 3"], ["stem 0.5 M 4 2 L 2 2 L 4 3"]),
+    (["stem 0.5 M 2 2 C 4 2 4 3 3 4"], ["stem 0.5 M 2 2 C 4 3 4 2 3 4"]),
+    ([f"leaf {LEAF}"], ["leaf M 2 1 L 5 5 L 5 1 L 2 4 Z"]),
+    ([f"leaf {LEAF}"], [f"stem 0.5 {LEAF}"]),
+    ([f"leaf {LEAF} {HOLE}"], [f"leaf {LEAF}", f"leaf {HOLE}"]),
+    (["dot 2 1 0.5"], ["dot 2 1 0.6"]),
+]
+
+
+def stroke_at_edge(rng, width, height):
+    x, y = rng.randrange(3, width, 6), rng.randrange(3, height, 6)
+    side, end = rng.choice([0, width]), rng.choice([0, height])
+    middle = f"{width / 2} {height / 2}"
+    half_cut = rng.choice([0.5, 2])
+    if rng.random() < 0.1:
+        return f"leaf M {side} {y - half_cut} V {y + half_cut} L {middle} Z"
+    if rng.random() < 0.1:
+        return f"leaf M {x - half_cut} {end} H {x + half_cut} L {middle} Z"
+
+    step = rng.choice([0, 0, 0, 0.3, -0.9, 1.4])
+    short = rng.choice([0, 0, 0, 0.7, 1, 1.5, 1.6])
+    side, end = abs(side - short), abs(end - short)
+    x, y = rng.choice([(side, y + step), (x + step, end)] * 2 + [(side, end)])
+    curve = rng.choice(["L", f"Q {rng.randint(2, width - 2)} {rng.randint(2, height - 2)}"])
+    return f"stem {rng.choice([1, 1, 2])} M {x:.1f} {y:.1f} {curve} {middle}"
+
+
+def case(rng):
+    lines = []
+
+    def add(name, size, quantity, strokes):
+        lines.extend([f"ornament {name} {size} quantity {quantity}", *strokes])
+
+    for i, spacer in enumerate(["12x6 quantity 5", "3x3 quantity plenty", "6x6 quantity 9"]):
+        width, height = rng.choice([6, 12, 18]), rng.choice([6, 12])
+        size = f"{width}x{height}"
+        strokes = [stroke_at_edge(rng, width, height) for _ in range(rng.randint(0, 4))]
+        detail, false_detail = rng.choice(NEAR_MISSES)
+        add(f"left{i}", size, rng.randint(4, 9), strokes + detail)
+        add(f"lost{i}", size, 0, strokes + false_detail)
+        add(f"false{i}", size, rng.randint(4, 9), [f"mirror of lost{i}"])
+        lines.append(f"spacer {spacer}")
+        add(f"right{i}", size, rng.choice([0, 5]) if i else 6, [f"mirror of left{i}"])
+        add(f"twin<{i}>", size, rng.randint(0, 3), detail + strokes[::-1])
+    return "\n".join(lines)
