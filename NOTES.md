@@ -21,7 +21,8 @@
 - A symmetrical block is its own pair, and may straddle an axis. Sorts that print alike share a stock.
 - A stem's center line has to stay on its block. Ink that spreads past the edge is cut off.
 - A stem has a tip where it ends with its ink within half a point of an edge, unless it meets that
-  edge at under about 10 degrees. A leaf has one where a straight side lies on an edge. Dots have none.
+  edge at under about 10 degrees. A leaf has one where a straight side lies on an edge, apart from
+  any stretch that a hole takes out of it. Dots have none.
 - Tips join only if their blocks touch, at a side or a corner, and their ink overlaps.
 - Every design has at least one ornament. Loose tips lower its score, but don't rule it out.
 - The best design of each symmetry is offered before a second of any. One that's only another turned

@@ -51,19 +51,44 @@ fn on_edge(tip: Tip, box: Extent) -> Tip? {
   Tip { ..tip, at: Point { x: x else tip.at.x, y: y else tip.at.y } }
 }
 
+table Edge | outward: Vector {
+  left     | vec2(-1.0, 0.0)
+  right    | vec2(1.0, 0.0)
+  top      | vec2(0.0, -1.0)
+  bottom   | vec2(0.0, 1.0)
+}
+
+fn Edge.has(self, point: Point, box: Extent) -> Bool {
+  match self {
+    :left => point.x == 0
+    :right => point.x == box.width
+    :top => point.y == 0
+    :bottom => point.y == box.height
+  }
+}
+
 // Where a solid shape is cut off square by the edge, the cut is a tip that's as wide as itself.
-fn cut_tip(curve: Curve, box: Extent) -> Tip? {
-  [a, b] = curve.points else return none
-  heading = if a.x == b.x and (a.x == 0 or a.x == box.width) {
-    vec2(if a.x == 0 { -1.0 } else { 1.0 }, 0.0)
-  } else if a.y == b.y and (a.y == 0 or a.y == box.height) {
-    vec2(0.0, if a.y == 0 { -1.0 } else { 1.0 })
-  } else {
-    return none
+fn cut_tip(a: Point, b: Point, edge: Edge) -> Tip {
+  middle = Point { x: (a.x + b.x) / 2, y: (a.y + b.y) / 2 }
+  Tip {
+    at: middle,
+    heading: edge.outward,
+    weight: (b.x - a.x).abs() + (b.y - a.y).abs(),
+    bend: 0.0,
+  }
+}
+
+// Along an edge, the ink starts or stops at each end of a side, so a hole's side leaves a notch.
+fn cut_tips(leaf: [Curve], edge: Edge, box: Extent) -> List<Tip> {
+  sides = leaf.filter(curve => curve.points.all(point => edge.has(point, box)))
+  ends = (sides.map(side => side.start()) + sides.map(side => side.end())).sorted()
+  var found = List<Tip>()
+  for i in 0..sides.size {
+    (from, to) = (ends[2 * i], ends[2 * i + 1])
+    if from != to { found.push(cut_tip(from, to, edge)) }
   }
 
-  middle = Point { x: (a.x + b.x) / 2, y: (a.y + b.y) / 2 }
-  Tip { at: middle, heading, weight: (b.x - a.x).abs() + (b.y - a.y).abs(), bend: 0.0 }
+  found
 }
 
 // Returns the tips on a block's edges, from top to bottom and then from left to right.
@@ -85,7 +110,10 @@ pub fn find(face: Face) -> List<Tip> {
     if on_edge(Tip { ..end, bend }, box) is some(tip) and not found.has(tip) { found.push(tip) }
   }
 
-  for leaf in face.leaves { found.append(leaf.filter_map(curve => cut_tip(curve, box))) }
+  for leaf in face.leaves {
+    for edge in Edge.all { found.append(cut_tips(leaf, edge, box)) }
+  }
+
   found.sorted_by(tip => (tip.at.y, tip.at.x))
 }
 

@@ -33,6 +33,13 @@ test "a leaf that's cut off by an edge has a tip as wide as the cut" {
   ]
 }
 
+test "a leaf has a tip only where it has ink on the edge" {
+  notched = "leaf M 0 1 H 9 V 11 H 0 Z M 0 3 H 6 V 9 H 0 Z"
+  expect find(face_of(notched)).map(tip => (tip.at.y, tip.weight)) == [(2000, 2000), (10_000, 2000)]
+  expect places("leaf M 0 2 V 10 Z").is_empty()
+  expect places("leaf M 2 24 Q 3 24 6 24 L 4 9 Z") == ["4,24"]
+}
+
 test "tips move with their face" (motion: Motion) {
   face = face_of("stem 1 M 0 7 C 9 7 15 9 15 24\nleaf M 4 0 H 8 L 6 5 Z")
   expect find(face.moved(motion)).map(tip => tip.at).sorted()
