@@ -6,6 +6,8 @@
 - Must the spacers be symmetrical too? They don't print, so they needn't be.
 - How alike must a left and a right be? Their strokes have to mirror each other to a thousandth of a
   point, curve for curve, in any order or direction. `inspect` shows which blocks were paired.
+- Do two stems "really meet" if each stops half a point short of its edge? That much is allowed for a
+  block's shoulder, so they count as joined, though the proof shows a point of paper between them.
 
 ## Rules that must always hold
 1. No design asks for more of a block than I own.
@@ -23,7 +25,8 @@
 - A stem has a tip where it ends with its ink within half a point of an edge, unless it meets that
   edge at under about 10 degrees. A leaf has one where a straight side lies on an edge, apart from
   any stretch that a hole takes out of it. Dots have none.
-- Tips join only if their blocks touch, at a side or a corner, and their ink overlaps.
+- Tips join only if their blocks touch, at a side or a corner, and their ink overlaps once it's
+  carried to the edge. No more than one point of paper may show between the strokes themselves.
 - Every design has at least one ornament. Loose tips lower its score, but don't rule it out.
 - The best design of each symmetry is offered before a second of any. One that's only another turned
   or mirrored is left out, so there may be fewer than were asked for.

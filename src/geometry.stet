@@ -51,6 +51,15 @@ pub fn Extent.at(self, left: Int, top: Int) -> Rect {
 
 pub data Rect { left: Int, top: Int, right: Int, bottom: Int }
 
+// The rectangle that has these opposite corners.
+pub fn Rect.between(a: Point, b: Point) -> Rect {
+  Rect { left: min(a.x, b.x), top: min(a.y, b.y), right: max(a.x, b.x), bottom: max(a.y, b.y) }
+}
+
+pub fn Rect.shifted(self, across: Int, down: Int) -> Rect {
+  Rect { left: @left + across, top: @top + down, right: @right + across, bottom: @bottom + down }
+}
+
 pub fn Rect.extent(self) -> Extent { Extent { width: @right - @left, height: @bottom - @top } }
 
 pub fn Rect.is_empty(self) -> Bool { @right <= @left or @bottom <= @top }
@@ -119,7 +128,7 @@ pub fn Point.moved(self, motion: Motion, box: Extent) -> Point {
 pub fn Rect.moved(self, motion: Motion, box: Extent) -> Rect {
   a = Point { x: @left, y: @top }.moved(motion, box)
   b = Point { x: @right, y: @bottom }.moved(motion, box)
-  Rect { left: min(a.x, b.x), top: min(a.y, b.y), right: max(a.x, b.x), bottom: max(a.y, b.y) }
+  Rect.between(a, b)
 }
 
 // Positive if the path through a, b and c curls clockwise, and negative if it curls the other way.

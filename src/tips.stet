@@ -4,9 +4,14 @@ import ./curves { Curve, Vector, fine_per_point }
 import ./face { Face }
 import ./geometry { Extent, Point, Rect }
 
-// The end of a stroke. Its place and weight are in thousandths of a point.
+// What a round pen of this width prints as it fills in `core`. A stem's end is one dab of the pen,
+// and a leaf's cut is a line with no width.
+pub data Ink { core: Rect, pen: Int }
+
+// The end of a stroke. Its place, weight and ink are in thousandths of a point.
 pub data Tip {
-  at: Point,
+  at: Point,        // on the edge
+  ink: Ink,         // where the stroke really ends, which may be short of the edge
   heading: Vector,  // the way that the stroke is going as it ends, with a length of 1
   weight: Int,
   bend: F64,  // 1 over the radius of its curl in points, and positive if it curls clockwise
@@ -32,7 +37,8 @@ fn tip_at_start(curve: Curve, weight: Int) -> Tip {
     bend = (degree - 1.0) / degree * turning / last_leg.length().powi(3) * F64(fine_per_point)
   }
 
-  Tip { at: points[0], heading: last_leg.normalize_or_zero(), weight, bend }
+  ink = Ink { core: Rect.between(points[0], points[0]), pen: weight }
+  Tip { at: points[0], ink, heading: last_leg.normalize_or_zero(), weight, bend }
 }
 
 // Along one axis, the edge that a tip is within reach of and heading for.
@@ -72,6 +78,7 @@ fn cut_tip(a: Point, b: Point, edge: Edge) -> Tip {
   middle = Point { x: (a.x + b.x) / 2, y: (a.y + b.y) / 2 }
   Tip {
     at: middle,
+    ink: Ink { core: Rect.between(a, b), pen: 0 },
     heading: edge.outward,
     weight: (b.x - a.x).abs() + (b.y - a.y).abs(),
     bend: 0.0,
@@ -119,7 +126,9 @@ pub fn find(face: Face) -> List<Tip> {
 
 // The tip's place in a panel, if its block's top left corner is there, in points.
 pub fn Tip.shifted(self, left: Int, top: Int) -> Tip {
-  Tip { ..self, at: Point { x: @at.x + left * fine_per_point, y: @at.y + top * fine_per_point } }
+  (across, down) = (left * fine_per_point, top * fine_per_point)
+  at = Point { x: @at.x + across, y: @at.y + down }
+  Tip { ..self, at, ink: Ink { ..@ink, core: @ink.core.shifted(across, down) } }
 }
 
 // Whether the tip is on a block or its outline. The block's place is in points.
@@ -128,11 +137,20 @@ pub fn Tip.touches(self, rect: Rect) -> Bool {
     and rect.top * fine_per_point <= @at.y <= rect.bottom * fine_per_point
 }
 
+// Whether the paper that shows between the two is no wider than two shoulders.
+fn Ink.reaches(self, other: Ink) -> Bool {
+  across = max(0, max(@core.left - other.core.right, other.core.left - @core.right))
+  down = max(0, max(@core.top - other.core.bottom, other.core.top - @core.bottom))
+  span = @pen + other.pen + 4 * shoulder
+  4 * (across * across + down * down) <= span * span
+}
+
 pub type Quality = Int where 0 <= it <= 100
 
 // How well a stroke continues from one tip into another. It's 0 if their ink doesn't meet, and 100
 // if they agree in place, direction, weight and curl.
 pub fn join_quality(a: Tip, b: Tip) -> Quality {
+  if not a.ink.reaches(b.ink) { return 0 }
   alignment = 1.0 - offset(a.at, b.at).length() * 2.0 / F64(a.weight + b.weight)
   if alignment <= 0.0 { return 0 }
 

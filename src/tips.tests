@@ -29,7 +29,13 @@ test "a fork, or a stem that's drawn in parts, has one tip at an edge" {
 
 test "a leaf that's cut off by an edge has a tip as wide as the cut" {
   expect find(face_of("leaf M 24 10 V 14 L 5 12 Z")) == [
-    Tip { at: Point { x: 24_000, y: 12_000 }, heading: vec2(1.0, 0.0), weight: 4000, bend: 0.0 },
+    Tip {
+      at: Point { x: 24_000, y: 12_000 },
+      ink: Ink { core: Rect { left: 24_000, top: 10_000, right: 24_000, bottom: 14_000 }, pen: 0 },
+      heading: vec2(1.0, 0.0),
+      weight: 4000,
+      bend: 0.0,
+    },
   ]
 }
 
@@ -67,4 +73,18 @@ test "a curl that carries on beats one that reverses" {
   arch = "stem 1 M 16 20 Q 16 12 24 12"
   expect quality(arch, "stem 1 M 0 12 Q 8 12 8 20") == 100
   expect quality(arch, "stem 1 M 0 12 Q 8 12 8 4") == 86
+}
+
+test "stems that stop short join across one point of paper, and no more" {
+  expect quality("stem 4 M 12 12 H 21.5", "stem 4 M 2.5 12 H 12") == 100
+  expect quality("stem 4 M 12 12 H 21.5", "stem 4 M 2.5 12.001 H 12") == 0
+  expect quality("stem 4 M 12 12 H 24", "stem 4 M 0 15 H 12") == 25
+  expect quality("leaf M 24 2 V 10 L 5 6 Z", "stem 8 M 4.5 {each(12.2, 13.0)} H 12") == 0
+  expect quality("leaf M 24 2 V 10 L 5 6 Z", "stem 8 M 4.5 12 H 12") == 25
+}
+
+test "a thick stem can reach both edges at a corner, and still miss the one beyond it" {
+  (inset, expected) = each((0.0, 100), (3.1, 100), (3.2, 0), (4.5, 0))
+  ends = find(face_of("stem 8 M {inset} {inset} L {24.0 - inset} {24.0 - inset}"))
+  expect join_quality(ends[1], ends[0].shifted(24, 24)) == expected
 }
