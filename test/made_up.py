@@ -1,4 +1,8 @@
-"""Makes up untidy cases, with false pairs and with stems that only nearly meet."""
+#!/usr/bin/env python3
+"""Checks the rules on untidy cases, with false pairs and with stems that only nearly meet."""
+from random import Random
+
+from rules import check
 
 LEAF = "M 2 1 L 5 1 L 5 5 L 2 4 Z"
 HOLE = "M 3 2 L 4 2 L 4 3 Z"
@@ -23,8 +27,9 @@ def stroke_at_edge(rng, width, height):
     half_cut = rng.choice([0.5, 2])
     if rng.random() < 0.1:
         return f"leaf M {side} {y - half_cut} V {y + half_cut} L {middle} Z"
-    if rng.random() < 0.1:
-        return f"leaf M {x - half_cut} {end} H {x + half_cut} L {middle} Z"
+    if rng.random() < 0.2:
+        notch = rng.choice(["", f"M {x - 0.25} {end} H {x + 0.25} L {middle} Z"])
+        return f"leaf M {x - half_cut} {end} H {x + half_cut} L {middle} Z {notch}"
 
     step = rng.choice([0, 0, 0, 0.3, -0.9, 1.4])
     short = rng.choice([0, 0, 0, 0.7, 1, 1.5, 1.6])
@@ -52,3 +57,17 @@ def case(rng):
         add(f"right{i}", size, rng.choice([0, 5]) if i else 6, [f"mirror of left{i}"])
         add(f"twin<{i}>", size, rng.randint(0, 3), detail + strokes[::-1])
     return "\n".join(lines)
+
+
+# The title is centered, raised, at the very top, or as wide as the panel and at its foot.
+PANELS = [
+    ((60, 60), (12, 12), None),
+    ((72, 48), (24, 12), None),
+    ((60, 72), (24, 18), 9),
+    ((66, 48), (18, 15), 0),
+    ((48, 60), (48, 12), 48),
+]
+for seed in range(40):
+    panel, title, title_top = PANELS[seed % len(PANELS)]
+    options = f"--designs 6 --effort 1 --seed {seed}"
+    check(case(Random(seed)), panel, title, options, title_top)

@@ -1,0 +1,114 @@
+"""Counts a proof's tips, joins and vines by NOTES.md and README.md, looking at every pair."""
+from itertools import combinations
+from statistics import mean
+from typing import NamedTuple
+
+SHOULDER = 500
+
+
+class Tip(NamedTuple):
+    """Places and headings are complex numbers."""
+
+    at: complex
+    heading: complex
+    weight: int
+    bend: float
+    line: tuple  # the ink is all that's within `radius` of this
+    radius: float
+
+
+def stem_end(points, weight):
+    points = [complex(*point) for i, point in enumerate(points) if i == 0 or point != points[i - 1]]
+    degree = len(points) - 1
+    velocity = degree * (points[0] - points[1])
+    acceleration = degree * (degree - 1) * (points[0] - 2 * points[1] + points[2]) if degree > 1 else 0
+    bend = 1000 * (velocity.conjugate() * acceleration).imag / abs(velocity) ** 3
+    return Tip(points[0], velocity / abs(velocity), weight, bend, (points[0],) * 2, weight / 2)
+
+
+def edge_reached(place, heading, low, high, radius):
+    edge = high if heading > 0 else low
+    return edge if abs(heading) > 0.17 and abs(edge - place) - radius <= SHOULDER else None
+
+
+def stem_tips(block):
+    left, top, right, bottom = block.rect
+    stems = [(curves[0], weight) for kind, weight, curves in block.strokes if kind == "stem"]
+    ends = [stem_end(points[::way], weight) for points, weight in stems for way in (1, -1)]
+    found = set()
+    for end in ends:
+        here = [other for other in ends if other.at == end.at]
+        x = edge_reached(end.at.real, end.heading.real, left, right, end.radius)
+        y = edge_reached(end.at.imag, end.heading.imag, top, bottom, end.radius)
+        runs_on = any((other.heading / end.heading).real < -0.9 for other in here)
+        if (x, y) != (None, None) and not runs_on:
+            merged = [each for each in here if (each.heading, each.weight) == (end.heading, end.weight)]
+            at = complex(end.at.real if x is None else x, end.at.imag if y is None else y)
+            found.add(end._replace(at=at, bend=mean(each.bend for each in merged)))
+    return found
+
+
+def leaf_tips(block):
+    for curves in (curves for kind, _, curves in block.strokes if kind == "leaf"):
+        for edge, axis, heading in zip(block.rect, (0, 1, 0, 1), (-1, -1j, 1, 1j)):
+            sides = [(c[0], c[-1]) for c in curves if all(point[axis] == edge for point in c)]
+            stops = sorted({end for side in sides for end in side})
+            for a, b in zip(stops, stops[1:]):
+                if sum(low <= a and b <= high for low, high in sides) % 2:
+                    a, b = complex(*a), complex(*b)
+                    yield Tip((a + b) / 2, heading, abs(b - a), 0, (a, b), 0)
+
+
+def distance_to_line(point, a, b):
+    along = 0 if a == b else min(max(((point - a) / (b - a)).real, 0), 1)
+    return abs(a + along * (b - a) - point)
+
+
+def paper_between(a, b):
+    ends = [(end, b.line) for end in a.line] + [(end, a.line) for end in b.line]
+    return round(min(distance_to_line(end, *line) for end, line in ends) - a.radius - b.radius, 6)
+
+
+def quality(a, b):
+    place = max(0, 1 - abs(a.at - b.at) / ((a.weight + b.weight) / 2))
+    direction = ((1 - (a.heading / b.heading).real) / 2) ** 2
+    weight = min(a.weight, b.weight) / max(a.weight, b.weight)
+    curl = 1 - abs(a.bend + b.bend) / (abs(a.bend) + abs(b.bend) + 0.1) / 4
+    return int(100 * place * direction * weight * curl + 0.5)
+
+
+def is_on(tip, rect):
+    return rect.left <= tip.at.real <= rect.right and rect.top <= tip.at.imag <= rect.bottom
+
+
+def touch(a, b):
+    return a.left <= b.right and b.left <= a.right and a.top <= b.bottom and b.top <= a.bottom
+
+
+def summary(blocks):
+    """What the report should say of these blocks' stems."""
+    tips = {block.rect: [*stem_tips(block), *leaf_tips(block)] for block in blocks}
+    best = {(rect, i): 0 for rect in tips for i in range(len(tips[rect]))}
+    if not best:
+        return "with no stems to continue"
+
+    vines = [{rect} for rect in tips if tips[rect]]
+    for here, there in (pair for pair in combinations(tips, 2) if touch(*pair)):
+        for i, a in enumerate(tips[here]):
+            for j, b in enumerate(tips[there]):
+                meet = is_on(a, there) and is_on(b, here) and paper_between(a, b) <= 2 * SHOULDER
+                if meet and (earned := quality(a, b)):
+                    best[here, i] = max(best[here, i], earned)
+                    best[there, j] = max(best[there, j], earned)
+                    linked = [vine for vine in vines if here in vine or there in vine]
+                    vines = [vine for vine in vines if vine not in linked] + [set().union(*linked)]
+
+    joined = sum(earned > 0 for earned in best.values())
+    return (
+        f"{with_noun(len(vines), 'vine')}, {joined} of {len(best)} tips joined, "
+        f"continuity {sum(best.values()) // len(best)}%"
+    )
+
+
+def with_noun(count, noun):
+    return f"{count:,} {noun}" + ("" if count == 1 else "s")

@@ -1,0 +1,109 @@
+"""Runs the built program, and checks the rules on nothing but the case and what the run gives her."""
+import os
+import re
+import subprocess
+from collections import Counter
+from itertools import product
+from pathlib import Path
+from xml.etree import ElementTree
+
+import joins
+from blocks import Rect, fine, read_blocks, read_case
+from diagram import Diagram
+
+USUAL_SIDES = [1, 2, 3, 6, 12, 18, 24, 36, 48]
+USUAL_SPACERS = {f"spacer {long}x{short}": "plenty" for long, short in product(USUAL_SIDES, repeat=2)}
+DESIGN = re.compile(
+    r"Design \d+: (?P<symmetry>\S+), score \S+ \((?P<proof>\S+), (?P<setting>\S+)\)\n"
+    r"  (?P<summary>.*)\n"
+)
+
+
+def moved(blocks, move):
+    return sorted(block.moved(move) for block in blocks)
+
+
+def check_symmetry(printed, symmetry, right, bottom):
+    mirror = lambda x, y: (right - x, y)
+    flip = lambda x, y: (x, bottom - y)
+    quarter_turn = lambda x, y: (bottom - y, x)
+    moves = {
+        "left-right": [mirror],
+        "top-bottom": [flip],
+        "four-way": [mirror, flip],
+        "half-turn": [lambda x, y: (right - x, bottom - y)],
+        "pinwheel": [quarter_turn],
+        "eight-way": [mirror, quarter_turn],
+    }
+    assert printed and all(moved(printed, move) == sorted(printed) for move in moves[symmetry])
+
+
+def check_fill(diagram, width, height):
+    layers = Counter()
+    for _, (left, top, right, bottom) in diagram.bodies:
+        layers.update(product(range(left, right, 1000), range(top, bottom, 1000)))
+    assert layers == {(1000 * x, 1000 * y): 1 for x in range(width) for y in range(height)}
+    assert diagram.rects("ornament") == sorted(each.metal.rect for each in diagram.in_chase)
+    for rect in diagram.rects("spacer"):
+        sides = [rect.right - rect.left, rect.bottom - rect.top]
+        assert sorted(map(fine, diagram.label(rect).split("x"))) == sorted(sides)
+
+
+def check_keys(case, diagram, printed, right):
+    """If she picks each block by its key number and turns it by its foot, it prints the proof."""
+    owned, names = read_case(case), diagram.names_by_key()
+    assert all(list(owned).index(name) + 1 == key for key, name in names.items())
+    for metal, key, quarters in diagram.in_pick_list:
+        assert quarters == 0 and metal.moved(lambda x, y: (-x, y)).at(0, 0) == owned[names[key]]
+    assert sorted(printed) == sorted(
+        owned[names[key]].turned(quarters).at(right - metal.rect.right, metal.rect.top)
+        for metal, key, quarters in diagram.in_chase
+    )
+
+
+def check_stock(case, diagram):
+    """The pick list counts what's in the chase, and she owns that many."""
+    owned = dict(re.findall(r"^ornament (\S+) \S+ quantity (\d+)", case, re.M))
+    owned.update(re.findall(r"^(spacer \S+) quantity (\w+)", case, re.M) or USUAL_SPACERS)
+    used = diagram.sorts_in_chase()
+    assert sorted(line[1:] for line in diagram.lines) == sorted(
+        (name, str(count), owned[name]) for name, count in used.items()
+    )
+    assert all(owned[name] == "plenty" or count <= int(owned[name]) for name, count in used.items())
+
+
+def check_design(case, width, height, title, design):
+    """Returns how many ornaments it has."""
+    right, bottom = 1000 * width, 1000 * height
+    printed = read_blocks(ElementTree.parse(f"out/{design['proof']}").getroot())
+    diagram = Diagram(ElementTree.parse(f"out/{design['setting']}").getroot(), right)
+    in_chase = sorted(ornament.metal for ornament in diagram.in_chase)
+
+    check_symmetry(printed, design["symmetry"], right, bottom)
+    assert in_chase == moved(printed, lambda x, y: (right - x, y))
+    assert diagram.rects("title") == [title]
+    check_fill(diagram, width, height)
+    check_keys(case, diagram, printed, right)
+    check_stock(case, diagram)
+    ornaments = joins.with_noun(len(printed), "ornament")
+    spacers = joins.with_noun(len(diagram.rects("spacer")), "spacer")
+    recount = f"{ornaments} and {spacers}, {joins.summary(printed)}"
+    assert design["summary"] == recount, f"{design[0]}but its proof has {recount}"
+    return len(printed)
+
+
+def check(case, panel, title, options, title_top=None):
+    """Checks every design of a run, and returns each one's count of ornaments and its report."""
+    (width, height), (across, down) = panel, title
+    command = f"compose job.case --panel {width}x{height} --title {across}x{down} --out out {options}"
+    left, top = (width - across) // 2, (height - down) // 2
+    if title_top is not None:
+        command, top = f"{command} --title-top {title_top}", title_top
+    title_area = Rect(*map(fine, (left, top, left + across, top + down)))
+
+    print(command)
+    Path("job.case").write_text(case)
+    report = subprocess.check_output([os.environ["PROGRAM"], *command.split()], text=True)
+    designs = list(DESIGN.finditer(report))
+    assert designs and "".join(design[0] for design in designs) == report
+    return [(check_design(case, width, height, title_area, each), each[0]) for each in designs]
