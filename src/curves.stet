@@ -16,13 +16,28 @@ pub fn Curve.start(self) -> Point { @points[0] }
 pub fn Curve.end(self) -> Point { @points[@points.size - 1] }
 pub fn Curve.reversed(self) -> Curve { Curve { points: @points.reversed() } }
 
+// Whether the control points go to the other curve's, one by one, from either of its ends.
+pub spec fn Curve.maps_to(self, other: Curve, goes_to: fn(Point, Point) -> Bool) -> Bool {
+  size = @points.size
+  if other.points.size != size { return false }
+  is_forward = every i in 0..size { goes_to(@points[i], other.points[i]) }
+  is_forward or every i in 0..size { goes_to(@points[i], other.points[size - 1 - i]) }
+}
+
 // The same for a curve and its reverse.
 pub fn Curve.undirected(self) -> Curve {
+  claim @maps_to(result, (from, to) => from == to)
+
   backward = @reversed()
   if backward < self { backward } else { self }
 }
 
 pub fn Curve.moved(self, motion: Motion, box: Extent) -> Curve {
+  claim @maps_to(
+    result,
+    (from, to) => to.spot() == from.spot().after(motion, box.width, box.height),
+  )
+
   Curve { points: @points.map(point => point.moved(motion, box)) }
 }
 

@@ -97,6 +97,6 @@ pub fn Forme.has_symmetry(self, symmetry: Symmetry) -> Bool {
   printed = Map.of(@ornaments(), piece => (piece.rect, @face(piece.pose)))
   @panel.allows(symmetry) and symmetry.motions().all(motion => printed.all((rect, face) => {
     printed.get(rect.moved(motion, @panel.extent)) is some(image)
-      and image.likeness() == face.moved(motion).likeness()
+      and face.moved(motion).prints_like(image)
   }))
 }

@@ -114,8 +114,29 @@ pub data Motion { is_mirrored: Bool = false, turn: Turn = :upright }
 
 pub const mirror = Motion { is_mirrored: true }
 
+// A point as claims see it, with no limit on its numbers.
+pub spec data Spot { x: Int, y: Int }
+
+pub spec fn Point.spot(self) -> Spot { Spot { x: @x, y: @y } }
+
+// Where each of the eight motions takes a spot in a box of this size.
+pub spec fn Spot.after(self, motion: Motion, width: Int, height: Int) -> Spot {
+  match (motion.is_mirrored, motion.turn) {
+    (false, :upright) => self
+    (false, :quarter) => Spot { x: height - @y, y: @x }
+    (false, :half) => Spot { x: width - @x, y: height - @y }
+    (false, :three_quarters) => Spot { x: @y, y: width - @x }
+    (true, :upright) => Spot { x: width - @x, y: @y }
+    (true, :quarter) => Spot { x: height - @y, y: width - @x }
+    (true, :half) => Spot { x: @x, y: height - @y }
+    (true, :three_quarters) => Spot { x: @y, y: @x }
+  }
+}
+
 // Where a point of a box lands. The box's top left corner is the origin, before and after.
 pub fn Point.moved(self, motion: Motion, box: Extent) -> Point {
+  claim result.spot() == @spot().after(motion, box.width, box.height)
+
   x = if motion.is_mirrored { box.width - @x } else { @x }
   match motion.turn {
     :upright => Point { x, y: @y }
