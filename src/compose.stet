@@ -21,7 +21,7 @@ pub type Design {
   pub readonly score: Score,
   pub readonly forme: Forme,
 }
-  claim @forme.is_full() and @forme.has_symmetry(@symmetry)
+  claim @forme.is_full() and @forme.is_symmetrical(@symmetry)
 
 data Candidate { symmetry: Symmetry, proposal: Proposal }
 

@@ -54,15 +54,21 @@ pub spec fn Face.maps_to(self, other: Face, goes_to: fn(Point, Point) -> Bool) -
     and all_match(@dots, other.dots, (a, b) => a.radius == b.radius and goes_to(a.center, b.center))
 }
 
-pub spec fn stays(from: Point, to: Point) -> Bool { from == to }
+spec fn stays(from: Point, to: Point) -> Bool { from == to }
 
 // Where a point of this face is once the block has been moved.
 pub spec fn Face.spot_after(self, point: Point, motion: Motion) -> Spot {
   point.spot().after(motion, 1000 * @extent.width, 1000 * @extent.height)
 }
 
+// Whether the motion makes this face into the other.
+pub spec fn Face.becomes(self, other: Face, motion: Motion) -> Bool {
+  other.extent == @extent.turned(motion.turn)
+    and @maps_to(other, (from, to) => to.spot() == @spot_after(from, motion))
+}
+
 pub fn Face.moved(self, motion: Motion) -> Face {
-  claim @maps_to(result, (from, to) => to.spot() == @spot_after(from, motion))
+  claim @becomes(result, motion)
 
   box = @fine_extent()
   Face {
@@ -102,7 +108,7 @@ pub fn Face.likeness(self) -> Likeness {
   Likeness { sorted_face: Face { extent: @extent, stems, leaves, dots: @dots.sorted() } }
 }
 
-pub fn Face.prints_like(self, other: Face) -> Bool {
+fn Face.prints_like(self, other: Face) -> Bool {
   claim if result { @extent == other.extent and @maps_to(other, stays) }
 
   (own, others) = (@likeness(), other.likeness())
@@ -112,4 +118,20 @@ pub fn Face.prints_like(self, other: Face) -> Bool {
   }
 
   own == others
+}
+
+pub fn Face.is_image_of(self, other: Face, motion: Motion) -> Bool {
+  claim if result { other.becomes(self, motion) }
+
+  moved = other.moved(motion)
+  if not moved.prints_like(self) { return false }
+  proof maps_from_source(
+    other,
+    motion,
+    moved,
+    self,
+    stays,
+    (from, to) => to.spot() == other.spot_after(from, motion),
+  )
+  true
 }

@@ -1,3 +1,4 @@
+import random
 import ./geometry { Turn, mirror }
 
 const square = Extent { width: 24, height: 24 }
@@ -41,4 +42,44 @@ test "a turn carries the dots, and swaps the sides" {
     extent: Extent { width: 12, height: 24 },
     dots: [Dot { center: Point { x: 10_000, y: 3000 }, radius: 500 }],
   }
+}
+
+type Few = Int where 0 <= it <= 3  // With so few values, strokes often tie as they're sorted.
+type Corners = List<(Few, Few)> where 2 <= it.size <= 4
+
+fn curve_through(corners: Corners) -> Curve {
+  Curve { points: corners.map(((x, y)) => Point { x: 8000 * x, y: 8000 * y }) }
+}
+
+test "a true image is recognized, in whatever order and direction it was drawn" (
+  stems: List<(Few, Corners)>,
+  leaves: List<List<Corners>>,
+  dots: List<(Few, Few, Few)>,
+  motion: Motion,
+  seed: Int,
+) {
+  face = Face {
+    extent: square,
+    stems: stems.map(((weight, corners)) => Stem { weight, curve: curve_through(corners) }),
+    leaves: leaves.map(leaf => leaf.map(curve_through)),
+    dots: dots.map(((x, y, radius)) => Dot { center: Point { x, y }, radius }),
+  }
+
+  var image = face.moved(motion), rng = random.new(seed)
+  for edit stem in image.stems {
+    if rng.chance(0.5) { stem.curve = stem.curve.reversed() }
+  }
+
+  for edit leaf in image.leaves {
+    for edit curve in leaf {
+      if rng.chance(0.5) { curve = curve.reversed() }
+    }
+
+    rng.shuffle(edit leaf)
+  }
+
+  rng.shuffle(edit image.stems)
+  rng.shuffle(edit image.leaves)
+  rng.shuffle(edit image.dots)
+  expect image.is_image_of(face, motion)
 }

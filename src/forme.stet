@@ -1,8 +1,10 @@
 // A forme is the metal that's set in a panel. Its claims hold whatever the search proposes.
+part proofs/forme
+
 import ./case { Quantity, Sort }
 import ./catalog { Pose }
-import ./face { Face }
-import ./geometry { Motion, Rect, covers }
+import ./face { Face, maps_from_source, maps_to_source }
+import ./geometry { Extent, Motion, Point, Rect, Spot, covers }
 import ./panel { Panel, Symmetry }
 
 // A block in its place, as the panel prints.
@@ -85,18 +87,105 @@ pub fn Forme.is_full(self) -> Bool {
 
 // What a block prints in this pose.
 pub fn Forme.face(self, pose: Pose) -> Face {
+  claim @sorts[pose.sort].face.becomes(result, Motion { is_mirrored: false, turn: pose.turn })
+
   @sorts[pose.sort].face.moved(Motion { turn: pose.turn })
 }
 
 pub fn Forme.ornaments(self) -> List<Piece> {
+  claim every piece in result { @pieces.has(piece) }
+  claim every piece in @pieces { @sorts[piece.pose.sort].is_spacer() or result.has(piece) }
+
   @pieces.filter(piece => not @sorts[piece.pose.sort].is_spacer())
+}
+
+// Where on the panel a piece prints a point of its `block`, which is its face as she described it.
+pub spec fn Piece.prints(self, point: Point, block: Face) -> Spot {
+  turned = block.spot_after(point, Motion { is_mirrored: false, turn: @pose.turn })
+  Spot { x: 1000 * @rect.left + turned.x, y: 1000 * @rect.top + turned.y }
+}
+
+// Whether moving the whole panel lays one piece exactly on another, and its ink on the other's.
+spec fn Forme.moves_onto(self, piece: Piece, image: Piece, motion: Motion) -> Bool {
+  if not is_real(piece, @sorts) or not is_real(image, @sorts) { return false }
+  (block, other) = (@sorts[piece.pose.sort].face, @sorts[image.pose.sort].face)
+  piece.rect.becomes(image.rect, motion, @panel.extent)
+    and ink_moves_onto(piece, block, image, other, motion, @panel.extent)
+}
+
+spec fn ink_moves_onto(
+  piece: Piece,
+  block: Face,
+  image: Piece,
+  other: Face,
+  motion: Motion,
+  panel: Extent,
+) -> Bool {
+  block.maps_to(other, (from, to) => {
+    piece.prints(from, block).after(motion, 1000 * panel.width, 1000 * panel.height)
+      == image.prints(to, other)
+  })
+}
+
+spec fn Forme.looks_same_after(self, motion: Motion) -> Bool {
+  every piece in @pieces {
+    @sorts[piece.pose.sort].is_spacer()
+      or any image in @pieces { @moves_onto(piece, image, motion) }
+  }
+}
+
+// What each symmetry's name means. This doesn't use the motions that the search works from.
+pub spec fn Forme.is_symmetrical(self, symmetry: Symmetry) -> Bool {
+  across = @looks_same_after(Motion { is_mirrored: true, turn: :upright })
+  down = @looks_same_after(Motion { is_mirrored: true, turn: :half })
+  around = @panel.extent.width == @panel.extent.height
+    and @looks_same_after(Motion { is_mirrored: false, turn: :quarter })
+  match symmetry {
+    :left_right => across
+    :top_bottom => down
+    :four_way => across and down
+    :half_turn => @looks_same_after(Motion { is_mirrored: false, turn: :half })
+    :pinwheel => around
+    :eight_way => around and across
+  }
+}
+
+fn Forme.is_image(self, piece: Piece, image: Piece, motion: Motion) -> Bool {
+  proved require is_real(piece, @sorts) and is_real(image, @sorts)
+  claim if result { @moves_onto(piece, image, motion) }
+
+  (printed, printed_image) = (@face(piece.pose), @face(image.pose))
+  if image.rect != piece.rect.moved(motion, @panel.extent) { return false }
+  if not printed_image.is_image_of(printed, motion) { return false }
+  spec block = @sorts[piece.pose.sort].face
+  spec other = @sorts[image.pose.sort].face
+  proof blocks_move_with_panel(
+    piece, block, printed, image, other, printed_image, motion, @panel.extent,
+  )
+  true
+}
+
+fn Forme.is_unchanged_by(self, motion: Motion) -> Bool {
+  claim if result { @looks_same_after(motion) }
+
+  ornaments = @ornaments()
+  places = Map.of(ornaments, piece => (piece.rect, piece))
+  for at, piece in ornaments {
+    invariant every done in ornaments[..at] {
+      any image in @pieces { @moves_onto(done, image, motion) }
+    }
+
+    image = places.get(piece.rect.moved(motion, @panel.extent)) else return false
+    prove @pieces.has(image)
+    if not @is_image(piece, image, motion) { return false }
+  }
+
+  true
 }
 
 // Compares the strokes themselves, so it doesn't rely on the pairs that the search believes in.
 pub fn Forme.has_symmetry(self, symmetry: Symmetry) -> Bool {
-  printed = Map.of(@ornaments(), piece => (piece.rect, @face(piece.pose)))
-  @panel.allows(symmetry) and symmetry.motions().all(motion => printed.all((rect, face) => {
-    printed.get(rect.moved(motion, @panel.extent)) is some(image)
-      and face.moved(motion).prints_like(image)
-  }))
+  claim if result { @is_symmetrical(symmetry) }
+
+  @panel.allows(symmetry) and symmetry.motions().all(motion => @is_unchanged_by(motion))
 }

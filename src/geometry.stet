@@ -146,7 +146,19 @@ pub fn Point.moved(self, motion: Motion, box: Extent) -> Point {
   }
 }
 
+// Whether the motion lays this rectangle on the other.
+pub spec fn Rect.becomes(self, other: Rect, motion: Motion, box: Extent) -> Bool {
+  a = Spot { x: @left, y: @top }.after(motion, box.width, box.height)
+  b = Spot { x: @right, y: @bottom }.after(motion, box.width, box.height)
+  other.left == min(a.x, b.x)
+    and other.right == max(a.x, b.x)
+    and other.top == min(a.y, b.y)
+    and other.bottom == max(a.y, b.y)
+}
+
 pub fn Rect.moved(self, motion: Motion, box: Extent) -> Rect {
+  claim @becomes(result, motion, box)
+
   a = Point { x: @left, y: @top }.moved(motion, box)
   b = Point { x: @right, y: @bottom }.moved(motion, box)
   Rect.between(a, b)

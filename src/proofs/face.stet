@@ -1,9 +1,8 @@
 // Lemmas about faces that map to each other.
 part of face
 
-pub proof fn maps_back(a: Face, b: Face, forth: fn(Point, Point) -> Bool) {
-  require a.maps_to(b, forth)
-  claim b.maps_to(a, (from, to) => forth(to, from))
+proof fn maps_back(a: Face, b: Face, forth: fn(Point, Point) -> Bool) {
+  claim a.maps_to(b, forth) == b.maps_to(a, (from, to) => forth(to, from))
 }
 
 // Whether `both` takes a point wherever `first` and then `second` do.
@@ -47,7 +46,7 @@ proof fn leaves_chain(
   }
 }
 
-pub proof fn maps_chain(
+proof fn maps_chain(
   a: Face,
   b: Face,
   c: Face,
@@ -69,4 +68,57 @@ pub proof fn maps_chain(
   } by {
     leaves_chain(x, y, z, first, second, both)
   }
+}
+
+// What's known of a moved face is known of the face that it came from.
+pub proof fn maps_from_source(
+  source: Face,
+  motion: Motion,
+  moved: Face,
+  other: Face,
+  known: fn(Point, Point) -> Bool,
+  wanted: fn(Point, Point) -> Bool,
+) {
+  require source.becomes(moved, motion), moved.maps_to(other, known)
+  require every x: Point, y: Point, z: Point {
+    if y.spot() == source.spot_after(x, motion) and known(y, z) { wanted(x, z) }
+  }
+
+  claim source.maps_to(other, wanted)
+
+  maps_chain(
+    source,
+    moved,
+    other,
+    (from, to) => to.spot() == source.spot_after(from, motion),
+    known,
+    wanted,
+  )
+}
+
+pub proof fn maps_to_source(
+  other: Face,
+  moved: Face,
+  motion: Motion,
+  source: Face,
+  known: fn(Point, Point) -> Bool,
+  wanted: fn(Point, Point) -> Bool,
+) {
+  require other.maps_to(moved, known), source.becomes(moved, motion)
+  require every x: Point, y: Point, z: Point {
+    if known(x, y) and y.spot() == source.spot_after(z, motion) { wanted(x, z) }
+  }
+
+  claim other.maps_to(source, wanted)
+
+  maps_back(other, moved, known)
+  maps_from_source(
+    source,
+    motion,
+    moved,
+    other,
+    (from, to) => known(to, from),
+    (from, to) => wanted(to, from),
+  )
+  maps_back(other, source, wanted)
 }
