@@ -61,10 +61,18 @@ fn title_svg(area: Rect, lines: [Text]) -> List<Html> {
 
 const margin = 24
 
+// Each ornament is drawn once, in its place and as its pose prints.
+fn ornaments_svg(forme: Forme) -> List<Html> {
+  claim result.size == forme.pieces.count(piece => not forme.sorts[piece.pose.sort].is_spacer())
+  claim every i, piece in forme.ornaments() {
+    identical(result[i], face_svg(forme.face(piece.pose), piece.rect.left, piece.rect.top))
+  }
+
+  forme.ornaments().map(piece => face_svg(forme.face(piece.pose), piece.rect.left, piece.rect.top))
+}
+
 pub fn proof_svg(forme: Forme, caption: Str, title: [Text]) -> Text {
-  faces = forme.ornaments()
-    .map(piece => face_svg(forme.face(piece.pose), piece.rect.left, piece.rect.top))
   Extent { width, height } = forme.panel.extent
   view = Rect { left: -margin, top: -margin, right: width + margin, bottom: height + margin }
-  sheet(caption, view, 1, faces + title_svg(forme.panel.title, title))
+  sheet(caption, view, 1, ornaments_svg(forme) + title_svg(forme.panel.title, title))
 }

@@ -3,7 +3,7 @@ part proofs/forme
 
 import ./case { Quantity, Sort }
 import ./catalog { Pose }
-import ./face { Face, maps_from_source, maps_to_source }
+import ./face { Face, maps_to_source, moves_twice }
 import ./geometry { Extent, Motion, Point, Rect, Spot, covers }
 import ./panel { Panel, Symmetry }
 
@@ -15,7 +15,7 @@ spec fn is_within(count: Int, quantity: Quantity) -> Bool {
 }
 
 // Whether a piece is one of these sorts, at its true size.
-spec fn is_real(piece: Piece, sorts: [Sort]) -> Bool {
+pub spec fn is_real(piece: Piece, sorts: [Sort]) -> Bool {
   if not (0 <= piece.pose.sort < sorts.size) { return false }
   body = sorts[piece.pose.sort].face.extent
   width = piece.rect.right - piece.rect.left

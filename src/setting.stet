@@ -2,19 +2,10 @@
 // image.
 import markup
 import ./catalog { Pose }
+import ./chase { Block, in_chase }
 import ./drawing { face_svg, sheet }
 import ./forme { Forme }
-import ./geometry { Extent, Motion, Point, Rect, Turn, covers, mirror }
-import ./panel { Panel }
-
-// Where metal has to lie in the chase to print at `rect`.
-fn in_chase(rect: Rect, panel: Panel) -> Rect {
-  claim every x: Int, y: Int {
-    covers(result, x, y) == covers(rect, panel.extent.width - 1 - x, y)
-  }
-
-  Rect { ..rect, left: panel.extent.width - rect.right, right: panel.extent.width - rect.left }
-}
+import ./geometry { Extent, Motion, Point, Rect, Turn, mirror }
 
 table Metal | color: Str {
   ornament  | "#ffffff"
@@ -57,14 +48,11 @@ fn foot_svg(upright: Extent, turn: Turn, rect: Rect) -> Html {
   "<path class='foot' d='M {ends.join(" L ")}' stroke='#d0341c' stroke-width='0.8'/>\n"
 }
 
-// Ornaments are numbered from 1, in the order of her case.
-fn key_number(forme: Forme, sort: Int) -> Int {
-  forme.sorts[..sort].count(other => not other.is_spacer()) + 1
-}
-
-fn ornament_svg(forme: Forme, pose: Pose, rect: Rect) -> Html {
-  face = face_svg(forme.face(pose).moved(mirror), rect.left, rect.top)
-  foot = foot_svg(forme.sorts[pose.sort].face.extent, pose.turn, rect)
+fn block_svg(forme: Forme, block: Block) -> Html {
+  (rect, upright) = (block.rect, forme.sorts[block.pose.sort].face.extent)
+  key = block.key else return "{body_svg(rect, :spacer)}{label_svg(rect, upright.text())}"
+  face = face_svg(block.face, rect.left, rect.top)
+  foot = foot_svg(upright, block.pose.turn, rect)
   radius = min(3.0, F64(min(rect.extent().width, rect.extent().height)) / 4.0)
   (x, y) = (F64(rect.left + rect.right) / 2.0, F64(rect.top + rect.bottom) / 2.0)
   """
@@ -72,25 +60,19 @@ fn ornament_svg(forme: Forme, pose: Pose, rect: Rect) -> Html {
     {face}</g>
     {foot}<circle cx='{x}' cy='{y}' r='{radius}' fill='#17457a'/>
     <text x='{x}' y='{y}' dy='0.35em' font-size='{1.5 * radius}' text-anchor='middle'
-      fill='#fff'>{key_number(forme, pose.sort)}</text>
+      fill='#fff'>{key}</text>
 
     """
 }
 
 fn chase_svg(forme: Forme) -> List<Html> {
-  title = in_chase(forme.panel.title, forme.panel)
-  var drawn: List<Html> = [body_svg(title, :title), label_svg(title, "title {title.extent()}")]
-  for piece in forme.pieces {
-    rect = in_chase(piece.rect, forme.panel)
-    sort = forme.sorts[piece.pose.sort]
-    if sort.is_spacer() {
-      drawn.append([body_svg(rect, :spacer), label_svg(rect, "{sort.face.extent}")])
-    } else {
-      drawn.push(ornament_svg(forme, piece.pose, rect))
-    }
-  }
+  // After the title's area and its label, each block is drawn once.
+  claim result.size == 2 + forme.pieces.size
+  claim every i, block in chase.blocks(forme) { identical(result[2 + i], block_svg(forme, block)) }
 
-  drawn
+  title = in_chase(forme.panel.title, forme.panel)
+  title_svg: List<Html> = [body_svg(title, :title), label_svg(title, "title {title.extent()}")]
+  title_svg + chase.blocks(forme).map(block => block_svg(forme, block))
 }
 
 const margin = 16
@@ -108,17 +90,16 @@ fn pick_list_svg(forme: Forme, left: Int) -> (List<Html>, Rect) {
   widest =
     forme.ornaments().map(piece => forme.sorts[piece.pose.sort].face.extent.width).max() else 0
   text_left = left + widest + 6
-  in_use = Set.of(forme.pieces.map(piece => piece.pose.sort)).keys()
-  for index in in_use.sorted_by(sort => (forme.sorts[sort].is_spacer(), sort)) {
-    sort = forme.sorts[index]
+  for pick in chase.picks(forme) {
+    sort = forme.sorts[pick.sort]
     var height = line_height
     if not sort.is_spacer() {
       rect = sort.face.extent.at(left, room.bottom)
-      drawn.push(ornament_svg(forme, Pose { sort: index, turn: :upright }, rect))
+      drawn.push(block_svg(forme, Block(forme, Pose { sort: pick.sort, turn: :upright }, rect)))
       height = max(height, sort.face.extent.height + 3)
     }
 
-    text = "{sort.name}: {forme.used(index)} of {sort.quantity}"
+    text = "{sort.name}: {pick.count} of {sort.quantity}"
     drawn.push(note_svg(text, text_left, room.bottom + height / 2 + 1))
     room.right = max(room.right, text_left + letter_width * text.char_count())
     room.bottom += height

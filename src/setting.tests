@@ -1,4 +1,5 @@
 import ./case
+import ./panel { Panel }
 
 // As it prints: an ornament, the title, and then two spacers standing side by side.
 fn sample_diagram(turn: Turn) -> Text {

@@ -71,7 +71,7 @@ proof fn maps_chain(
 }
 
 // What's known of a moved face is known of the face that it came from.
-pub proof fn maps_from_source(
+proof fn maps_from_source(
   source: Face,
   motion: Motion,
   moved: Face,
@@ -121,4 +121,22 @@ pub proof fn maps_to_source(
     (from, to) => wanted(to, from),
   )
   maps_back(other, source, wanted)
+}
+
+pub proof fn moves_twice(
+  a: Face,
+  first: Motion,
+  b: Face,
+  second: Motion,
+  c: Face,
+  both: fn(Point, Point) -> Bool,
+) {
+  require a.becomes(b, first), b.becomes(c, second)
+  require every x: Point, y: Point, z: Point {
+    if y.spot() == a.spot_after(x, first) and z.spot() == b.spot_after(y, second) { both(x, z) }
+  }
+
+  claim a.maps_to(c, both)
+
+  maps_from_source(a, first, b, c, (from, to) => to.spot() == b.spot_after(from, second), both)
 }

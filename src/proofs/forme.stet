@@ -24,12 +24,12 @@ proof fn blocks_move_with_panel(
 
   claim ink_moves_onto(piece, block, image, other, motion, panel)
 
-  maps_from_source(
+  moves_twice(
     block,
     turn,
     printed,
+    motion,
     printed_image,
-    (from, to) => to.spot() == printed.spot_after(from, motion),
     (from, to) => to.spot() == block.spot_after(from, turn)
       .after(motion, 1000 * printed.extent.width, 1000 * printed.extent.height),
   )
