@@ -54,12 +54,13 @@ fn block_svg(forme: Forme, block: Block) -> Html {
   face = face_svg(block.face, rect.left, rect.top)
   foot = foot_svg(upright, block.pose.turn, rect)
   radius = min(3.0, F64(min(rect.extent().width, rect.extent().height)) / 4.0)
+  size = radius * min(1.5, 3.0 / F64("{key}".size))  // White digits only show on the disk.
   (x, y) = (F64(rect.left + rect.right) / 2.0, F64(rect.top + rect.bottom) / 2.0)
   """
     {body_svg(rect, :ornament)}<g color='#777'>
     {face}</g>
     {foot}<circle cx='{x}' cy='{y}' r='{radius}' fill='#17457a'/>
-    <text x='{x}' y='{y}' dy='0.35em' font-size='{1.5 * radius}' text-anchor='middle'
+    <text x='{x}' y='{y}' dy='0.35em' font-size='{size}' text-anchor='middle'
       fill='#fff'>{key}</text>
 
     """

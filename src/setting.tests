@@ -69,3 +69,16 @@ test "a key counts the ornaments that she lists, used or not, and no spacers" {
   for i, sort in [4, 2, 4] { expect forme.set(Pose { sort, turn: :half }, 6 * i, 0) }
   expect keys_in(diagram_svg(forme, "Design 1")) == ["3", "2", "3", "2", "3"]
 }
+
+test "a key of three digits is made smaller, to stay on its disk" {
+  sorts =
+    case.parse(List.filled_by(100, i => "ornament a{i} 12x12 quantity 1\ndot 1 1 1").join("\n"))
+  var forme = Forme(
+    Frozen.of(sorts),
+    Panel(Extent { width: 36, height: 12 }, Extent { width: 12, height: 12 }),
+  )
+  (key, size) = each((99, "4.5"), (100, "3"))
+  expect forme.set(Pose { sort: key - 1, turn: :upright }, 0, 0)
+  svg = diagram_svg(forme, "Design 1")
+  expect svg.count("font-size='{size}' text-anchor='middle'\n  fill='#fff'>{key}<") == 2
+}
