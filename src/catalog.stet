@@ -15,6 +15,9 @@ pub type Catalog {
   pub readonly family_stock: List<i128> = [],
   by_likeness: Map<Likeness, Int> = Map(),
 }
+  claim every look in @looks {
+    every tip in look.tips { tip.belongs_to(look.face) }
+  }
 
 pub fn Catalog.new(sorts: [Sort]) -> Catalog {
   var catalog = Catalog {}

@@ -5,7 +5,7 @@ import ./geometry { Extent, Motion, Point, Spot }
 import ./curves { Curve, fine_per_point }
 
 // Weights, radii and coordinates are in thousandths of a point, from the block's top left corner.
-pub data Stem { weight: Int, curve: Curve }
+pub data Stem { weight: Int, curve: Curve } where weight >= 0
 pub data Dot { center: Point, radius: Int }
 pub Stem is Ordered
 pub Dot is Ordered

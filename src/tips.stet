@@ -1,12 +1,12 @@
 // Finds where strokes reach the edge of their block, and judges how well one runs on into another.
 import vectors { vec2 }
 import ./curves { Curve, Vector, fine_per_point }
-import ./face { Face }
+import ./face { Face, Stem }
 import ./geometry { Extent, Point, Rect }
 
 // What a round pen of this width prints as it fills in `core`. A stem's end is one dab of the pen,
 // and a leaf's cut is a line with no width.
-pub data Ink { core: Rect, pen: Int }
+pub data Ink { core: Rect, pen: Int } where core.left <= core.right and core.top <= core.bottom
 
 // The end of a stroke. Its place, weight and ink are in thousandths of a point.
 pub data Tip {
@@ -27,6 +27,8 @@ fn offset(from: Point, to: Point) -> Vector { vec2(F64(to.x - from.x), F64(to.y 
 
 // The tip at a curve's start, as seen by someone who travels the curve backward.
 fn tip_at_start(curve: Curve, weight: Int) -> Tip {
+  claim result.at == curve.start() and result.has_round_end(curve.start(), weight)
+
   var points = copy curve.points
   points.dedup()
   last_leg = offset(points[1], points[0])
@@ -50,6 +52,11 @@ fn edge_reached(position: Int, heading: F64, size: Int, reach: Int) -> Int? {
 
 // Moves a tip onto the edge or the corner that it reaches.
 fn on_edge(tip: Tip, box: Extent) -> Tip? {
+  claim if result is some(moved) and tip.weight >= 0 and tip.has_round_end(tip.at, tip.weight) {
+    moved.is_on_edge(box.width, box.height)
+      and moved.is_stem_end(tip.at, tip.weight, box.width, box.height)
+  }
+
   reach = tip.weight / 2 + shoulder
   x = edge_reached(tip.at.x, tip.heading.x, box.width, reach)
   y = edge_reached(tip.at.y, tip.heading.y, box.height, reach)
@@ -87,6 +94,10 @@ fn cut_tip(a: Point, b: Point, edge: Edge) -> Tip {
 
 // Along an edge, the ink starts or stops at each end of a side, so a hole's side leaves a notch.
 fn cut_tips(leaf: [Curve], edge: Edge, box: Extent) -> List<Tip> {
+  claim every tip in result {
+    tip.is_on_edge(box.width, box.height) and tip.is_cut_of(leaf)
+  }
+
   sides = leaf.filter(curve => curve.points.all(point => edge.has(point, box)))
   ends = (sides.map(side => side.start()) + sides.map(side => side.end())).sorted()
   var found = List<Tip>()
@@ -98,16 +109,26 @@ fn cut_tips(leaf: [Curve], edge: Edge, box: Extent) -> List<Tip> {
   found
 }
 
-// Returns the tips on a block's edges, from top to bottom and then from left to right.
-pub fn find(face: Face) -> List<Tip> {
-  box = face.fine_extent()
+fn stem_tips(stems: [Stem], box: Extent) -> List<Tip> {
+  claim every tip in result {
+    tip.is_on_edge(box.width, box.height) and tip.is_end_of(stems, box.width, box.height)
+  }
+
   var ends = List<Tip>(), found = List<Tip>()
-  for stem in face.stems {
+  for stem in stems {
+    invariant every end in ends {
+      any each in stems { end.is_at_end_of(each) }
+    }
+
     ends.push(tip_at_start(stem.curve, stem.weight))
     ends.push(tip_at_start(stem.curve.reversed(), stem.weight))
   }
 
   for end in ends {
+    invariant every tip in found {
+      tip.is_on_edge(box.width, box.height) and tip.is_end_of(stems, box.width, box.height)
+    }
+
     here = ends.filter(other => other.at == end.at)
     if here.any(other => other.heading.dot(end.heading) < -0.9) { continue }  // The stem runs on.
 
@@ -117,6 +138,15 @@ pub fn find(face: Face) -> List<Tip> {
     if on_edge(Tip { ..end, bend }, box) is some(tip) and not found.has(tip) { found.push(tip) }
   }
 
+  found
+}
+
+// Returns the tips on a block's edges, from top to bottom and then from left to right.
+pub fn find(face: Face) -> List<Tip> {
+  claim every tip in result { tip.belongs_to(face) }
+
+  box = face.fine_extent()
+  var found = stem_tips(face.stems, box)
   for leaf in face.leaves {
     for edge in Edge.all { found.append(cut_tips(leaf, edge, box)) }
   }
@@ -137,11 +167,24 @@ pub fn Tip.touches(self, rect: Rect) -> Bool {
     and rect.top * fine_per_point <= @at.y <= rect.bottom * fine_per_point
 }
 
+fn Tip.overlaps(self, other: Tip) -> Bool {
+  (across, down, span) = (@at.x - other.at.x, @at.y - other.at.y, @weight + other.weight)
+  4 * (across * across + down * down) < span * span
+}
+
 // Whether the paper that shows between the two is no wider than two shoulders.
 fn Ink.reaches(self, other: Ink) -> Bool {
+  spec here = nearest(@core, other.core)
+  spec there = nearest(other.core, @core)
+  claim result == @is_near_at(here, other, there)
+  claim result == other.is_near_at(there, self, here)
+
   across = max(0, max(@core.left - other.core.right, other.core.left - @core.right))
   down = max(0, max(@core.top - other.core.bottom, other.core.top - @core.bottom))
   span = @pen + other.pen + 4 * shoulder
+  prove across == (here.x - there.x).abs() and down == (here.y - there.y).abs()
+  prove squared(here.x - there.x) == across * across
+  prove squared(here.y - there.y) == down * down
   4 * (across * across + down * down) <= span * span
 }
 
@@ -150,10 +193,11 @@ pub type Quality = Int where 0 <= it <= 100
 // How well a stroke continues from one tip into another. It's 0 if their ink doesn't meet, and 100
 // if they agree in place, direction, weight and curl.
 pub fn join_quality(a: Tip, b: Tip) -> Quality {
-  if not a.ink.reaches(b.ink) { return 0 }
-  alignment = 1.0 - offset(a.at, b.at).length() * 2.0 / F64(a.weight + b.weight)
-  if alignment <= 0.0 { return 0 }
+  claim if result > 0 { a.meets(b) and b.meets(a) }
 
+  if not a.overlaps(b) or not a.ink.reaches(b.ink) { return 0 }
+
+  alignment = 1.0 - offset(a.at, b.at).length() * 2.0 / F64(a.weight + b.weight)
   straightness = (1.0 - a.heading.dot(b.heading)) / 2.0
   evenness = F64(min(a.weight, b.weight)) / F64(max(a.weight, b.weight))
 
@@ -162,4 +206,95 @@ pub fn join_quality(a: Tip, b: Tip) -> Quality {
   curl_change = (a.bend + b.bend).abs() / (a.bend.abs() + b.bend.abs() + 0.1)
   quality = alignment * straightness * straightness * evenness * (1.0 - 0.25 * curl_change)
   (quality * 100.0).round().to_int(0, 100) else panic("each factor is between 0 and 1")
+}
+
+// The rest of this file says what the claims mean by a tip, and by two that meet.
+
+spec fn is_on(point: Point, rect: Rect) -> Bool {
+  rect.left <= point.x <= rect.right and rect.top <= point.y <= rect.bottom
+}
+
+// Along one axis, whether a stem's tip is where it ends, or on an edge within half a point of its
+// ink.
+spec fn is_in_reach(tip: Int, end: Int, weight: Int, size: Int) -> Bool {
+  tip == end
+    or (tip == 0 and 2 * end - weight <= 1000)
+    or (tip == size and 2 * (size - end) - weight <= 1000)
+}
+
+spec fn Tip.has_round_end(self, end: Point, weight: Int) -> Bool {
+  @weight == weight
+    and @ink.pen == weight
+    and @ink.core == Rect { left: end.x, top: end.y, right: end.x, bottom: end.y }
+}
+
+spec fn Tip.is_at_end_of(self, stem: Stem) -> Bool {
+  (@at == stem.curve.start() or @at == stem.curve.end()) and @has_round_end(@at, stem.weight)
+}
+
+spec fn Tip.is_stem_end(self, end: Point, weight: Int, width: Int, height: Int) -> Bool {
+  @has_round_end(end, weight)
+    and is_in_reach(@at.x, end.x, weight, width)
+    and is_in_reach(@at.y, end.y, weight, height)
+}
+
+spec fn Tip.is_cut(self, from: Point, to: Point) -> Bool {
+  @ink.pen == 0
+    and @ink.core == Rect.between(from, to)
+    and is_on(@at, @ink.core)
+    and (from.x == to.x) != (from.y == to.y)
+    and @weight == @ink.core.right - @ink.core.left + @ink.core.bottom - @ink.core.top
+}
+
+spec fn is_corner_of(point: Point, leaf: [Curve]) -> Bool {
+  any side in leaf { point == side.start() or point == side.end() }
+}
+
+spec fn Tip.is_on_edge(self, width: Int, height: Int) -> Bool {
+  @at.x == 0 or @at.x == width or @at.y == 0 or @at.y == height
+}
+
+spec fn Tip.is_cut_of(self, leaf: [Curve]) -> Bool {
+  any from: Point, to: Point {
+    @is_cut(from, to) and is_corner_of(from, leaf) and is_corner_of(to, leaf)
+  }
+}
+
+spec fn Tip.is_end_of(self, stems: [Stem], width: Int, height: Int) -> Bool {
+  any stem in stems {
+    @is_stem_end(stem.curve.start(), stem.weight, width, height)
+      or @is_stem_end(stem.curve.end(), stem.weight, width, height)
+  }
+}
+
+// Whether the tip is on the block's edge, at a stem's end or between two corners of a leaf.
+pub spec fn Tip.belongs_to(self, face: Face) -> Bool {
+  (width, height) = (1000 * face.extent.width, 1000 * face.extent.height)
+  @is_on_edge(width, height)
+    and (@is_end_of(face.stems, width, height) or any leaf in face.leaves { @is_cut_of(leaf) })
+}
+
+spec fn squared(length: Int) -> Int { length * length }
+
+spec fn distance_squared(a: Point, b: Point) -> Int { squared(a.x - b.x) + squared(a.y - b.y) }
+
+// Whether a dab of one pen at `here`, and of the other at `there`, are at most a point apart.
+spec fn Ink.is_near_at(self, here: Point, other: Ink, there: Point) -> Bool {
+  is_on(here, @core)
+    and is_on(there, other.core)
+    and 4 * distance_squared(here, there) <= squared(@pen + other.pen + 2000)
+}
+
+// Whether two strokes overlap on the edge, with at most a point of paper between their ink.
+pub spec fn Tip.meets(self, other: Tip) -> Bool {
+  4 * distance_squared(@at, other.at) < squared(@weight + other.weight)
+    and any here: Point, there: Point { @ink.is_near_at(here, other.ink, there) }
+}
+
+// The point of `rect` that's nearest to `other`.
+spec fn nearest(rect: Rect, other: Rect) -> Point {
+  Point {
+    x: min(max(rect.left, other.left), rect.right),
+    y: min(max(rect.top, other.top), rect.bottom),
+  }
 }
