@@ -128,7 +128,10 @@ fn Grower.promise(self, orbit: Orbit, opening: Int) -> Int {
   for own_tip in @catalog.looks[seed.look].tips {
     tip = own_tip.shifted(seed.rect.left, seed.rect.top)
     var best = 0
-    @layout.each_join(tip, seed.rect, (_, quality) => best = max(best, quality))
+    @layout.each_facing(tip, seed.rect, other => {
+      best = max(best, join_quality(tip, @layout.tips[other].tip))
+    })
+
     for image in orbit[1..] {
       if not tip.touches(image.rect) { continue }
       for other in @catalog.looks[image.look].tips {

@@ -1,7 +1,7 @@
 // An arrangement of ornaments that the search is trying, and its score.
 import graph { UnionFind }
 import vectors { vec2 }
-import ./catalog { Catalog }
+import ./catalog { Catalog, Look }
 import ./curves { Vector, fine_per_point }
 import ./geometry { Rect }
 import ./panel { Panel }
@@ -41,6 +41,52 @@ pub type Layout {
   links: UnionFind = UnionFind.new(),
   vines: Int = 0,
 }
+  // Each tip of each ornament is listed once, in its place.
+  claim @first_tips.size == @placements.size + 1
+  claim @first_tips.first() == 0 and @first_tips.last() == @tips.size
+  claim every index in 0..@placements.size {
+    lists_tips_of(index, @catalog.looks, @placements, @first_tips, @tips)
+  }
+  claim every placed in @tips { placed.is_real(@catalog.looks, @placements) }
+  // A tip earns nothing unless it runs into another block's.
+  claim every placed in @tips {
+    placed.quality == 0 or any other in @tips { placed.runs_into(other, @placements) }
+  }
+
+spec fn lists_tips_of(
+  index: Int,
+  looks: [Look],
+  placements: [Placement],
+  first_tips: [Int],
+  tips: [PlacedTip],
+) -> Bool {
+  placement = placements.get(index) else return false
+  look = looks.get(placement.look) else return false
+  first = first_tips.get(index) else return false
+  end = first_tips.get(index + 1) else return false
+  0 <= first and end == first + look.tips.size and end <= tips.size and every i in first..end {
+    tips[i].placement == index and tips[i].index_in_look == i - first
+  }
+}
+
+// Whether it's a tip of its ornament's look, moved to where that ornament is.
+spec fn PlacedTip.is_real(self, looks: [Look], placements: [Placement]) -> Bool {
+  placement = placements.get(@placement) else return false
+  look = looks.get(placement.look) else return false
+  own = look.tips.get(@index_in_look) else return false
+  @tip.is_shifted_from(own, 1000 * placement.rect.left, 1000 * placement.rect.top)
+}
+
+// Whether the two are of different blocks, each lies on the other's block, and their ink meets.
+spec fn PlacedTip.runs_into(self, other: PlacedTip, placements: [Placement]) -> Bool {
+  own = placements.get(@placement) else return false
+  neighbor = placements.get(other.placement) else return false
+  @placement != other.placement
+    and @tip.lies_on(neighbor.rect)
+    and other.tip.lies_on(own.rect)
+    and @tip.meets(other.tip)
+    and other.tip.meets(@tip)
+}
 
 pub fn Layout.new(catalog: Catalog, panel: Panel) -> Layout {
   Layout { catalog, panel, cells: List.filled(cells_across * cells_across, List<Int>()) }
@@ -72,42 +118,57 @@ pub fn Layout.is_free(self, rect: Rect) -> Bool {
   true
 }
 
-// Calls `visit` with the index of each tip that continues this one, whose block is at `rect`.
-pub fn Layout.each_join(self, tip: Tip, rect: Rect, visit: fn(Int, Quality)) {
+// Calls `visit` with the index of each tip that might continue this one, whose block is at `rect`.
+pub fn Layout.each_facing(self, tip: Tip, rect: Rect, visit: fn(Int)) {
   cell = @row(tip.at.y / fine_per_point) * cells_across + @column(tip.at.x / fine_per_point)
   for neighbor in @cells[cell] {
     if not tip.touches(@placements[neighbor].rect) { continue }
     for other in @first_tips[neighbor]..@first_tips[neighbor + 1] {
-      if not @tips[other].tip.touches(rect) { continue }
-      quality = join_quality(tip, @tips[other].tip)
-      if quality > 0 { visit(other, quality) }
+      if @tips[other].tip.touches(rect) { visit(other) }
     }
   }
 }
 
 // The placement has to be on free ground.
 pub fn Layout.add(edit self, placement: Placement) {
+  claim @placements == old @placements + [placement]
+
+  rect = placement.rect
+  var facing = List<(Int, Int)>()
+  for i, tip in @catalog.looks[placement.look].tips {
+    @each_facing(
+      tip.shifted(rect.left, rect.top),
+      rect,
+      other => facing.push((@tips.size + i, other)),
+    )
+  }
+
+  @add_loose(placement)
+  for (own, other) in facing { @try_join(own, other) }
+}
+
+// This takes nothing on trust from the cells, so a slip there can't make a false join.
+fn Layout.try_join(edit self, own: Int, other: Int) {
+  (a, b) = (@tips[own].placement, @tips[other].placement)
+  are_neighbors = a != b
+    and @tips[own].tip.touches(@placements[b].rect)
+    and @tips[other].tip.touches(@placements[a].rect)
+  quality = join_quality(@tips[own].tip, @tips[other].tip)
+  if not are_neighbors or quality == 0 { return }
+
+  @tips[own].quality = max(@tips[own].quality, quality)
+  @tips[other].quality = max(@tips[other].quality, quality)
+  if @links.union(a, b) { @vines -= 1 }
+}
+
+// Adds an ornament with none of its tips joined.
+fn Layout.add_loose(edit self, placement: Placement) {
   index = @placements.size
   rect = placement.rect
   look = @catalog.looks[placement.look]
   if not look.tips.is_empty() { @vines += 1 }
-  var joins = List<(Int, Quality)>()
   for index_in_look, tip in look.tips {
-    var placed = PlacedTip {
-      placement: index,
-      index_in_look,
-      tip: tip.shifted(rect.left, rect.top),
-    }
-
-    joins.clear()
-    @each_join(placed.tip, rect, (other, quality) => joins.push((other, quality)))
-    for (other, quality) in joins {
-      placed.quality = max(placed.quality, quality)
-      @tips[other].quality = max(@tips[other].quality, quality)
-      if @links.union(index, @tips[other].placement) { @vines -= 1 }
-    }
-
-    @tips.push(placed)
+    @tips.push(PlacedTip { placement: index, index_in_look, tip: tip.shifted(rect.left, rect.top) })
   }
 
   @placements.push(placement)
@@ -156,6 +217,12 @@ fn Layout.lean(self) -> Int {
 }
 
 pub fn Layout.score(self) -> Score {
+  claim result.joined_tips + result.loose_tips == @tips.size
+  claim result.joined_tips == @tips.count(placed => placed.quality > 0)
+  claim result.joined_tips
+    <= @tips.count(placed => any other in @tips { placed.runs_into(other, @placements) })
+  claim result.joined_tips <= result.quality <= 100 * result.joined_tips
+
   quality = @tips.sum(tip => Int(tip.quality))
   loose_tips = @tips.count(tip => tip.quality == 0)
   ink = ink_worth * @placements.sum(placement => placement.rect.extent().area())

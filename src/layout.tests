@@ -1,3 +1,4 @@
+import random
 import ./case
 import ./catalog { Pose }
 import ./geometry { Extent, Turn }
@@ -50,6 +51,12 @@ test "a stem doesn't jump the thinnest spacer, or join a blank side" {
   expect score_of([(rule, :upright, 1, 1), second]) is Score { joined_tips: 0, vines: 2, .. }
 }
 
+test "thick stems don't join across a spacer, though their round ends would reach" {
+  expect score_of([(bud, :half, 1, 1), (bud, :upright, 13, 1)]).joined_tips == 2
+  expect score_of([(bud, :half, 1, 1), (bud, :upright, 14, 1)]).joined_tips == 0
+  expect score_of([(bud, :half, 1, 1), (slash, :upright, 14, 7)]).joined_tips == 0
+}
+
 test "a stem continues through a corner" {
   expect score_of([(slash, :upright, 1, 1), (slash, :upright, 13, 13)])
     is Score { quality: 200, vines: 1, .. }
@@ -89,5 +96,66 @@ test "the cells find the same neighbors as a look at every pair" (drops: List<(u
   for placed in layout.tips {
     others = layout.tips.filter(other => other.placement != placed.placement)
     expect placed.quality == (others.map(other => join_quality(placed.tip, other.tip)).max() else 0)
+  }
+}
+
+// The rest of this file scores a layout by hand, with nothing from tips.stet.
+data End { block: Int, sort: Int, at: (Int, Int), outward: (Int, Int) }
+
+fn ends_of(block: Int, pose: Pose, rect: Rect) -> List<End> {
+  by_sort: List<List<(Int, Int)>> = [[(-1, 0), (1, 0)], [(-1, 0)], [(-1, -1), (1, 1)], []]
+  by_sort[pose.sort].map(upright => {
+    var outward = upright
+    for _ in 0..pose.turn.degrees / 90 { outward = (-outward.1, outward.0) }
+    at = (rect.left + 6 + 6 * outward.0, rect.top + 6 + 6 * outward.1)
+    End { block, sort: pose.sort, at, outward }
+  })
+}
+
+// The blocks are on a grid of 6 points, so ends either coincide or are well apart.
+fn worth(a: End, b: End) -> Int {
+  if a.block == b.block or a.at != b.at { return 0 }
+  if a.sort == b.sort {
+    return if a.outward == (-b.outward.0, -b.outward.1) { 100 } else { 25 }
+  }
+
+  sorts = [a.sort, b.sort]
+  if not sorts.has(slash) { 50 } else if sorts.has(rule) { 36 } else { 18 }
+}
+
+fn count_vines(ends: [End]) -> Int {
+  var labels = ends.map(end => end.block)
+  for i, a in ends {
+    for j, b in ends {
+      if worth(a, b) > 0 {
+        labels = labels.map(label => if label == labels[i] { labels[j] } else { label })
+      }
+    }
+  }
+
+  Set.of(labels).size
+}
+
+test "a crowded layout has the joins and vines that a count by hand gives" (seed: Int) {
+  catalog = Catalog(case.parse(rules_and_buds))
+  var layout = Layout(catalog, test_panel()), rng = random.new(seed)
+  for _ in 0..2 {
+    layout.clear()
+    var ends = List<End>()
+    for block in 0..60 {
+      pose = Pose { sort: rng.below(4), turn: Turn.all[rng.below(4)] }
+      rect = square.at(6 * rng.below(9), 6 * rng.below(14))
+      if not layout.is_free(rect) { continue }
+      look = catalog.looks.find_where(each => each.poses.has(pose)) else panic("no such pose")
+      layout.add(Placement { look, rect })
+      ends.append(ends_of(block, pose, rect))
+    }
+
+    earned = ends.map(end => ends.map(other => worth(end, other)).max() else 0)
+    score = layout.score()
+    expect score.joined_tips == earned.count(quality => quality > 0)
+    expect score.loose_tips == earned.count(quality => quality == 0)
+    expect score.quality == earned.sum()
+    expect score.vines == count_vines(ends)
   }
 }

@@ -156,6 +156,8 @@ pub fn find(face: Face) -> List<Tip> {
 
 // The tip's place in a panel, if its block's top left corner is there, in points.
 pub fn Tip.shifted(self, left: Int, top: Int) -> Tip {
+  claim result.is_shifted_from(self, 1000 * left, 1000 * top)
+
   (across, down) = (left * fine_per_point, top * fine_per_point)
   at = Point { x: @at.x + across, y: @at.y + down }
   Tip { ..self, at, ink: Ink { ..@ink, core: @ink.core.shifted(across, down) } }
@@ -163,6 +165,8 @@ pub fn Tip.shifted(self, left: Int, top: Int) -> Tip {
 
 // Whether the tip is on a block or its outline. The block's place is in points.
 pub fn Tip.touches(self, rect: Rect) -> Bool {
+  claim result == @lies_on(rect)
+
   rect.left * fine_per_point <= @at.x <= rect.right * fine_per_point
     and rect.top * fine_per_point <= @at.y <= rect.bottom * fine_per_point
 }
@@ -272,6 +276,20 @@ pub spec fn Tip.belongs_to(self, face: Face) -> Bool {
   (width, height) = (1000 * face.extent.width, 1000 * face.extent.height)
   @is_on_edge(width, height)
     and (@is_end_of(face.stems, width, height) or any leaf in face.leaves { @is_cut_of(leaf) })
+}
+
+pub spec fn Tip.is_shifted_from(self, other: Tip, across: Int, down: Int) -> Bool {
+  (core, from) = (@ink.core, other.ink.core)
+  @weight == other.weight
+    and @ink.pen == other.ink.pen
+    and (@at.x - other.at.x, core.left - from.left, core.right - from.right)
+      == (across, across, across)
+    and (@at.y - other.at.y, core.top - from.top, core.bottom - from.bottom) == (down, down, down)
+}
+
+pub spec fn Tip.lies_on(self, block: Rect) -> Bool {
+  1000 * block.left <= @at.x <= 1000 * block.right
+    and 1000 * block.top <= @at.y <= 1000 * block.bottom
 }
 
 spec fn squared(length: Int) -> Int { length * length }
