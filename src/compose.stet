@@ -44,6 +44,8 @@ fn set_in_metal(
   panel: Panel,
   candidate: Candidate,
 ) -> Design {
+  claim identical(result.forme.sorts, sorts) and result.forme.panel == panel
+
   Candidate { symmetry, proposal } = candidate
   var forme = Forme(sorts, panel)
   for ornament in proposal.ornaments {
@@ -98,6 +100,11 @@ fn shortlist(catalog: Catalog, request: Request, take found: List<Candidate>) ->
 pub fn designs(sorts: [Sort], request: Request) -> List<Design> {
   require not request.symmetries.is_empty()
   require request.symmetries.all(symmetry => request.panel.allows(symmetry))
+
+  // A forme's claims are about its own case and panel, so those have to be hers.
+  claim every design in result {
+    design.forme.sorts[..] == sorts and design.forme.panel == request.panel
+  }
 
   catalog = Catalog(sorts)
   kinds = request.symmetries.size

@@ -51,6 +51,8 @@ pub type Forme {
   }
 
 pub fn Forme.new(sorts: Frozen<List<Sort>>, panel: Panel) -> Forme {
+  claim identical(result.sorts, sorts) and result.panel == panel and result.pieces.is_empty()
+
   Forme { sorts, panel, pieces: [], gaps: panel.bounds().without(panel.title) }
 }
 
@@ -62,6 +64,13 @@ pub fn Forme.used(self, sort: Int) -> Int { @pieces.count(piece => piece.pose.so
 pub fn Forme.set(edit self, pose: Pose, left: Int, top: Int) -> Bool {
   require 0 <= pose.sort < @sorts.size
   claim @pieces.size == (old @pieces).size + if result { 1 } else { 0 }
+  claim if result {
+    @pieces.last() is some(piece)
+      and @pieces == old @pieces + [piece]
+      and (piece.pose, piece.rect.left, piece.rect.top) == (pose, left, top)
+  }
+
+  claim identical(@sorts, old @sorts) and @panel == old @panel
   claim if not result { identical(self, old self) }
 
   rect = @sorts[pose.sort].face.extent.turned(pose.turn).at(left, top)

@@ -48,6 +48,14 @@ pub table PanelError | message: Str {
 
 // The title is centered from side to side, and from top to bottom too if `title_top` is none.
 pub fn Panel.new(extent: Extent, title: Extent, title_top: Int? = none) -> Panel {
+  claim if succeeds {
+    result.extent == extent
+      and result.title.right - result.title.left == title.width
+      and result.title.bottom - result.title.top == title.height
+      and result.title.left == extent.width - result.title.right
+      and result.title.top == (title_top else (extent.height - result.title.bottom))
+  }
+
   spare_width = extent.width - title.width
   spare_height = extent.height - title.height
   top = title_top else (spare_height / 2)
