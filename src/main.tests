@@ -109,3 +109,16 @@ test "compose reports a folder that it can't make, and never overwrites the case
     expect read_file("proof-1.svg") == small_case
   })
 }
+
+test "compose replaces the pictures that it names, and no other file" with scenarios {
+  with_tool(() => {
+    for name in ["proof-1.svg", "setting-1.svg", "proof-2.svg", "notes"] { write_file(name, "old") }
+    expect compose_ring("--title 12x12 --symmetry pinwheel --out .").stdout
+      .starts_with("Design 1: pinwheel")
+    for name in ["proof-1.svg", "setting-1.svg"] {
+      expect read_file(name)?.starts_with("<svg") == true
+    }
+
+    for name in ["proof-2.svg", "notes"] { expect read_file(name) == "old" }
+  })
+}

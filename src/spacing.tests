@@ -48,3 +48,8 @@ test "a few spacers of an odd size don't spoil a fill that the others can make" 
     gap(96, 96),
   ]).size == 157
 }
+
+test "a long row that can't be filled is given up, however many spacers were laid first" {
+  squares = max_retreats + each(-1..=2)
+  expect plan(case.parse("spacer 6x6 quantity plenty"), [gap(6 * squares + 1, 6)]) == :stuck(6)
+}
