@@ -33,8 +33,9 @@ fn prune(edit orbits: List<Orbit>, edit rng: Rng) {
   center = orbits[rng.below(orbits.size)][0].rect
   for _ in 0..rng.below(max_pruned + 1) {
     nearest = orbits.find_min_by(orbit => {
-      orbit.map(member => distance_squared(member.rect, center)).min()
-        else panic("an orbit has its seed")
+      var least = Int.max_value()
+      for member in orbit { least = min(least, distance_squared(member.rect, center)) }
+      least
     })
 
     _ = orbits.swap_remove(nearest else return)
