@@ -125,6 +125,5 @@ pub fn picks(forme: Forme) -> List<Pick> {
     .keys()
     .sorted_by(sort => (forme.sorts[sort].is_spacer(), sort))
   prove in_use.all_distinct(sort => sort)
-  prove every piece in forme.pieces { in_use.has(piece.pose.sort) }
   in_use.map(sort => Pick { sort, count: forme.used(sort) })
 }

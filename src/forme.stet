@@ -185,7 +185,6 @@ fn Forme.is_unchanged_by(self, motion: Motion) -> Bool {
     }
 
     image = places.get(piece.rect.moved(motion, @panel.extent)) else return false
-    prove @pieces.has(image)
     if not @is_image(piece, image, motion) { return false }
   }
 

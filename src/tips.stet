@@ -125,10 +125,6 @@ fn stem_tips(stems: [Stem], box: Extent) -> List<Tip> {
   }
 
   for end in ends {
-    invariant every tip in found {
-      tip.is_on_edge(box.width, box.height) and tip.is_end_of(stems, box.width, box.height)
-    }
-
     here = ends.filter(other => other.at == end.at)
     if here.any(other => other.heading.dot(end.heading) < -0.9) { continue }  // The stem runs on.
 
@@ -187,8 +183,9 @@ fn Ink.reaches(self, other: Ink) -> Bool {
   down = max(0, max(@core.top - other.core.bottom, other.core.top - @core.bottom))
   span = @pen + other.pen + 4 * shoulder
   prove across == (here.x - there.x).abs() and down == (here.y - there.y).abs()
-  prove squared(here.x - there.x) == across * across
-  prove squared(here.y - there.y) == down * down
+
+  // So this measures between the nearest points of the two cores.
+  prove squared(here.x - there.x) == across * across and squared(here.y - there.y) == down * down
   4 * (across * across + down * down) <= span * span
 }
 

@@ -1,3 +1,4 @@
+// The lemma behind the claim of symmetry.
 part of forme
 
 // Moving a block's place within the panel, and its face within the block, moves its ink as the
