@@ -24,7 +24,12 @@ pub fn Quantity.exceeds(self, used: Int) -> Bool {
 // A kind of block. A spacer is a sort whose face is blank.
 pub data Sort { name: Text, quantity: Quantity, face: Face }
 
-pub fn Sort.is_spacer(self) -> Bool { @face.is_blank() }
+pub fn Sort.is_spacer(self) -> Bool {
+  // The claims about symmetry and keys let spacers off, so nothing that prints may pass for one.
+  claim result == (@face.stems.size + @face.leaves.size + @face.dots.size == 0)
+
+  @face.is_blank()
+}
 
 // Every length that her metal can make up is a multiple of this. It's 0 if she owns nothing.
 pub fn finest_step(sorts: [Sort]) -> Int {
