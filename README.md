@@ -50,18 +50,44 @@ a richer symmetry, and loses for being lopsided.
 
 ## What's proved, and what isn't
 
-Proved of every design (src/forme.stet):
+The proofs start from the case as it was read, and stop before the SVG's text is written.
+
+**Stock and fit** (src/forme.stet). Proved of every design:
+- It has the panel and the title area that were asked for.
 - It uses no more of any ornament or spacer than the case has.
-- Each piece has the size of its block, upright or on its side.
+- Each piece has the size of its block, upright or on its side. It prints that block's strokes,
+  turned, and turning never changes a curl's hand.
 - No piece overlaps another or the title, or leaves the panel.
-- If it passes the test for gaps, the pieces and the title cover each spot of the panel exactly once.
 
-It's also proved that turning never changes a curl's hand, and that the function which places metal
-in the diagram gives the exact mirror position. A piece has no way to record a reflection.
+**Fill and symmetry** (src/forme.stet). Both are checked on every design before it's drawn, and the
+program stops if a check fails. It's proved that the checks can't be fooled:
+- If a design passes the one for gaps, its pieces and title cover each spot of the panel exactly once.
+- If it passes the one for symmetry, then mirroring or turning the whole panel, as the symmetry's name
+  says, lays each ornament on an ornament, and each of its stems, leaves and dots on one with the same
+  curves, weight or radius. It's only tested that an outline which one leaf repeats is repeated as
+  often in its image, and that a true pair is always recognized.
 
-Checked on every design before it's drawn: that it has no gaps, and that it has its symmetry, stroke
-for stroke.
+**The setting diagram** (src/chase.stet). Proved of the blocks that are handed over to be drawn:
+- Each ornament and spacer is there once, in the mirror position, with its face mirrored stroke for
+  stroke. The proof gets each ornament once.
+- Each ornament's key is its number among the case's ornaments, so no two sorts share a key.
+- The list of what to pick has each sort that's used, once, with the number that are used.
 
-Only tested: reading the case, finding tips and pairs, the score, the search, and the SVG itself.
-test/pictures.py checks stock, fill, symmetry and mirroring again from the saved files. The search
-isn't exhaustive, so it can miss the best design, or miss them all if spacers are very scarce.
+The foot marks, the labels, the title's area and the laying out of the pick list are only tested.
+
+**Joins** (src/tips.stet, src/layout.stet). Proved of every layout that the search scores:
+- A tip is on its block's edge. It's within half a point of the ink at a stem's end, both across and
+  down, or else it's between two corners of a leaf. Each tip that was found is counted once.
+- A tip counts as joined, and earns points, only if it meets a tip of another block. Each has to lie
+  on the other's block, they have to overlap there, and at most a point of paper may separate their ink.
+
+It's only tested that no tip or join is missed, that a leaf has ink between those corners, what a
+join earns, how many vines there are, and that the report describes the design that was saved.
+
+**Only tested** too are reading the case, the rest of the score, the search, and the SVG itself. The
+search isn't exhaustive, so it can miss the best design, or miss them all if spacers are very scarce.
+
+test/rules.py checks the rules again from the saved files, and shares no code with the program. It
+compares whole strokes, sets each design again from its keys and foot marks, and recounts the report's
+tips, vines and continuity. test/pictures.py runs it on the sample case and a poster, and
+test/made_up.py on 40 untidy cases, with false pairs, near misses and titles that aren't centered.
