@@ -64,8 +64,10 @@ program stops if a check fails. It's proved that the checks can't be fooled:
 - If a design passes the one for gaps, its pieces and title cover each spot of the panel exactly once.
 - If it passes the one for symmetry, then mirroring or turning the whole panel, as the symmetry's name
   says, lays each ornament on an ornament, and each of its stems, leaves and dots on one with the same
-  curves, weight or radius. It's only tested that an outline which one leaf repeats is repeated as
-  often in its image, and that a true pair is always recognized.
+  curves, weight or radius.
+
+It's only tested that a good design passes both, that a true pair is always recognized, and that an
+outline which one leaf repeats is repeated as often in its image.
 
 **The setting diagram** (src/chase.stet). Proved of the blocks that are handed over to be drawn:
 - Each ornament and spacer is there once, in the mirror position, with its face mirrored stroke for
