@@ -49,3 +49,13 @@ test "a path is closed only if each of its outlines is" {
   expect is_closed(parse_path("M 0 0 H 9 V 9 Z M 6 2 H 7 V 3 L 6 2"))
   expect not is_closed(parse_path("M 0 0 H 9 V 9 M 6 2 H 7 L 0 0"))
 }
+
+test "two paths that mirror each other are still mirror images once they're rounded" {
+  box = Extent { width: 24_000, height: 24_000 }
+  expect parse_path("M 0 12 L 10.0625 5")[0].moved(geometry.mirror, box)
+    == parse_path("M 24 12 L 13.9375 5")[0]
+}
+
+test "relative steps that add up to a block's width end on its edge" {
+  expect parse_path("m 0 10 h 8.0004 8.0004 7.9992")[2].end() == Point { x: 24_000, y: 10_000 }
+}
