@@ -1,3 +1,6 @@
+import decimal
+import ./geometry { Motion }
+
 fn rewritten(text: Str) -> Text { path_text(parse_path(text)) }
 
 test "every command is read" {
@@ -58,4 +61,35 @@ test "two paths that mirror each other are still mirror images once they're roun
 
 test "relative steps that add up to a block's width end on its edge" {
   expect parse_path("m 0 10 h 8.0004 8.0004 7.9992")[2].end() == Point { x: 24_000, y: 10_000 }
+}
+
+// A place on a 24-point block, in steps of a quarter of a thousandth, so that some are halfway.
+type Quarters = Int where 0 <= it <= 96_000
+
+// Draws lines through these places, in absolute commands or in relative ones.
+fn lines_through(places: [(Quarters, Quarters)], is_relative: Bool) -> List<Curve> {
+  var text = "M 12 12", origin = (48_000, 48_000)
+  if not is_relative { origin = (0, 0) }
+  for (x, y) in places {
+    text.add(if is_relative { " l" } else { " L" })
+    text.add(" {decimal.text(25 * (x - origin.0), 5)} {decimal.text(25 * (y - origin.1), 5)}")
+    if is_relative { origin = (x, y) }
+  }
+
+  parse_path(text)
+}
+
+test "a path is read alike in any notation, and moves exactly with its block" (
+  places: List<(Quarters, Quarters)>,
+  is_relative: Bool,
+  motion: Motion,
+) {
+  images = places.map(((x, y)) => {
+    image = Point { x, y }.moved(motion, Extent { width: 96_000, height: 96_000 })
+    (Quarters(image.x), Quarters(image.y))
+  })
+
+  box = Extent { width: 24_000, height: 24_000 }
+  expect lines_through(images, is_relative)
+    == lines_through(places, false).map(curve => curve.moved(motion, box))
 }
