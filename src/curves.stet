@@ -64,11 +64,16 @@ pub fn Curve.stays_in(self, box: Extent) -> Bool {
   true
 }
 
-// Reads a number of points, to the nearest thousandth.
-pub fn parse_fine(text: Str) -> Int? {
-  limit = max_points * fine_per_point
-  ((try text.to_float()) * F64(fine_per_point)).round().to_int(-limit, limit)
+// Rounds to the nearest thousandth. A tie goes to the even one, so that two places which mirror
+// each other still do. Going by way of billionths keeps a float's own error from deciding a tie.
+fn to_fine(points: F64) -> Int? {
+  limit = max_points * 1_000_000_000
+  billionths = try (points * 1e9).round().to_int(-limit, limit)
+  billionths.mul_div(fine_per_point, 1_000_000_000, :half_even)
 }
+
+// Reads a number of points, to the nearest thousandth.
+pub fn parse_fine(text: Str) -> Int? { to_fine(try text.to_float()) }
 
 pub data PathError { message: Text }
 
@@ -81,20 +86,28 @@ fn has_number(edit scanner: Scanner) -> Bool {
   scanner.peek_byte() is some(byte) and number_starts.has(byte)
 }
 
-fn read_number(edit scanner: Scanner) -> Int {
+fn too_far(number: Str) -> PathError {
+  PathError { message: "{number} isn't a number of points, up to {max_points}" }
+}
+
+fn read_number(edit scanner: Scanner) -> F64 {
   if not has_number(edit scanner) { fail PathError { message: "the path is missing a number" } }
   start = scanner.offset()
   _ = scanner.eat("-") or scanner.eat("+")
   scanner.skip_while(digits)
   if scanner.eat(".") { scanner.skip_while(digits) }
   text = scanner.text_since(start)
-  parse_fine(text)
-    else fail PathError { message: "{text} isn't a number of points, up to {max_points}" }
+  text.to_float() else fail too_far(text)
 }
 
-fn read_point(edit scanner: Scanner, origin: Point) -> Point {
-  x = origin.x + read_number(edit scanner)
-  Point { x, y: origin.y + read_number(edit scanner) }
+fn read_place(edit scanner: Scanner, origin: Vector) -> Vector {
+  x = read_number(edit scanner)
+  origin + vec2(x, read_number(edit scanner))
+}
+
+fn rounded(place: Vector) -> Point {
+  x = to_fine(place.x) else fail too_far("{place.x}")
+  Point { x, y: to_fine(place.y) else fail too_far("{place.y}") }
 }
 
 // Reads the commands M, L, H, V, Q, C and Z, and their relative forms in lower case.
@@ -105,30 +118,31 @@ pub fn parse_path(text: Str) -> List<Curve> {
   }
 
   var scanner = scan.new(text.trim()), path = List<Curve>(), command: Char = 'M'
-  var pen = Point { x: 0, y: 0 }, first = pen
+  var pen = Vector.zero(), first = pen  // These aren't rounded, so that relative steps don't drift.
   while not scanner.is_at_end() {
     // Further numbers repeat the last command.
     if not has_number(edit scanner) or command is 'Z' | 'z' { command = scanner.next() else break }
     is_relative = command is 'a'..='z'
-    origin = if is_relative { pen } else { Point { x: 0, y: 0 } }
-    var points: List<Point> = [pen]
+    origin = if is_relative { pen } else { Vector.zero() }
+    var places: List<Vector> = [pen]
     match command.lower_ascii() {
       'm' => {
-        first = read_point(edit scanner, origin)
-        points = [first]
+        first = read_place(edit scanner, origin)
+        places = [first]
         command = if is_relative { 'l' } else { 'L' }
       }
-      'l' => points.push(read_point(edit scanner, origin))
-      'h' => points.push(Point { ..pen, x: origin.x + read_number(edit scanner) })
-      'v' => points.push(Point { ..pen, y: origin.y + read_number(edit scanner) })
-      'q' => for _ in 0..2 { points.push(read_point(edit scanner, origin)) }
-      'c' => for _ in 0..3 { points.push(read_point(edit scanner, origin)) }
-      'z' => points.push(first)
+      'l' => places.push(read_place(edit scanner, origin))
+      'h' => places.push(vec2(origin.x + read_number(edit scanner), pen.y))
+      'v' => places.push(vec2(pen.x, origin.y + read_number(edit scanner)))
+      'q' => for _ in 0..2 { places.push(read_place(edit scanner, origin)) }
+      'c' => for _ in 0..3 { places.push(read_place(edit scanner, origin)) }
+      'z' => places.push(first)
       else => fail PathError { message: "a path can use M, L, H, V, Q, C and Z, but not {command}" }
     }
 
-    pen = points[points.size - 1]
-    if points.any(point => point != pen) { path.push(Curve { points }) }
+    pen = places[places.size - 1]
+    points = places.map(rounded)
+    if points.any(point => point != points[0]) { path.push(Curve { points }) }
   }
 
   path
