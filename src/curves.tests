@@ -93,3 +93,7 @@ test "a path is read alike in any notation, and moves exactly with its block" (
   expect lines_through(images, is_relative)
     == lines_through(places, false).map(curve => curve.moved(motion, box))
 }
+
+test "a number may have an exponent, as drawing programs write a small one" {
+  expect rewritten("m 0,12 c 5,1e-3 8,2 1.2E+1,2") == "M 0 12 C 5 12.001 8 14 12 14"
+}
