@@ -97,3 +97,10 @@ test "a path is read alike in any notation, and moves exactly with its block" (
 test "a number may have an exponent, as drawing programs write a small one" {
   expect rewritten("m 0,12 c 5,1e-3 8,2 1.2E+1,2") == "M 0 12 C 5 12.001 8 14 12 14"
 }
+
+test "every way that SVG has to write a number is read as a weight would be" {
+  number = each("", "+", "-") + each("2", "2.", ".5", "02.50") + each("", "e1", "E+1", "e-02")
+  y = parse_fine(number) else panic("not a number")
+  expect parse_path("M 0 0 L 9{each(" ", ",", " , ")}{number}{each("", " ")}h1").map(Curve.end)
+    == [Point { x: 9000, y }, Point { x: 10_000, y }]
+}
