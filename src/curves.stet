@@ -96,6 +96,11 @@ fn read_number(edit scanner: Scanner) -> F64 {
   _ = scanner.eat("-") or scanner.eat("+")
   scanner.skip_while(digits)
   if scanner.eat(".") { scanner.skip_while(digits) }
+  if scanner.eat("e") or scanner.eat("E") {
+    _ = scanner.eat("-") or scanner.eat("+")
+    scanner.skip_while(digits)
+  }
+
   text = scanner.text_since(start)
   text.to_float() else fail too_far(text)
 }
