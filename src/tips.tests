@@ -46,6 +46,14 @@ test "a leaf has a tip only where it has ink on the edge" {
   expect places("leaf M 2 24 Q 3 24 6 24 L 4 9 Z") == ["4,24"]
 }
 
+test "a cut has one tip even if its leaf's outline starts in the middle of it" {
+  expect places("leaf M 12 24 H 14 L 12 4 L 10 24 Z") == ["12,24"]
+}
+
+test "a slanting fork has one tip" {
+  expect places("stem 1 M 0 0 Q 1 1 20 3 M 0 0 Q 3 3 3 20") == ["0,0"]
+}
+
 test "tips move with their face" (motion: Motion) {
   face = face_of("stem 1 M 0 7 C 9 7 15 9 15 24\nleaf M 4 0 H 8 L 6 5 Z")
   expect find(face.moved(motion)).map(tip => tip.at).sorted()
