@@ -54,6 +54,27 @@ test "a slanting fork has one tip" {
   expect places("stem 1 M 0 0 Q 1 1 20 3 M 0 0 Q 3 3 3 20") == ["0,0"]
 }
 
+type Inside = Int where 1 <= it <= 23
+
+test "a cut's tip is the same through whatever places its side is drawn" (
+  stops: List<Inside>,
+  motion: Motion,
+) {
+  in_parts = face_of("leaf M 4 24 {stops.map(x => "H {x}").join(" ")} H 20 L 12 4 Z")
+  expect find(in_parts.moved(motion)) == find(face_of("leaf M 4 24 H 20 L 12 4 Z").moved(motion))
+}
+
+type Step = Int where 1 <= it <= 4
+
+test "stems that leave an edge together have one tip, however long their first legs are" (
+  across: Step,
+  down: Step,
+  legs: List<Step>,
+) {
+  stems = legs.map(leg => "stem 1 M 0 4 Q {leg * across} {4 + leg * down} 20 12")
+  expect places("stem 1 M 0 4 l {across} {down}\n{stems.join("\n")}") == ["0,4"]
+}
+
 test "tips move with their face" (motion: Motion) {
   face = face_of("stem 1 M 0 7 C 9 7 15 9 15 24\nleaf M 4 0 H 8 L 6 5 Z")
   expect find(face.moved(motion)).map(tip => tip.at).sorted()
