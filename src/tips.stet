@@ -25,6 +25,13 @@ const min_steepness = 0.17
 
 fn offset(from: Point, to: Point) -> Vector { vec2(F64(to.x - from.x), F64(to.y - from.y)) }
 
+// The offset is put in its lowest terms first, so that parallel ones give the very same floats.
+fn direction(from: Point, to: Point) -> Vector {
+  (across, down) = (to.x - from.x, to.y - from.y)
+  unit = across.gcd(down)
+  vec2(F64(across / unit), F64(down / unit)).normalize_or_zero()
+}
+
 // The tip at a curve's start, as seen by someone who travels the curve backward.
 fn tip_at_start(curve: Curve, weight: Int) -> Tip {
   claim result.at == curve.start() and result.has_round_end(curve.start(), weight)
@@ -40,7 +47,7 @@ fn tip_at_start(curve: Curve, weight: Int) -> Tip {
   }
 
   ink = Ink { core: Rect.between(points[0], points[0]), pen: weight }
-  Tip { at: points[0], ink, heading: last_leg.normalize_or_zero(), weight, bend }
+  Tip { at: points[0], ink, heading: direction(points[1], points[0]), weight, bend }
 }
 
 // Along one axis, the edge that a tip is within reach of and heading for.
@@ -93,19 +100,29 @@ fn cut_tip(a: Point, b: Point, edge: Edge) -> Tip {
 }
 
 // Along an edge, the ink starts or stops at each end of a side, so a hole's side leaves a notch.
+// Two ends at one place cancel out, as where a side is drawn in parts.
+fn cut_ends(leaf: [Curve], edge: Edge, box: Extent) -> List<Point> {
+  claim every end in result { edge.has(end, box) and is_corner_of(end, leaf) }
+  claim result.all_distinct(end => end)
+
+  sides = leaf.filter(curve => curve.points.all(point => edge.has(point, box)))
+  ends = sides.map(side => side.start()) + sides.map(side => side.end())
+  var unpaired = List<Point>()
+  for end in ends {
+    if ends.count(other => other == end) % 2 == 1 { unpaired.push_unique(end) }
+  }
+
+  unpaired.sorted()
+}
+
 fn cut_tips(leaf: [Curve], edge: Edge, box: Extent) -> List<Tip> {
   claim every tip in result {
     tip.is_on_edge(box.width, box.height) and tip.is_cut_of(leaf)
   }
 
-  sides = leaf.filter(curve => curve.points.all(point => edge.has(point, box)))
-  ends = (sides.map(side => side.start()) + sides.map(side => side.end())).sorted()
+  ends = cut_ends(leaf, edge, box)
   var found = List<Tip>()
-  for i in 0..sides.size {
-    (from, to) = (ends[2 * i], ends[2 * i + 1])
-    if from != to { found.push(cut_tip(from, to, edge)) }
-  }
-
+  for i in 0..ends.size / 2 { found.push(cut_tip(ends[2 * i], ends[2 * i + 1], edge)) }
   found
 }
 

@@ -1,5 +1,6 @@
 """Counts a proof's tips, joins and vines by NOTES.md and README.md, looking at every pair."""
-from itertools import combinations
+from itertools import chain, combinations, groupby
+from math import gcd
 from statistics import mean
 from typing import NamedTuple
 
@@ -23,7 +24,8 @@ def stem_end(points, weight):
     velocity = degree * (points[0] - points[1])
     acceleration = degree * (degree - 1) * (points[0] - 2 * points[1] + points[2]) if degree > 1 else 0
     bend = 1000 * (velocity.conjugate() * acceleration).imag / abs(velocity) ** 3
-    return Tip(points[0], velocity / abs(velocity), weight, bend, (points[0],) * 2, weight / 2)
+    heading = velocity / gcd(int(velocity.real), int(velocity.imag))
+    return Tip(points[0], heading / abs(heading), weight, bend, (points[0],) * 2, weight / 2)
 
 
 def edge_reached(place, heading, low, high, radius):
@@ -53,8 +55,10 @@ def leaf_tips(block):
         for edge, axis, heading in zip(block.rect, (0, 1, 0, 1), (-1, -1j, 1, 1j)):
             sides = [(c[0], c[-1]) for c in curves if all(point[axis] == edge for point in c)]
             stops = sorted({end for side in sides for end in side})
-            for a, b in zip(stops, stops[1:]):
-                if sum(low <= a and b <= high for low, high in sides) % 2:
+            is_inked = lambda part: sum(low <= part[0] and part[1] <= high for low, high in sides) % 2
+            for inked, parts in groupby(zip(stops, stops[1:]), is_inked):
+                if inked:
+                    a, *_, b = chain(*parts)
                     a, b = complex(*a), complex(*b)
                     yield Tip((a + b) / 2, heading, abs(b - a), 0, (a, b), 0)
 

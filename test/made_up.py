@@ -26,7 +26,7 @@ def stroke_at_edge(rng, width, height):
     middle = f"{width / 2} {height / 2}"
     half_cut = rng.choice([0.5, 2])
     if rng.random() < 0.1:
-        return f"leaf M {side} {y - half_cut} V {y + half_cut} L {middle} Z"
+        return f"leaf M {side} {y} V {y + half_cut} L {middle} L {side} {y - half_cut} Z"
     if rng.random() < 0.2:
         notch = rng.choice(["", f"M {x - 0.25} {end} H {x + 0.25} L {middle} Z"])
         return f"leaf M {x - half_cut} {end} H {x + half_cut} L {middle} Z {notch}"
