@@ -117,3 +117,9 @@ test "a thick stem can reach both edges at a corner, and still miss the one beyo
   ends = find(face_of("stem 8 M {inset} {inset} L {24.0 - inset} {24.0 - inset}"))
   expect join_quality(ends[1], ends[0].shifted(24, 24)) == expected
 }
+
+test "ink that's cut off at a block's edge can't close a gap" {
+  stops_short = find(face_of("stem 8 M 12 12 L 19.5 19.5"))[0]
+  expect join_quality(stops_short, find(face_of("stem 8 M 0 0 L 12 12"))[0].shifted(24, 24)) == 0
+  expect quality("stem 8 M 12 7 H 24", "stem 8 M 4.5 14.5 H 12") == 0
+}
