@@ -4,9 +4,10 @@ import ./curves { Curve, Vector, fine_per_point }
 import ./face { Face, Stem }
 import ./geometry { Extent, Point, Rect }
 
-// What a round pen of this width prints as it fills in `core`. A stem's end is one dab of the pen,
-// and a leaf's cut is a line with no width.
-pub data Ink { core: Rect, pen: Int } where core.left <= core.right and core.top <= core.bottom
+// What a round pen of this width prints as it fills in `core`, cut off at the edges of `block`.
+// A stem's end is one dab of the pen, and a leaf's cut is a line with no width.
+pub data Ink { core: Rect, pen: Int, block: Rect }
+  where core.left <= core.right and core.top <= core.bottom
 
 // The end of a stroke. Its place, weight and ink are in thousandths of a point.
 pub data Tip {
@@ -33,8 +34,9 @@ fn direction(from: Point, to: Point) -> Vector {
 }
 
 // The tip at a curve's start, as seen by someone who travels the curve backward.
-fn tip_at_start(curve: Curve, weight: Int) -> Tip {
+fn tip_at_start(curve: Curve, weight: Int, box: Extent) -> Tip {
   claim result.at == curve.start() and result.has_round_end(curve.start(), weight)
+  claim result.ink.block == box.at(0, 0)
 
   var points = copy curve.points
   points.dedup()
@@ -46,7 +48,7 @@ fn tip_at_start(curve: Curve, weight: Int) -> Tip {
     bend = (degree - 1.0) / degree * turning / last_leg.length().powi(3) * F64(fine_per_point)
   }
 
-  ink = Ink { core: Rect.between(points[0], points[0]), pen: weight }
+  ink = Ink { core: Rect.between(points[0], points[0]), pen: weight, block: box.at(0, 0) }
   Tip { at: points[0], ink, heading: direction(points[1], points[0]), weight, bend }
 }
 
@@ -59,7 +61,8 @@ fn edge_reached(position: Int, heading: F64, size: Int, reach: Int) -> Int? {
 
 // Moves a tip onto the edge or the corner that it reaches.
 fn on_edge(tip: Tip, box: Extent) -> Tip? {
-  claim if result is some(moved) and tip.weight >= 0 and tip.has_round_end(tip.at, tip.weight) {
+  spec is_end = tip.has_round_end(tip.at, tip.weight) and tip.ink.block == box.at(0, 0)
+  claim if result is some(moved) and tip.weight >= 0 and is_end {
     moved.is_on_edge(box.width, box.height)
       and moved.is_stem_end(tip.at, tip.weight, box.width, box.height)
   }
@@ -88,11 +91,11 @@ fn Edge.has(self, point: Point, box: Extent) -> Bool {
 }
 
 // Where a solid shape is cut off square by the edge, the cut is a tip that's as wide as itself.
-fn cut_tip(a: Point, b: Point, edge: Edge) -> Tip {
+fn cut_tip(a: Point, b: Point, edge: Edge, box: Extent) -> Tip {
   middle = Point { x: (a.x + b.x) / 2, y: (a.y + b.y) / 2 }
   Tip {
     at: middle,
-    ink: Ink { core: Rect.between(a, b), pen: 0 },
+    ink: Ink { core: Rect.between(a, b), pen: 0, block: box.at(0, 0) },
     heading: edge.outward,
     weight: (b.x - a.x).abs() + (b.y - a.y).abs(),
     bend: 0.0,
@@ -122,7 +125,7 @@ fn cut_tips(leaf: [Curve], edge: Edge, box: Extent) -> List<Tip> {
 
   ends = cut_ends(leaf, edge, box)
   var found = List<Tip>()
-  for i in 0..ends.size / 2 { found.push(cut_tip(ends[2 * i], ends[2 * i + 1], edge)) }
+  for i in 0..ends.size / 2 { found.push(cut_tip(ends[2 * i], ends[2 * i + 1], edge, box)) }
   found
 }
 
@@ -134,11 +137,11 @@ fn stem_tips(stems: [Stem], box: Extent) -> List<Tip> {
   var ends = List<Tip>(), found = List<Tip>()
   for stem in stems {
     invariant every end in ends {
-      any each in stems { end.is_at_end_of(each) }
+      end.ink.block == box.at(0, 0) and any each in stems { end.is_at_end_of(each) }
     }
 
-    ends.push(tip_at_start(stem.curve, stem.weight))
-    ends.push(tip_at_start(stem.curve.reversed(), stem.weight))
+    ends.push(tip_at_start(stem.curve, stem.weight, box))
+    ends.push(tip_at_start(stem.curve.reversed(), stem.weight, box))
   }
 
   for end in ends {
@@ -173,7 +176,8 @@ pub fn Tip.shifted(self, left: Int, top: Int) -> Tip {
 
   (across, down) = (left * fine_per_point, top * fine_per_point)
   at = Point { x: @at.x + across, y: @at.y + down }
-  Tip { ..self, at, ink: Ink { ..@ink, core: @ink.core.shifted(across, down) } }
+  (core, block) = (@ink.core.shifted(across, down), @ink.block.shifted(across, down))
+  Tip { ..self, at, ink: Ink { ..@ink, core, block } }
 }
 
 // Whether the tip is on a block or its outline. The block's place is in points.
@@ -269,7 +273,8 @@ spec fn is_corner_of(point: Point, leaf: [Curve]) -> Bool {
 }
 
 spec fn Tip.is_on_edge(self, width: Int, height: Int) -> Bool {
-  @at.x == 0 or @at.x == width or @at.y == 0 or @at.y == height
+  @ink.block == Rect { left: 0, top: 0, right: width, bottom: height }
+    and (@at.x == 0 or @at.x == width or @at.y == 0 or @at.y == height)
 }
 
 spec fn Tip.is_cut_of(self, leaf: [Curve]) -> Bool {
@@ -292,13 +297,17 @@ pub spec fn Tip.belongs_to(self, face: Face) -> Bool {
     and (@is_end_of(face.stems, width, height) or any leaf in face.leaves { @is_cut_of(leaf) })
 }
 
+spec fn is_shift_of(rect: Rect, from: Rect, across: Int, down: Int) -> Bool {
+  (rect.left - from.left, rect.right - from.right) == (across, across)
+    and (rect.top - from.top, rect.bottom - from.bottom) == (down, down)
+}
+
 pub spec fn Tip.is_shifted_from(self, other: Tip, across: Int, down: Int) -> Bool {
-  (core, from) = (@ink.core, other.ink.core)
   @weight == other.weight
     and @ink.pen == other.ink.pen
-    and (@at.x - other.at.x, core.left - from.left, core.right - from.right)
-      == (across, across, across)
-    and (@at.y - other.at.y, core.top - from.top, core.bottom - from.bottom) == (down, down, down)
+    and (@at.x - other.at.x, @at.y - other.at.y) == (across, down)
+    and is_shift_of(@ink.core, other.ink.core, across, down)
+    and is_shift_of(@ink.block, other.ink.block, across, down)
 }
 
 pub spec fn Tip.lies_on(self, block: Rect) -> Bool {
@@ -317,10 +326,25 @@ spec fn Ink.is_near_at(self, here: Point, other: Ink, there: Point) -> Bool {
     and 4 * distance_squared(here, there) <= squared(@pen + other.pen + 2000)
 }
 
+// Whether a spot on the block has at most `gap` of paper between it and the ink. The way there from
+// the core stays on the block, so no ink that's cut off can count.
+spec fn Ink.comes_within(self, gap: Int, spot: Point) -> Bool {
+  is_on(spot, @block) and gap >= 0 and any dab: Point {
+    is_on(dab, @core) and 4 * distance_squared(dab, spot) <= squared(@pen + 2 * gap)
+  }
+}
+
+// Whether there's a way from one ink to the other, by a spot that's on both blocks, that crosses at
+// most a point of paper.
+spec fn Ink.is_near(self, other: Ink) -> Bool {
+  any spot: Point, gap: Int, other_gap: Int {
+    @comes_within(gap, spot) and other.comes_within(other_gap, spot) and gap + other_gap <= 1000
+  }
+}
+
 // Whether two strokes overlap on the edge, with at most a point of paper between their ink.
 pub spec fn Tip.meets(self, other: Tip) -> Bool {
-  4 * distance_squared(@at, other.at) < squared(@weight + other.weight)
-    and any here: Point, there: Point { @ink.is_near_at(here, other.ink, there) }
+  4 * distance_squared(@at, other.at) < squared(@weight + other.weight) and @ink.is_near(other.ink)
 }
 
 // The point of `rect` that's nearest to `other`.

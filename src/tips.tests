@@ -31,7 +31,11 @@ test "a leaf that's cut off by an edge has a tip as wide as the cut" {
   expect find(face_of("leaf M 24 10 V 14 L 5 12 Z")) == [
     Tip {
       at: Point { x: 24_000, y: 12_000 },
-      ink: Ink { core: Rect { left: 24_000, top: 10_000, right: 24_000, bottom: 14_000 }, pen: 0 },
+      ink: Ink {
+        core: Rect { left: 24_000, top: 10_000, right: 24_000, bottom: 14_000 },
+        pen: 0,
+        block: Rect { left: 0, top: 0, right: 24_000, bottom: 24_000 },
+      },
       heading: vec2(1.0, 0.0),
       weight: 4000,
       bend: 0.0,
