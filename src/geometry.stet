@@ -77,6 +77,21 @@ pub fn Rect.overlaps(self, other: Rect) -> Bool {
   @left < other.right and other.left < @right and @top < other.bottom and other.top < @bottom
 }
 
+// What two rectangles share, with their outlines. It's a line or a point if they only touch.
+pub fn Rect.shared_with(self, other: Rect) -> Rect? {
+  (left, right) = (max(@left, other.left), min(@right, other.right))
+  (top, bottom) = (max(@top, other.top), min(@bottom, other.bottom))
+  if left > right or top > bottom { return none }
+  Rect { left, top, right, bottom }
+}
+
+pub fn Rect.center(self) -> Point { Point { x: (@left + @right) / 2, y: (@top + @bottom) / 2 } }
+
+// The point of the rectangle, or of its outline, that's nearest to this one.
+pub fn Rect.nearest_to(self, point: Point) -> Point {
+  Point { x: min(max(@left, point.x), @right), y: min(max(@top, point.y), @bottom) }
+}
+
 // Returns what's left when `hole` is cut out, as rectangles that don't overlap.
 pub fn Rect.without(self, hole: Rect) -> List<Rect> {
   claim every x: Int, y: Int {

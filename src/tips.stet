@@ -193,21 +193,54 @@ fn Tip.overlaps(self, other: Tip) -> Bool {
   4 * (across * across + down * down) < span * span
 }
 
+// The paper between the ink and a spot on its block.
+fn Ink.gap_to(self, spot: Point) -> F64 {
+  max(0.0, offset(@core.nearest_to(spot), spot).length() - F64(@pen) / 2.0)
+}
+
+// The same, rounded up with no floats.
+fn Ink.whole_gap_to(self, spot: Point) -> Int {
+  claim if is_on(spot, @block) { @comes_within(result, spot) }
+
+  dab = @core.nearest_to(spot)
+  (across, down) = (dab.x - spot.x, dab.y - spot.y)
+  square = 4 * (across * across + down * down)
+  twice_distance = if square == 0 { 0 } else { (square - 1).isqrt() + 1 }
+  gap = max(0, (twice_distance - @pen).ceil_div(2))
+  prove 4 * distance_squared(dab, spot) <= squared(@pen + 2 * gap)
+  gap
+}
+
+// Where the way from one ink to the other crosses the least paper, if their blocks touch.
+fn Ink.best_crossing(self, other: Ink) -> Point? {
+  claim if result is some(spot) { is_on(spot, @block) and is_on(spot, other.block) }
+
+  border = try @block.shared_with(other.block)
+
+  // It's between the places that are nearest to each, and the paper dips just once on the way.
+  range = Rect.between(border.nearest_to(@core.center()), border.nearest_to(other.core.center()))
+  var low = 0, high = max(range.extent().width, range.extent().height)
+  while low < high {
+    middle = (low + high) / 2
+    (here, next) = (along(range, middle), along(range, middle + 1))
+    is_falling = @gap_to(next) + other.gap_to(next) < @gap_to(here) + other.gap_to(here)
+    if is_falling { low = middle + 1 } else { high = middle }
+  }
+
+  border.nearest_to(along(range, low))
+}
+
+// The spot that's this far from the top or the left end of an upright or level line.
+fn along(line: Rect, distance: Int) -> Point {
+  line.nearest_to(Point { x: line.left + distance, y: line.top + distance })
+}
+
 // Whether the paper that shows between the two is no wider than two shoulders.
 fn Ink.reaches(self, other: Ink) -> Bool {
-  spec here = nearest(@core, other.core)
-  spec there = nearest(other.core, @core)
-  claim result == @is_near_at(here, other, there)
-  claim result == other.is_near_at(there, self, here)
+  claim if result { @is_near(other) and other.is_near(self) }
 
-  across = max(0, max(@core.left - other.core.right, other.core.left - @core.right))
-  down = max(0, max(@core.top - other.core.bottom, other.core.top - @core.bottom))
-  span = @pen + other.pen + 4 * shoulder
-  prove across == (here.x - there.x).abs() and down == (here.y - there.y).abs()
-
-  // So this measures between the nearest points of the two cores.
-  prove squared(here.x - there.x) == across * across and squared(here.y - there.y) == down * down
-  4 * (across * across + down * down) <= span * span
+  crossing = @best_crossing(other) else return false
+  @whole_gap_to(crossing) + other.whole_gap_to(crossing) <= 2 * shoulder
 }
 
 pub type Quality = Int where 0 <= it <= 100
@@ -273,7 +306,7 @@ spec fn is_corner_of(point: Point, leaf: [Curve]) -> Bool {
 }
 
 spec fn Tip.is_on_edge(self, width: Int, height: Int) -> Bool {
-  @ink.block == Rect { left: 0, top: 0, right: width, bottom: height }
+  (@ink.block.left, @ink.block.top, @ink.block.right, @ink.block.bottom) == (0, 0, width, height)
     and (@at.x == 0 or @at.x == width or @at.y == 0 or @at.y == height)
 }
 
@@ -319,13 +352,6 @@ spec fn squared(length: Int) -> Int { length * length }
 
 spec fn distance_squared(a: Point, b: Point) -> Int { squared(a.x - b.x) + squared(a.y - b.y) }
 
-// Whether a dab of one pen at `here`, and of the other at `there`, are at most a point apart.
-spec fn Ink.is_near_at(self, here: Point, other: Ink, there: Point) -> Bool {
-  is_on(here, @core)
-    and is_on(there, other.core)
-    and 4 * distance_squared(here, there) <= squared(@pen + other.pen + 2000)
-}
-
 // Whether a spot on the block has at most `gap` of paper between it and the ink. The way there from
 // the core stays on the block, so no ink that's cut off can count.
 spec fn Ink.comes_within(self, gap: Int, spot: Point) -> Bool {
@@ -345,12 +371,4 @@ spec fn Ink.is_near(self, other: Ink) -> Bool {
 // Whether two strokes overlap on the edge, with at most a point of paper between their ink.
 pub spec fn Tip.meets(self, other: Tip) -> Bool {
   4 * distance_squared(@at, other.at) < squared(@weight + other.weight) and @ink.is_near(other.ink)
-}
-
-// The point of `rect` that's nearest to `other`.
-spec fn nearest(rect: Rect, other: Rect) -> Point {
-  Point {
-    x: min(max(rect.left, other.left), rect.right),
-    y: min(max(rect.top, other.top), rect.bottom),
-  }
 }

@@ -127,3 +127,29 @@ test "ink that's cut off at a block's edge can't close a gap" {
   expect join_quality(stops_short, find(face_of("stem 8 M 0 0 L 12 12"))[0].shifted(24, 24)) == 0
   expect quality("stem 8 M 12 7 H 24", "stem 8 M 4.5 14.5 H 12") == 0
 }
+
+type Weight = Int where 1 <= it <= 8
+type Tenths = Int where 0 <= it <= 5
+type Shift = Int where -40 <= it <= 40
+
+test "two stems reach each other just if a walk along their border finds a point of paper or less" (
+  weights: [Weight; 2],
+  shortfalls: [Tenths; 2],
+  shift: Shift,
+) {
+  depth = 0.1 * F64(weights[0] * shortfalls[0] + shortfalls[0])
+  other_depth = 0.1 * F64(weights[1] * shortfalls[1] + shortfalls[1])
+  y = 12.0 + 0.2 * F64(shift)
+  a = find(face_of("stem {weights[0]} M 12 12 H {24.0 - depth}"))[0]
+  b = find(face_of("stem {weights[1]} M {other_depth} {y} H 12"))[0].shifted(24, 0)
+  var least = F64.infinity()
+  for step in 0..=2400 {
+    spot = 0.01 * F64(step)
+    gap = vec2(depth, spot - 12.0).length() - F64(weights[0]) / 2.0
+    other_gap = vec2(other_depth, spot - y).length() - F64(weights[1]) / 2.0
+    least = min(least, max(gap, 0.0) + max(other_gap, 0.0))
+  }
+
+  // The walk's own steps are a hundredth of a point.
+  if (least - 1.0).abs() > 0.01 { expect a.ink.reaches(b.ink) == (least < 1.0) }
+}

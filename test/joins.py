@@ -68,9 +68,15 @@ def distance_to_line(point, a, b):
     return abs(a + along * (b - a) - point)
 
 
-def paper_between(a, b):
-    ends = [(end, b.line) for end in a.line] + [(end, a.line) for end in b.line]
-    return round(min(distance_to_line(end, *line) for end, line in ends) - a.radius - b.radius, 6)
+def paper_between(a, b, here, there):
+    """The least paper on a way from one to the other, by the side or corner that their blocks share."""
+    low = complex(max(here.left, there.left), max(here.top, there.top))
+    high = complex(min(here.right, there.right), min(here.bottom, there.bottom))
+    paper = lambda spot: sum(max(0, distance_to_line(spot, *tip.line) - tip.radius) for tip in (a, b))
+    while abs(high - low) > 1e-6:
+        third = (high - low) / 3
+        low, high = (low + third, high) if paper(low + third) > paper(high - third) else (low, high - third)
+    return round(paper(low), 3)
 
 
 def quality(a, b):
@@ -100,8 +106,8 @@ def summary(blocks):
     for here, there in (pair for pair in combinations(tips, 2) if touch(*pair)):
         for i, a in enumerate(tips[here]):
             for j, b in enumerate(tips[there]):
-                meet = is_on(a, there) and is_on(b, here) and paper_between(a, b) <= 2 * SHOULDER
-                if meet and (earned := quality(a, b)):
+                earned = is_on(a, there) and is_on(b, here) and quality(a, b)
+                if earned and paper_between(a, b, here, there) <= 2 * SHOULDER:
                     best[here, i] = max(best[here, i], earned)
                     best[there, j] = max(best[there, j], earned)
                     linked = [vine for vine in vines if here in vine or there in vine]

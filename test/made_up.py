@@ -32,11 +32,11 @@ def stroke_at_edge(rng, width, height):
         return f"leaf M {x - half_cut} {end} H {x + half_cut} L {middle} Z {notch}"
 
     step = rng.choice([0, 0, 0, 0.3, -0.9, 1.4])
-    short = rng.choice([0, 0, 0, 0.7, 1, 1.5, 1.6])
+    short = rng.choice([0, 0, 0, 0.7, 1, 1.5, 1.6, 2.4])
     side, end = abs(side - short), abs(end - short)
     x, y = rng.choice([(side, y + step), (x + step, end)] * 2 + [(side, end)])
     curve = rng.choice(["L", f"Q {rng.randint(2, width - 2)} {rng.randint(2, height - 2)}"])
-    return f"stem {rng.choice([1, 1, 2])} M {x:.1f} {y:.1f} {curve} {middle}"
+    return f"stem {rng.choice([1, 1, 2, 4])} M {x:.1f} {y:.1f} {curve} {middle}"
 
 
 def case(rng):
