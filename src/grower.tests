@@ -33,3 +33,10 @@ test "blocks are staggered to meet, but only if her spacers are fine enough" {
 test "nothing grows in a mirror from a lone hand" {
   expect grown("ornament hook 12x12 quantity 8\nstem 1 M 6 12 V 3 H 2", :left_right, 0) is none
 }
+
+test "a slanting stem's sequel is set in line with it, though both stop short of their edges" {
+  catalog = Catalog(case.parse("ornament bud 12x12 quantity 4\nstem 1 M 7 11 L 11.5 6.5"))
+  bud = catalog.looks[0]
+  expect find_sequels(catalog, [2], bud.face.extent, bud.tips[0], 1)
+    == [Placement { look: 2, rect: bud.face.extent.at(12, 0) }]
+}

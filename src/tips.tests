@@ -153,3 +153,15 @@ test "two stems reach each other just if a walk along their border finds a point
   // The walk's own steps are a hundredth of a point.
   if (least - 1.0).abs() > 0.01 { expect a.ink.reaches(b.ink) == (least < 1.0) }
 }
+
+test "a slanting stem runs on where it's in line, and not where it's level" {
+  slanting = "stem 1 M 16 4 L 23.5 11.5"
+  expect quality(slanting, "stem 1 M 0.5 12.5 L 8 20") == 100
+  expect quality(slanting, "stem 1 M 0.5 11.5 L 8 19") == 29
+}
+
+test "a stem that crosses an edge near a corner runs on from where it crosses" {
+  rising = find(face_of("stem 0.5 M 14 3.7 L 24 0.7"))[0]
+  expect join_quality(rising, find(face_of("stem 0.5 M 0 12.7 L 10 9.7"))[0].shifted(24, -12))
+    == 100
+}
