@@ -40,3 +40,43 @@ test "a slanting stem's sequel is set in line with it, though both stop short of
   expect find_sequels(catalog, [2], bud.face.extent, bud.tips[0], 1)
     == [Placement { look: 2, rect: bud.face.extent.at(12, 0) }]
 }
+
+type Run = Int where 1 <= it <= 4
+type Rise = Int where 0 <= it <= 4
+type Inset = Int where 0 <= it <= 5
+type Shortfall = Int where 0 <= it <= 1
+
+// A stem that leads away from (x, y) by steps. All are in twentieths of a point.
+fn stem_from(x: Int, y: Int, across: Int, down: Int, shortfall: Shortfall) -> Text {
+  ends = [Int(shortfall), 30].map(n => "{F64(x + n * across) / 20.0} {F64(y + n * down) / 20.0}")
+  "stem 0.5 M {ends.join(" L ")}"
+}
+
+test "a straight line that's cut across two blocks is put back together, and joins perfectly" (
+  run: Run,
+  rise: Rise,
+  insets: [Inset; 2],
+  shortfalls: [Shortfall; 2],
+  motion: geometry.Motion,
+) {
+  // It leaves one block's right side near the top, and enters the other's left side near the
+  // bottom.
+  sorts = case.parse("""
+    ornament a 12x12 quantity 1
+      {stem_from(240, 20 * insets[0] + 10, -run, rise, shortfalls[0])}
+    ornament b 12x12 quantity 1
+      {stem_from(0, 230 - 20 * insets[1], run, -rise, shortfalls[1])}
+    """)
+    .map(sort => Sort { ..sort, face: sort.face.moved(motion) })
+  catalog = Catalog(sorts)
+  looks = [0, 1].map(sort => catalog.find(sorts[sort].face) else panic("she owns it"))
+  block = Extent { width: 12, height: 12 }
+  beside = block.at(12, insets[0] + insets[1] - 11).moved(motion, block)
+  expect find_sequels(catalog, [looks[1]], block, catalog.looks[looks[0]].tips[0], 1)
+    == [Placement { look: looks[1], rect: beside }]
+
+  var both = Layout(catalog, wide_panel())
+  both.add(Placement { look: looks[0], rect: block.at(24, 24) })
+  both.add(Placement { look: looks[1], rect: beside.shifted(24, 24) })
+  expect both.score().quality == 200
+}
