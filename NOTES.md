@@ -25,9 +25,9 @@
 - A stem has a tip where it ends with its ink within half a point of an edge, unless it meets that
   edge at under about 10 degrees. A leaf has one where a straight side lies on an edge, apart from
   any stretch that a hole takes out of it. Dots have none.
-- Tips join only if their blocks touch, at a side or a corner, and their ink overlaps once it's
-  carried to the edge. No more than one point of paper may show between the strokes as they print,
-  on a way that crosses that side or corner.
+- Tips join only if their blocks touch, at a side or a corner, and the strokes' ends overlap as seen
+  along the way that they run. No more than one point of paper may show between the strokes as they
+  print, on a way that crosses that side or corner.
 - Every design has at least one ornament. Loose tips lower its score, but don't rule it out.
 - The best design of each symmetry is offered before a second of any. One that's only another turned
   or mirrored is left out, so there may be fewer than were asked for.

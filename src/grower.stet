@@ -3,7 +3,7 @@ import random { Rng }
 import ./case { Sort }
 import ./catalog { Catalog }
 import ./curves { fine_per_point }
-import ./geometry { Extent, common_unit }
+import ./geometry { Extent, Rect, common_unit }
 import ./layout { Layout, Placement, loose_tip_cost }
 import ./panel { Panel, Symmetry }
 import ./pattern { Orbit, Pattern }
@@ -64,12 +64,19 @@ fn find_sequels(
   var found = List<Placement>()
   for look in looks {
     for other in catalog.looks[look].tips {
-      left = nearest_multiple(tip.at.x - other.at.x, stagger)
-      top = nearest_multiple(tip.at.y - other.at.y, stagger)
-      rect = catalog.looks[look].face.extent.at(left, top)
-      if not rect.overlaps(block.at(0, 0)) and join_quality(tip, other.shifted(left, top)) > 0 {
-        found.push(Placement { look, rect })
+      var best: Rect? = none, best_quality = 0
+      for shift in tip.shifts_to_meet(other) {
+        (left, top) = (nearest_multiple(shift.x, stagger), nearest_multiple(shift.y, stagger))
+        rect = catalog.looks[look].face.extent.at(left, top)
+        if rect.overlaps(block.at(0, 0)) { continue }
+        quality = join_quality(tip, other.shifted(left, top))
+        if quality > best_quality {
+          best = rect
+          best_quality = quality
+        }
       }
+
+      if best is some(rect) { found.push(Placement { look, rect }) }
     }
   }
 

@@ -48,7 +48,7 @@ type Shortfall = Int where 0 <= it <= 1
 
 // A stem that leads away from (x, y) by steps. All are in twentieths of a point.
 fn stem_from(x: Int, y: Int, across: Int, down: Int, shortfall: Shortfall) -> Text {
-  ends = [Int(shortfall), 30].map(n => "{F64(x + n * across) / 20.0} {F64(y + n * down) / 20.0}")
+  ends = [Int(shortfall), 25].map(n => "{F64(x + n * across) / 20.0} {F64(y + n * down) / 20.0}")
   "stem 0.5 M {ends.join(" L ")}"
 }
 

@@ -2,7 +2,7 @@
 import vectors { vec2 }
 import ./curves { Curve, Vector, fine_per_point }
 import ./face { Face, Stem }
-import ./geometry { Extent, Point, Rect }
+import ./geometry { Extent, Point, Rect, max_points }
 
 // What a round pen of this width prints as it fills in `core`, cut off at the edges of `block`.
 // A stem's end is one dab of the pen, and a leaf's cut is a line with no width.
@@ -188,9 +188,53 @@ pub fn Tip.touches(self, rect: Rect) -> Bool {
     and rect.top * fine_per_point <= @at.y <= rect.bottom * fine_per_point
 }
 
+// The heading in whole millionths, so that a claim can do arithmetic with it.
+fn Tip.course(self) -> Point {
+  parts =
+    [@heading.x, @heading.y].map(part => (part * 1e6).round().to_int() else panic("it's a unit"))
+  Point { x: parts[0], y: parts[1] }
+}
+
+// The way that a stroke runs through both tips, which is midway between the ways that each is
+// going.
+fn Tip.way_into(self, other: Tip) -> Vector { offset(other.course(), @course()) }
+
+// Twice the middle of the stroke's end, which is whole.
+fn Tip.twice_middle(self) -> Point {
+  Point { x: @ink.core.left + @ink.core.right, y: @ink.core.top + @ink.core.bottom }
+}
+
+fn Tip.offset_to(self, other: Tip) -> Vector {
+  offset(@twice_middle(), other.twice_middle()).scale(0.5)
+}
+
+// Whether the ends overlap for someone who looks along the strokes.
 fn Tip.overlaps(self, other: Tip) -> Bool {
-  (across, down, span) = (@at.x - other.at.x, @at.y - other.at.y, @weight + other.weight)
-  4 * (across * across + down * down) < span * span
+  claim result == @is_in_line_with(other) and result == other.is_in_line_with(self)
+
+  (from, to) = (@twice_middle(), other.twice_middle())
+  (x, y) = (@course().x - other.course().x, @course().y - other.course().y)
+  (cross, span) = (i128((to.x - from.x) * y - (to.y - from.y) * x), i128(@weight + other.weight))
+  cross * cross < span * span * (x * x + y * y)
+}
+
+// The shifts that may bring another tip up to this one: edge to edge, and then the same but slid
+// down or across until the strokes are in line.
+pub fn Tip.shifts_to_meet(self, other: Tip) -> List<Point> {
+  shift = Point { x: @at.x - other.at.x, y: @at.y - other.at.y }
+  way = @way_into(other)
+  error = (@offset_to(other) + vec2(F64(shift.x), F64(shift.y))).cross(way)
+  limit = max_points * fine_per_point
+  var shifts: List<Point> = [shift]
+  if (error / way.x).round().to_int(-limit, limit) is some(down) {
+    shifts.push(Point { ..shift, y: shift.y + down })
+  }
+
+  if (error / way.y).round().to_int(-limit, limit) is some(back) {
+    shifts.push(Point { ..shift, x: shift.x - back })
+  }
+
+  shifts
 }
 
 // The paper between the ink and a spot on its block.
@@ -252,7 +296,8 @@ pub fn join_quality(a: Tip, b: Tip) -> Quality {
 
   if not a.overlaps(b) or not a.ink.reaches(b.ink) { return 0 }
 
-  alignment = 1.0 - offset(a.at, b.at).length() * 2.0 / F64(a.weight + b.weight)
+  step = a.offset_to(b).cross(a.way_into(b).normalize_or_zero()).abs()
+  alignment = 1.0 - step * 2.0 / F64(a.weight + b.weight)
   straightness = (1.0 - a.heading.dot(b.heading)) / 2.0
   evenness = F64(min(a.weight, b.weight)) / F64(max(a.weight, b.weight))
 
@@ -337,6 +382,7 @@ spec fn is_shift_of(rect: Rect, from: Rect, across: Int, down: Int) -> Bool {
 
 pub spec fn Tip.is_shifted_from(self, other: Tip, across: Int, down: Int) -> Bool {
   @weight == other.weight
+    and identical(@heading, other.heading)
     and @ink.pen == other.ink.pen
     and (@at.x - other.at.x, @at.y - other.at.y) == (across, down)
     and is_shift_of(@ink.core, other.ink.core, across, down)
@@ -368,7 +414,19 @@ spec fn Ink.is_near(self, other: Ink) -> Bool {
   }
 }
 
-// Whether two strokes overlap on the edge, with at most a point of paper between their ink.
+// Whether the step between the middles of two ends, measured across the way that the strokes run,
+// is less than their mean weight. Both sides are doubled, multiplied by the way's length, and
+// squared.
+spec fn Tip.is_in_line_with(self, other: Tip) -> Bool {
+  (from, to) = (@ink.core, other.ink.core)
+  across = to.left + to.right - from.left - from.right
+  down = to.top + to.bottom - from.top - from.bottom
+  (x, y) = (@course().x - other.course().x, @course().y - other.course().y)
+  squared(across * y - down * x) < squared(@weight + other.weight) * (squared(x) + squared(y))
+}
+
+// Whether two strokes are in line, with at most a point of paper between their ink.
 pub spec fn Tip.meets(self, other: Tip) -> Bool {
-  4 * distance_squared(@at, other.at) < squared(@weight + other.weight) and @ink.is_near(other.ink)
+  opaque
+  @is_in_line_with(other) and @ink.is_near(other.ink)
 }

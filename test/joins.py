@@ -80,7 +80,9 @@ def paper_between(a, b, here, there):
 
 
 def quality(a, b):
-    place = max(0, 1 - abs(a.at - b.at) / ((a.weight + b.weight) / 2))
+    way = a.heading - b.heading
+    step = abs(((sum(a.line) - sum(b.line)) / 2 / way).imag * abs(way)) if way else 0
+    place = max(0, 1 - step / ((a.weight + b.weight) / 2))
     direction = ((1 - (a.heading / b.heading).real) / 2) ** 2
     weight = min(a.weight, b.weight) / max(a.weight, b.weight)
     curl = 1 - abs(a.bend + b.bend) / (abs(a.bend) + abs(b.bend) + 0.1) / 4
