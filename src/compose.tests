@@ -42,6 +42,13 @@ test "a design is offered once, under its richest symmetry, and may mix sorts th
   expect designs(sorts, request_for(panel, 300)).map(design => design.symmetry) == [:eight_way]
 }
 
+const lone_hand = "ornament sprig 24x24 quantity 24\nstem 1 M 0 12 H 24 M 6 12 L 12 4"
+
+test "a case with no pairs still gives as many designs as were asked for" {
+  found = designs(case.parse(lone_hand), request_for(book_panel(), 100))
+  expect found.map(design => design.symmetry) == List.filled(4, Symmetry.half_turn)
+}
+
 test "a case with no ornaments gives no designs" {
   sorts = case.parse(each("", "ornament a 6x6 quantity 0\ndot 3 3 1"))
   expect designs(sorts, request_for(book_panel(), 10)).is_empty()
