@@ -49,6 +49,19 @@ test "a case with no pairs still gives as many designs as were asked for" {
   expect found.map(design => design.symmetry) == List.filled(4, Symmetry.half_turn)
 }
 
+// From one to all of the six symmetries can be made from these numbers of blocks.
+test "a roomy panel gives every design that's asked for, whichever symmetries her case can make" {
+  (wanted, owned, other_hand) = (each(1..=9), each(2, 4), each(0, 1, 2, 4))
+  sorts = case.parse("""
+    ornament left 6x6 quantity {owned}
+      dot 2 1 1
+    ornament right 6x6 quantity {other_hand}
+      mirror of left
+    """)
+  panel = Panel(Extent { width: 240, height: 240 }, Extent { width: 96, height: 96 })
+  expect designs(sorts, Request { ..request_for(panel, 3), designs: wanted }).size == wanted
+}
+
 test "a case with no ornaments gives no designs" {
   sorts = case.parse(each("", "ornament a 6x6 quantity 0\ndot 3 3 1"))
   expect designs(sorts, request_for(book_panel(), 10)).is_empty()
