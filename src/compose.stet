@@ -96,6 +96,26 @@ fn shortlist(catalog: Catalog, request: Request, take found: List<Candidate>) ->
     .sorted_by(each => -each.proposal.score.total)
 }
 
+// Runs at least two searches for each design that's wanted, shared evenly among the symmetries.
+// Each batch has its own random numbers.
+fn search_batch(
+  sorts: [Sort],
+  catalog: Catalog,
+  request: Request,
+  symmetries: [Symmetry],
+  batch: Int,
+) -> List<Candidate> {
+  searches = List.filled_by(2 * request.designs.round_up(symmetries.size), index => index)
+  found = cores.map(searches, index => {
+    symmetry = symmetries[index % symmetries.size]
+    var rng = random.stream(request.seed, (batch << 32) + index)
+    search.run(sorts, catalog, request.panel, symmetry, request.rounds, edit rng)
+      .map(proposal => Candidate(symmetry, proposal))
+  })
+
+  found.filter_map(each => each)
+}
+
 // Returns up to the number of designs wanted, all different and best first.
 pub fn designs(sorts: [Sort], request: Request) -> List<Design> {
   require not request.symmetries.is_empty()
@@ -107,16 +127,16 @@ pub fn designs(sorts: [Sort], request: Request) -> List<Design> {
   }
 
   catalog = Catalog(sorts)
-  kinds = request.symmetries.size
-  searches = List.filled_by(2 * request.designs.round_up(kinds), index => index)
-  found = cores.map(searches, index => {
-    symmetry = request.symmetries[index % kinds]
-    var rng = random.stream(request.seed, index)
-    search.run(sorts, catalog, request.panel, symmetry, request.rounds, edit rng)
-      .map(proposal => Candidate(symmetry, proposal))
-  })
+  var found = search_batch(sorts, catalog, request, request.symmetries, 0)
+
+  // The searches that went to symmetries which her case can't make are made up for.
+  fruitful = request.symmetries.filter(kind => found.any(each => each.symmetry == kind))
+  if 0 < fruitful.size < request.symmetries.size
+      and shortlist(catalog, request, found).size < request.designs {
+    found.append(search_batch(sorts, catalog, request, fruitful, 1))
+  }
 
   shared_sorts = Frozen.of(copy sorts)
-  shortlist(catalog, request, found.filter_map(each => each))
+  shortlist(catalog, request, found)
     .map(candidate => set_in_metal(shared_sorts, catalog, request.panel, candidate))
 }
