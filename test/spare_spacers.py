@@ -15,5 +15,9 @@ def score(case, kind):
     return int(re.search(r"score (\S+)", report)[1])
 
 
-plain, richer = score(EM_QUADS, "half-turn"), score(f"{EM_QUADS}spacer 6x6 quantity 1", "half-turn")
-assert richer >= 0.75 * plain, f"one more spacer takes the score from {plain} to {richer}"
+# Each of these lets blocks be staggered more finely than she can fill.
+SPARES = ["6x6 quantity 1", "12x3 quantity 4", "14x14 quantity 10", "18x18 quantity plenty", "72x2 quantity plenty"]
+for kind in ["half-turn", "left-right"]:
+    plain = score(EM_QUADS, kind)
+    scores = {spare: score(f"{EM_QUADS}spacer {spare}", kind) for spare in SPARES}
+    assert min(scores.values()) >= 0.75 * plain, f"{kind} falls from {plain} to {scores}"
