@@ -21,6 +21,10 @@ const last_temperature = 20.0
 // What it costs a layout if none of the panel can be filled. It steers toward those that can.
 const unfilled_cost = 100_000
 
+// A sliver that can't be filled costs little, so the search could carry one to the end. It goes
+// back to its best layout once this many better ones in a row couldn't be filled.
+const max_misfits = 20
+
 const max_pruned = 6
 
 fn distance_squared(a: Rect, b: Rect) -> Int {
@@ -91,7 +95,14 @@ pub fn run(
   var grower = try Grower.of(sorts, catalog, panel, symmetry)
   var current = List<Orbit>(), current_worth = -F64.infinity(), best: Proposal? = none
   start = first_temperature * F64(symmetry.motions().size)
+  var best_orbits = List<Orbit>(), misfits = 0
   for round in 0..rounds {
+    if misfits > max_misfits and best is some(proposal) {
+      current = copy best_orbits
+      current_worth = F64(proposal.score.total)
+      misfits = 0
+    }
+
     var kept = copy current
     prune(edit kept, edit rng)
     if rng.chance(0.3) { prune(edit kept, edit rng) }  // This lets two patches trade scarce blocks.
@@ -112,8 +123,15 @@ pub fn run(
     if score.total > (best?.score.total else Int.min_value()) {
       ornaments = orbits.flat_map(orbit => orbit)
       match spacing.plan(sorts, gaps_around(panel, ornaments)) {
-        :filled(spacers) => best = Proposal { score, ornaments, spacers }
-        :stuck(area) => worth -= F64(unfilled_cost * area) / F64(panel.extent.area())
+        :filled(spacers) => {
+          best = Proposal { score, ornaments, spacers }
+          best_orbits = copy orbits
+          misfits = 0
+        }
+        :stuck(area) => {
+          worth -= F64(unfilled_cost * area) / F64(panel.extent.area())
+          misfits += 1
+        }
       }
     }
 
