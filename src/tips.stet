@@ -190,8 +190,9 @@ pub fn Tip.touches(self, rect: Rect) -> Bool {
 
 // The heading in whole millionths, so that a claim can do arithmetic with it.
 fn Tip.course(self) -> Point {
-  parts =
-    [@heading.x, @heading.y].map(part => (part * 1e6).round().to_int() else panic("it's a unit"))
+  parts = [@heading.x, @heading.y].map(
+    part => (part * 1e6).round().to_int() else panic("a heading has a length of 1")
+  )
   Point { x: parts[0], y: parts[1] }
 }
 
@@ -350,6 +351,7 @@ spec fn is_corner_of(point: Point, leaf: [Curve]) -> Bool {
   any side in leaf { point == side.start() or point == side.end() }
 }
 
+// Whether the tip's ink is cut off by a block of this size, and the tip is on that block's edge.
 spec fn Tip.is_on_edge(self, width: Int, height: Int) -> Bool {
   (@ink.block.left, @ink.block.top, @ink.block.right, @ink.block.bottom) == (0, 0, width, height)
     and (@at.x == 0 or @at.x == width or @at.y == 0 or @at.y == height)
