@@ -38,8 +38,9 @@ Lengths are in points. Draw each block **as it prints**, from its top left corne
     spacer 24x12 quantity 40
     spacer 6x6 quantity plenty
 
-Paths are SVG's, with M, L, H, V, Q, C and Z in either case. If you list no spacers, you're taken to
-have plenty of every size whose sides are 1, 2, 3, 6, 12, 18, 24, 36 or 48 points.
+Paths are SVG's, with M, L, H, V, Q, C and Z in either case, and each place in one is rounded to a
+thousandth of a point. If you list no spacers, you're taken to have plenty of every size whose sides
+are 1, 2, 3, 6, 12, 18, 24, 36 or 48 points.
 
 ## The score
 
@@ -81,10 +82,12 @@ The foot marks, the labels, the title's area and the laying out of the pick list
 - A tip is on its block's edge. It's within half a point of the ink at a stem's end, both across and
   down, or else it's between two corners of a leaf. Each tip that was found is counted once.
 - A tip counts as joined, and earns points, only if it meets a tip of another block. Each has to lie
-  on the other's block, they have to overlap there, and at most a point of paper may separate their ink.
+  on the other's block, and their ends have to overlap as seen along the way that they run. At most a
+  point of paper may separate their ink, as it prints when it's cut off at the edges of its block.
 
-It's only tested that no tip or join is missed, that a leaf has ink between those corners, what a
-join earns, how many vines there are, and that the report describes the design that was saved.
+Working out which way a stroke runs is only tested. So are that no tip or join is missed, that a
+stroke's end counts as just one tip, that a leaf has ink between those corners, what a join earns,
+how many vines there are, and that the report describes the design that was saved.
 
 **Only tested** too are reading the case, the rest of the score, the search, and the SVG itself. The
 search isn't exhaustive, so it can miss the best design, or miss them all if spacers are very scarce.
@@ -93,3 +96,4 @@ test/rules.py checks the rules again from the saved files, and shares no code wi
 compares whole strokes, sets each design again from its keys and foot marks, and recounts the report's
 tips, vines and continuity. test/pictures.py runs it on the sample case and a poster, and
 test/made_up.py on 40 untidy cases, with false pairs, near misses and titles that aren't centered.
+test/spare_spacers.py checks that owning one more size of spacer doesn't spoil the search.
