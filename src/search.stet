@@ -122,7 +122,7 @@ pub fn run(
     orbits = grower.orbits[..count]
     if score.total > (best?.score.total else Int.min_value()) {
       ornaments = orbits.flat_map(orbit => orbit)
-      match spacing.plan(sorts, gaps_around(panel, ornaments)) {
+      match spacing.fill(sorts, gaps_around(panel, ornaments)) {
         :filled(spacers) => {
           best = Proposal { score, ornaments, spacers }
           best_orbits = copy orbits

@@ -5,7 +5,7 @@ import ./forme { Piece }
 import ./geometry { Extent, Rect, cut_out }
 
 // `stuck` holds the least area that was left empty, in square points.
-pub type Plan = filled(List<Piece>) | stuck(Int)
+pub type Fill = filled(List<Piece>) | stuck(Int)
 
 // Packing is hard in general, and the search has other layouts to offer, so give up early.
 const max_retreats = 300
@@ -51,7 +51,7 @@ fn shared_area(a: Rect, b: Rect) -> Int {
 // A spacer that's been laid, and what's needed to take it back.
 data Choice { shape: Int, rect: Rect, gaps_before: List<Rect> }
 
-pub fn plan(sorts: [Sort], gaps: [Rect]) -> Plan {
+pub fn fill(sorts: [Sort], gaps: [Rect]) -> Fill {
   area = area_of(gaps)
   if not has_spacers_for(sorts, area) { return :stuck(area) }
   shapes = spacer_shapes(sorts)
@@ -69,7 +69,7 @@ pub fn plan(sorts: [Sort], gaps: [Rect]) -> Plan {
 }
 
 // Some spacer's corner has to go in the first empty corner, so this tries each there in turn.
-fn pack(sorts: [Sort], shapes: [Shape], empty: [Rect]) -> Plan {
+fn pack(sorts: [Sort], shapes: [Shape], empty: [Rect]) -> Fill {
   var least_area = area_of(empty)
   var gaps = copy empty, choices = List<Choice>(), used = List.filled(sorts.size, 0)
   var first_untried = 0, retreats = 0

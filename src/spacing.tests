@@ -3,7 +3,7 @@ fn gap(width: Int, height: Int, left: Int = 0, top: Int = 0) -> Rect {
 }
 
 fn laid(spacers: Str, gaps: [Rect]) -> List<Rect> {
-  :filled(pieces) = plan(case.parse(spacers), gaps) else panic("stuck")
+  :filled(pieces) = fill(case.parse(spacers), gaps) else panic("stuck")
   pieces.map(piece => piece.rect)
 }
 
@@ -24,8 +24,8 @@ test "a spacer that leaves an awkward gap is taken back" {
 test "no gaps need no spacers" { expect laid("spacer 6x6 quantity 0", []).is_empty() }
 
 test "spacers that are too few or too large leave a gap" {
-  expect plan(case.parse("spacer 6x6 quantity 3"), [gap(24, 6)]) == :stuck(144)
-  expect plan(case.parse("spacer 6x6 quantity plenty"), [gap(25, 6)]) == :stuck(6)
+  expect fill(case.parse("spacer 6x6 quantity 3"), [gap(24, 6)]) == :stuck(144)
+  expect fill(case.parse("spacer 6x6 quantity plenty"), [gap(25, 6)]) == :stuck(6)
 }
 
 type Side = Int where 1 <= it <= 100
@@ -51,5 +51,5 @@ test "a few spacers of an odd size don't spoil a fill that the others can make" 
 
 test "a long row that can't be filled is given up, however many spacers were laid first" {
   squares = max_retreats + each(-1..=2)
-  expect plan(case.parse("spacer 6x6 quantity plenty"), [gap(6 * squares + 1, 6)]) == :stuck(6)
+  expect fill(case.parse("spacer 6x6 quantity plenty"), [gap(6 * squares + 1, 6)]) == :stuck(6)
 }
