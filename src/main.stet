@@ -8,13 +8,14 @@ import ./drawing
 import ./geometry { Extent }
 import ./inventory
 import ./panel { Panel, Symmetry }
+import ./plan
 import ./setting
 
 // Composes symmetrical panels from a case of printer's flowers. All lengths are in points.
 data Arguments { command: Command }
 
 type Command =
-  | compose(case: cli.File, Options)  // write a proof and a setting diagram of each design
+  | compose(case: cli.File, Options)  // write a proof, a setting diagram and a plan of each design
   | inspect(case: cli.File)  // list where each ornament's strokes reach its edges, and its pair
 
 data Options {
@@ -99,13 +100,14 @@ fn summary(design: Design) -> Text {
   "{metal}, {score.vines.with_noun("vine", "vines")}, {score.joined_tips} of {tips} tips joined, continuity {score.quality / tips}%"
 }
 
-fn save(picture: Str, path: Path, case_file: cli.File) {
-  if io.is_same_file(path, case_file.path()) {
-    fail Failure { trouble: :bad_input, message: "a picture would replace the case file" }
-  }
-
-  io.save(path, picture)
+// The files that are saved for each design.
+table Output | prefix: Str | extension: Str | noun: Str {
+  print      | "proof"     | "svg"          | "a picture"
+  diagram    | "setting"   | "svg"          | "a picture"
+  plan       | "plan"      | "txt"          | "a new plan"
 }
+
+fn Output.file_name(self, design_number: Int) -> Text { "{@prefix}-{design_number}.{@extension}" }
 
 // Returns a report of what it saved.
 fn save_designs(designs: [Design], case_file: cli.File, options: Options) -> Text {
@@ -114,10 +116,23 @@ fn save_designs(designs: [Design], case_file: cli.File, options: Options) -> Tex
   var report = ""
   for index, design in designs {
     caption = "Design {index + 1}: {design.symmetry}, score {design.score.total}"
-    (proof_name, setting_name) = ("proof-{index + 1}.svg", "setting-{index + 1}.svg")
-    save(drawing.proof_svg(design.forme, caption, options.text), "{folder}/{proof_name}", case_file)
-    save(setting.diagram_svg(design.forme, caption), "{folder}/{setting_name}", case_file)
-    report.add("{caption} ({proof_name}, {setting_name})\n  {summary(design)}\n")
+    for output in Output.all {
+      text = match output {
+        :print => drawing.proof_svg(design.forme, caption, options.text)
+        :diagram => setting.diagram_svg(design.forme, caption)
+        :plan => plan.text_of(design.forme, design.symmetry)
+      }
+
+      path: Path = "{folder}/{output.file_name(index + 1)}"
+      if io.is_same_file(path, case_file.path()) {
+        fail Failure { trouble: :bad_input, message: "{output.noun} would replace the case file" }
+      }
+
+      io.save(path, text)
+    }
+
+    names = Output.all.map(output => output.file_name(index + 1))
+    report.add("{caption} ({names.join(", ")})\n  {summary(design)}\n")
   }
 
   report

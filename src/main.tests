@@ -64,10 +64,10 @@ fn compose_ring(options: Str, case_file: Str = "small") -> CommandResult {
   run_command("compose {case_file} --panel 36x36 --effort 1 --designs 1 {options}")
 }
 
-test "compose saves a proof and a setting diagram, and reports on them" with scenarios {
+test "compose saves a proof, a setting diagram and a plan, and reports on them" with scenarios {
   with_tool(() => {
     expect compose_ring("--title 12x12 --text Odes --text 1927 --out a/b").stdout.lines() == [
-      "Design 1: eight-way, score 13400 (proof-1.svg, setting-1.svg)",
+      "Design 1: eight-way, score 13400 (proof-1.svg, setting-1.svg, plan-1.txt)",
       "  8 ornaments and 0 spacers, 1 vine, 16 of 16 tips joined, continuity 100%",
     ]
 
@@ -76,6 +76,18 @@ test "compose saves a proof and a setting diagram, and reports on them" with sce
       and printed.contains(">Odes<")
       and printed.contains(">1927<")
     expect read_file("a/b/setting-1.svg")?.contains(">bend: 4 of 4<") == true
+    expect read_file("a/b/plan-1.txt") == """
+      # --panel 36x36 --title 12x12 --symmetry eight-way
+      set bend at 0 0
+      set rule at 12 0
+      set bend at 24 0 turn 90
+      set rule at 0 12 turn 90
+      set rule at 24 12 turn 90
+      set bend at 0 24 turn 270
+      set rule at 12 24
+      set bend at 24 24 turn 180
+
+      """
   })
 }
 

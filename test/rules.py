@@ -14,7 +14,7 @@ from diagram import Diagram
 USUAL_SIDES = [1, 2, 3, 6, 12, 18, 24, 36, 48]
 USUAL_SPACERS = {f"spacer {long}x{short}": "plenty" for long, short in product(USUAL_SIDES, repeat=2)}
 DESIGN = re.compile(
-    r"Design \d+: (?P<symmetry>\S+), score \S+ \((?P<proof>\S+), (?P<setting>\S+)\)\n"
+    r"Design \d+: (?P<symmetry>\S+), score \S+ \((?P<proof>\S+), (?P<setting>\S+), (?P<plan>\S+)\)\n"
     r"  (?P<summary>.*)\n"
 )
 
@@ -72,6 +72,33 @@ def check_stock(case, diagram):
     assert all(owned[name] == "plenty" or count <= int(owned[name]) for name, count in used.items())
 
 
+def read_plan(text):
+    """Returns its ornaments as (name, left, top, degrees), and its blanks as rectangles."""
+    ornaments, blanks = [], []
+    for line in text.splitlines():
+        match line.split("#")[0].split():
+            case ["set", name, "at", left, top]:
+                ornaments.append((name, fine(left), fine(top), 0))
+            case ["set", name, "at", left, top, "turn", degrees]:
+                ornaments.append((name, fine(left), fine(top), int(degrees)))
+            case ["blank", size, "at", left, top]:
+                left, top, width, height = map(fine, [left, top, *size.split("x")])
+                blanks.append(Rect(left, top, left + width, top + height))
+            case words:
+                assert not words, line
+    return ornaments, blanks
+
+
+def check_plan(plan, diagram, right):
+    """It lists the diagram's ornaments as they print, in reading order."""
+    names = diagram.names_by_key()
+    shown = [
+        (names[key], right - metal.rect.right, metal.rect.top, 90 * quarters)
+        for metal, key, quarters in diagram.in_chase
+    ]
+    assert read_plan(plan)[0] == sorted(shown, key=lambda each: (each[2], each[1]))
+
+
 def check_design(case, width, height, title, design):
     """Returns how many ornaments it has."""
     right, bottom = 1000 * width, 1000 * height
@@ -85,6 +112,7 @@ def check_design(case, width, height, title, design):
     check_fill(diagram, width, height)
     check_keys(case, diagram, printed, right)
     check_stock(case, diagram)
+    check_plan(Path("out", design["plan"]).read_text(), diagram, right)
     ornaments = joins.with_noun(len(printed), "ornament")
     spacers = joins.with_noun(len(diagram.rects("spacer")), "spacer")
     recount = f"{ornaments} and {spacers}, {joins.summary(printed)}"
