@@ -109,10 +109,21 @@ table Output | prefix: Str | extension: Str | noun: Str {
 
 fn Output.file_name(self, design_number: Int) -> Text { "{@prefix}-{design_number}.{@extension}" }
 
+fn refuse_to_replace(input: cli.File, noun: Str, folder: Path, design_count: Int) {
+  for number in 1..=design_count {
+    for output in Output.all {
+      if io.is_same_file("{folder}/{output.file_name(number)}", input.path()) {
+        fail Failure { trouble: :bad_input, message: "{output.noun} would replace {noun}" }
+      }
+    }
+  }
+}
+
 // Returns a report of what it saved.
 fn save_designs(designs: [Design], case_file: cli.File, options: Options) -> Text {
   folder = options.out.path()
-  io.make_folders(folder)
+  io.make_folders(folder)  // Until then, a path such as new/../old leads nowhere.
+  refuse_to_replace(case_file, "the case file", folder, designs.size)
   var report = ""
   for index, design in designs {
     caption = "Design {index + 1}: {design.symmetry}, score {design.score.total}"
@@ -123,12 +134,7 @@ fn save_designs(designs: [Design], case_file: cli.File, options: Options) -> Tex
         :plan => plan.text_of(design.forme, design.symmetry)
       }
 
-      path: Path = "{folder}/{output.file_name(index + 1)}"
-      if io.is_same_file(path, case_file.path()) {
-        fail Failure { trouble: :bad_input, message: "{output.noun} would replace the case file" }
-      }
-
-      io.save(path, text)
+      io.save("{folder}/{output.file_name(index + 1)}", text)
     }
 
     names = Output.all.map(output => output.file_name(index + 1))

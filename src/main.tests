@@ -134,3 +134,14 @@ test "compose replaces the pictures that it names, and no other file" with scena
     for name in ["proof-2.svg", "notes"] { expect read_file(name) == "old" }
   })
 }
+
+test "compose saves nothing if any of its files would replace the case" with scenarios {
+  with_tool(() => {
+    (name, noun): (Text, Text) = each(("plan-1.txt", "a new plan"), ("setting-2.svg", "a picture"))
+    write_file(name, handed_case)
+    expect run_command(
+      "compose {name} --panel 60x60 --title 12x12 --effort 1 --designs 2 --symmetry half-turn --out ."
+    ) == refusal(2, "{noun} would replace the case file")
+    expect read_file(name) == handed_case and read_file("proof-1.svg") is none
+  })
+}
