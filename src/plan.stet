@@ -1,7 +1,105 @@
 // A plan says in words where ornaments go, so that she can alter a design or write her own.
 import ./case { Sort }
+import ./catalog { Pose }
 import ./forme { Forme, Piece }
+import ./geometry { Extent, Rect, Turn, max_points }
 import ./panel { Panel, Symmetry }
+
+// An ornament, and the line that sets it.
+pub data Kept { line: Int, piece: Piece }
+
+pub type Plan { pub readonly ornaments: List<Kept> = [], pub readonly blanks: List<Rect> = [] }
+
+pub fn Plan.empty() -> Plan { Plan {} }
+
+pub data PlanError { line: Int, message: Text }
+
+// What's wrong with the line that's being read.
+data Mistake { message: Text }
+
+fn read_points(text: Str) -> Int {
+  text.to_int() else fail Mistake { message: "expected a place in whole points, but found {text}" }
+}
+
+fn read_place(extent: Extent, across: Str, down: Str, panel: Panel, what: Str) -> Rect {
+  (left, top) = (read_points(across), read_points(down))
+  is_inside = 0 <= left <= panel.extent.width - extent.width
+    and 0 <= top <= panel.extent.height - extent.height
+  if not is_inside { fail Mistake { message: "{what} leaves the panel" } }
+  extent.at(left, top)
+}
+
+// Reads the words that follow an ornament's place.
+fn read_turn(words: [Str]) -> Turn {
+  if words.is_empty() { return :upright }
+  if words is ["turn", degrees] {
+    for turn in Turn.all {
+      if degrees.to_int() == turn.degrees { return turn }
+    }
+  }
+
+  fail Mistake { message: "expected nothing after the place, or 'turn' and 0, 90, 180 or 270" }
+}
+
+fn Plan.refuse_overlap(self, rect: Rect, what: Str) {
+  if @ornaments.first_where(kept => kept.piece.rect.overlaps(rect)) is some(other) {
+    fail Mistake { message: "{what} overlaps the ornament on line {other.line}" }
+  }
+}
+
+fn Plan.keep(edit self, kept: Kept, sorts: [Sort], panel: Panel) {
+  Piece { pose, rect } = kept.piece
+  Sort { name, quantity, .. } = sorts[pose.sort]
+  if not quantity.exceeds(@ornaments.count(other => other.piece.pose.sort == pose.sort)) {
+    fail Mistake { message: "that's more of {name} than the {quantity} in the case" }
+  }
+
+  if rect.overlaps(panel.title) { fail Mistake { message: "{name} overlaps the title" } }
+  if @blanks.any(blank => blank.overlaps(rect)) {
+    fail Mistake { message: "{name} overlaps a blank" }
+  }
+
+  @refuse_overlap(rect, name)
+  @ornaments.push(kept)
+}
+
+fn Plan.read_line(edit self, line: Int, content: [u8], sorts: [Sort], panel: Panel) {
+  text = content.utf8() else fail Mistake { message: "it isn't UTF-8 text" }
+  words = text.cut('#').0.words().list()
+  match words {
+    [] => {}
+    ["set", name, "at", across, down, ..] => {
+      turn = read_turn(words[5..])
+      sort = sorts.find_where(each => each.name == name)  // A spacer's name is two words.
+        else fail Mistake { message: "the case has no ornament named {name}" }
+      rect = read_place(sorts[sort].face.extent.turned(turn), across, down, panel, name)
+      @keep(Kept { line, piece: Piece { pose: Pose { sort, turn }, rect } }, sorts, panel)
+    }
+    ["blank", size, "at", across, down] => {
+      extent = geometry.parse_extent(size) else fail Mistake {
+        message: "expected a size such as 24x12, in whole points from 1 to {max_points}",
+      }
+
+      rect = read_place(extent, across, down, panel, "the blank")
+      @refuse_overlap(rect, "the blank")
+      @blanks.push(rect)
+    }
+    else => fail Mistake { message: "expected 'set NAME at X Y [turn N]' or 'blank WxH at X Y'" }
+  }
+}
+
+// Fails at the first line that's wrong, by itself or beside those above it.
+pub fn parse(contents: [u8], sorts: [Sort], panel: Panel) -> Plan {
+  var plan = Plan.empty()
+  for index, content in (contents.strip_prefix("\u{feff}") else contents).lines() {
+    line = index + 1
+    plan.read_line(line, content, sorts, panel) catch e {
+      fail PlanError { line, message: e.message }
+    }
+  }
+
+  plan
+}
 
 fn options_text(panel: Panel, symmetry: Symmetry) -> Text {
   title = panel.title
