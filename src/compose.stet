@@ -4,6 +4,7 @@ import random
 import ./case { Sort }
 import ./catalog { Catalog }
 import ./forme { Forme }
+import ./groundwork { Groundwork }
 import ./layout { Placement, Score }
 import ./panel { Panel, Symmetry }
 import ./search { Proposal }
@@ -109,7 +110,7 @@ fn search_batch(
   found = cores.map(searches, index => {
     symmetry = symmetries[index % symmetries.size]
     var rng = random.stream(request.seed, (batch << 32) + index)
-    search.run(sorts, catalog, request.panel, symmetry, request.rounds, edit rng)
+    search.run(sorts, catalog, request.panel, Groundwork { symmetry }, request.rounds, edit rng)
       .map(proposal => Candidate(symmetry, proposal))
   })
 

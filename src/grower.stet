@@ -4,8 +4,9 @@ import ./case { Sort }
 import ./catalog { Catalog }
 import ./curves { fine_per_point }
 import ./geometry { Extent, Rect, common_unit }
+import ./groundwork { Groundwork }
 import ./layout { Layout, Placement, loose_tip_cost }
-import ./panel { Panel, Symmetry }
+import ./panel { Panel }
 import ./pattern { Orbit, Pattern }
 import ./tips { Tip, join_quality }
 
@@ -15,12 +16,13 @@ const whim = 250
 pub type Grower {
   catalog: read Catalog,
   panel: Panel,
+  groundwork: read Groundwork,
   pattern: Pattern,
   usable_looks: List<Int>,
   pitch: Int,  // the largest length that divides every side of the usable looks
   sequels: List<List<List<Placement>>>,  // by look and tip, what continues it if it's at the origin
   used: List<Int>,  // by family
-  pub readonly orbits: List<Orbit> = [],
+  pub readonly orbits: List<Orbit> = [],  // what has grown around the groundwork
   pub readonly layout: Layout,
 }
 
@@ -30,8 +32,8 @@ fn nearest_multiple(fine: Int, unit: Int) -> Int {
 }
 
 // Returns none if she has no ornament that suits the symmetry.
-pub fn Grower.of(sorts: [Sort], catalog: Catalog, panel: Panel, symmetry: Symmetry) -> Grower? {
-  pattern = Pattern(catalog, panel.extent, symmetry)
+pub fn Grower.of(sorts: [Sort], catalog: Catalog, panel: Panel, groundwork: Groundwork) -> Grower? {
+  pattern = Pattern(catalog, panel.extent, groundwork.symmetry)
   usable_looks =
     List.filled_by(catalog.looks.size, look => look).filter(look => pattern.can_use(look))
   if usable_looks.is_empty() { return none }
@@ -42,9 +44,10 @@ pub fn Grower.of(sorts: [Sort], catalog: Catalog, panel: Panel, symmetry: Symmet
     look.tips.map(tip => find_sequels(catalog, usable_looks, look.face.extent, tip, stagger))
   })
 
-  Grower {
+  var grower = Grower {
     catalog,
     panel,
+    groundwork,
     pattern,
     usable_looks,
     pitch: common_unit(usable_looks.map(look => catalog.looks[look].face.extent)),
@@ -52,6 +55,9 @@ pub fn Grower.of(sorts: [Sort], catalog: Catalog, panel: Panel, symmetry: Symmet
     used: List.filled(catalog.family_stock.size, 0),
     layout: Layout(catalog, panel),
   }
+
+  grower.reset([])
+  grower
 }
 
 fn find_sequels(
@@ -83,21 +89,27 @@ fn find_sequels(
   found
 }
 
-// Starts again from orbits that have stood together before.
+// Starts again from the groundwork, and orbits that have stood together before.
 pub fn Grower.reset(edit self, take orbits: List<Orbit>) {
   @layout.clear()
   @orbits.clear()
   for edit count in @used { count = 0 }
+  for ornament in @groundwork.ornaments { @place(ornament) }
   for orbit in take orbits { @add(orbit) }
 }
 
 fn Grower.add(edit self, take orbit: Orbit) {
-  for member in orbit {
-    @layout.add(member)
-    @used[@family(member)] += 1
-  }
-
+  for member in orbit { @place(member) }
   @orbits.push(orbit)
+}
+
+fn Grower.place(edit self, placement: Placement) {
+  @layout.add(placement)
+  @used[@family(placement)] += 1
+}
+
+fn Grower.is_free(self, rect: Rect) -> Bool {
+  @layout.is_free(rect) and not @groundwork.blanks.any(blank => blank.overlaps(rect))
 }
 
 fn Grower.family(self, placement: Placement) -> Int { @catalog.looks[placement.look].family }
@@ -106,8 +118,8 @@ fn Grower.family(self, placement: Placement) -> Int { @catalog.looks[placement.l
 fn Grower.affordable_orbit(self, seed: Placement) -> Orbit? {
   if @used[@family(seed)] >= @catalog.family_stock[@family(seed)] { return none }
 
-  // The layout is symmetrical, so if the seed's place is free, its images' places are too.
-  if not @layout.is_free(seed.rect) { return none }
+  // The layout and the blanks are symmetrical, so if the seed's place is free, its images' are too.
+  if not @is_free(seed.rect) { return none }
   orbit = try @pattern.orbit(seed)
   for member in orbit {
     family = @family(member)
@@ -122,7 +134,7 @@ fn Grower.affordable_orbit(self, seed: Placement) -> Orbit? {
 fn Grower.has_room_beyond(self, tip: Tip) -> Bool {
   x = tip.at.x + if tip.heading.x < 0.0 { -1 } else { 0 }
   y = tip.at.y + if tip.heading.y < 0.0 { -1 } else { 0 }
-  @layout.is_free(
+  @is_free(
     Extent { width: 1, height: 1 }.at(x.floor_div(fine_per_point), y.floor_div(fine_per_point))
   )
 }

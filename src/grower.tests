@@ -1,3 +1,5 @@
+import ./panel { Symmetry }
+
 fn wide_panel() -> Panel {
   Panel(Extent { width: 480, height: 480 }, Extent { width: 24, height: 24 })
 }
@@ -6,7 +8,8 @@ fn wide_panel() -> Panel {
 fn grown(text: Str, symmetry: Symmetry, seed: Int) -> layout.Score? {
   sorts = case.parse(text)
   catalog = Catalog(sorts)
-  var grower = try Grower.of(sorts, catalog, wide_panel(), symmetry)
+  groundwork = Groundwork { symmetry }
+  var grower = try Grower.of(sorts, catalog, wide_panel(), groundwork)
   var rng = random.new(seed)
   var next = 0
   expect grower.plant(edit rng)

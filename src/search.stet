@@ -4,13 +4,14 @@ import ./case { Sort }
 import ./catalog { Catalog }
 import ./forme { Piece }
 import ./geometry { Rect, cut_out }
+import ./groundwork { Groundwork }
 import ./grower { Grower }
-import ./layout { Placement, Score }
-import ./panel { Panel, Symmetry }
+import ./layout { Layout, Placement, Score }
+import ./panel { Panel }
 import ./pattern { Orbit }
 import ./spacing
 
-// Ornaments, and the spacers that fill the rest of the panel.
+// Ornaments, with the groundwork's first, and the spacers that fill the rest of the panel.
 pub data Proposal { score: Score, ornaments: List<Placement>, spacers: List<Piece> }
 
 // These are in the units of the score, for each motion of the symmetry, and were tuned on the
@@ -83,18 +84,34 @@ fn gaps_around(panel: Panel, ornaments: [Placement]) -> List<Rect> {
   gaps
 }
 
+// The groundwork with nothing added but spacers, if it has an ornament and they can fill it.
+pub fn as_it_stands(
+  sorts: [Sort],
+  catalog: Catalog,
+  panel: Panel,
+  groundwork: Groundwork,
+) -> Proposal? {
+  ornaments = groundwork.ornaments
+  if ornaments.is_empty() { return none }
+  :filled(spacers) = spacing.fill(sorts, gaps_around(panel, ornaments)) else return none
+  var layout = Layout(catalog, panel)
+  for ornament in ornaments { layout.add(ornament) }
+  Proposal { score: layout.score(), ornaments, spacers }
+}
+
 // Returns the best layout that it met that has an ornament, and that her spacers can fill.
 pub fn run(
   sorts: [Sort],
   catalog: Catalog,
   panel: Panel,
-  symmetry: Symmetry,
+  groundwork: Groundwork,
   rounds: Int,
   edit rng: Rng,
 ) -> Proposal? {
-  var grower = try Grower.of(sorts, catalog, panel, symmetry)
-  var current = List<Orbit>(), current_worth = -F64.infinity(), best: Proposal? = none
-  start = first_temperature * F64(symmetry.motions().size)
+  var grower = try Grower.of(sorts, catalog, panel, groundwork)
+  var current = List<Orbit>(), current_worth = -F64.infinity()
+  var best = as_it_stands(sorts, catalog, panel, groundwork)
+  start = first_temperature * F64(groundwork.symmetry.motions().size)
   var best_orbits = List<Orbit>(), misfits = 0
   for round in 0..rounds {
     if misfits > max_misfits and best is some(proposal) {
@@ -121,7 +138,7 @@ pub fn run(
     // Fitting spacers is slow, so only a layout that would be the best so far is put to that test.
     orbits = grower.orbits[..count]
     if score.total > (best?.score.total else Int.min_value()) {
-      ornaments = orbits.flat_map(orbit => orbit)
+      ornaments = groundwork.ornaments + orbits.flat_map(orbit => orbit)
       match spacing.fill(sorts, gaps_around(panel, ornaments)) {
         :filled(spacers) => {
           best = Proposal { score, ornaments, spacers }

@@ -1,4 +1,6 @@
 import ./geometry { Extent }
+import ./panel { Symmetry }
+import ./plan
 
 const border = """
   ornament bend 12x12 quantity 4
@@ -8,11 +10,13 @@ const border = """
   """
 
 // Searches a panel of 6 by 5 squares, whose title leaves a ring of 18 squares.
-fn best_ring(text: Str, symmetry: Symmetry, seed: Int = 1) -> Proposal? {
+fn best_ring(text: Str, symmetry: Symmetry, seed: Int = 1, kept: Str = "") -> Proposal? {
   sorts = case.parse(text)
   panel = Panel(Extent { width: 72, height: 60 }, Extent { width: 48, height: 36 })
   var rng = random.new(seed)
-  run(sorts, Catalog(sorts), panel, symmetry, 1000, edit rng)
+  catalog = Catalog(sorts)
+  groundwork = Groundwork(sorts, catalog, panel, plan.parse(kept, sorts, panel), symmetry)
+  run(sorts, catalog, panel, groundwork, 1000, edit rng)
 }
 
 test "it finds the one border that has no loose tip, with no block to spare" {
@@ -39,4 +43,27 @@ test "it finds nothing if her metal can't fill the panel, or no ornament fits" {
   expect best_ring("ornament dot 12x12 quantity 8\ndot 6 6 2\nspacer 12x12 quantity 9", :half_turn)
     is none
   expect best_ring("ornament dot 13x13 quantity 8\ndot 6.5 6.5 2", :half_turn) is none
+}
+
+test "it joins its own blocks to those that are kept" {
+  found = best_ring(border, :four_way, kept: "set rule at 24 0")
+  expect found?.score is some(Score { joined_tips: 36, loose_tips: 0, vines: 1, .. })
+}
+
+test "it keeps off a blank that's on just one side" {
+  dots = "ornament dot 12x12 quantity 18\ndot 6 6 2\nspacer 12x12 quantity plenty"
+  found = best_ring(dots, :half_turn, kept: "blank 1x1 at 71 0") else panic("no layout")
+  expect found.spacers.map(each => (each.rect.left, each.rect.top)) == [(60, 0), (0, 48)]
+}
+
+test "it adds nothing to a plan that nothing improves, unless the spacers need it to" {
+  (spacers, ornaments) = each((16, 2), (14, 4))
+  text = """
+    ornament dot 12x12 quantity 2
+      dot 6 6 2
+    ornament burr 12x12 quantity 2
+      stem 1 M 0 6 H 12 M 6 0 V 12 M 0 0 L 12 12 M 12 0 L 0 12
+    spacer 12x12 quantity {spacers}
+    """
+  expect best_ring(text, :half_turn, kept: "set dot at 0 0")?.ornaments.size == ornaments
 }
