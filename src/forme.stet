@@ -31,9 +31,14 @@ spec fn layers(rect: Rect, x: Int, y: Int) -> Int {
   if covers(rect, x, y) { 1 } else { 0 }
 }
 
+pub spec fn are_apart(a: Rect, b: Rect) -> Bool {
+  every x: Int, y: Int { not (covers(a, x, y) and covers(b, x, y)) }
+}
+
 pub type Forme {
   pub readonly sorts: Frozen<List<Sort>>,
   pub readonly panel: Panel,
+  pub readonly blanks: List<Rect>,
   pub readonly pieces: List<Piece>,
   pub readonly gaps: List<Rect>,
 }
@@ -42,6 +47,10 @@ pub type Forme {
     is_within(@pieces.count(piece => piece.pose.sort == sort), @sorts[sort].quantity)
   }
   claim every piece in @pieces { is_real(piece, @sorts) }
+  // Only spacers lie on a blank.
+  claim every piece in @pieces {
+    @sorts[piece.pose.sort].is_spacer() or every blank in @blanks { are_apart(piece.rect, blank) }
+  }
   // Each spot in the panel has exactly one piece, gap or title on it, and no spot outside has any.
   claim every x: Int, y: Int {
     @pieces.count(piece => covers(piece.rect, x, y))
@@ -50,10 +59,11 @@ pub type Forme {
       == layers(@panel.bounds(), x, y)
   }
 
-pub fn Forme.new(sorts: Frozen<List<Sort>>, panel: Panel) -> Forme {
+pub fn Forme.new(sorts: Frozen<List<Sort>>, panel: Panel, blanks: [Rect] = []) -> Forme {
   claim identical(result.sorts, sorts) and result.panel == panel and result.pieces.is_empty()
+  claim result.blanks == blanks
 
-  Forme { sorts, panel, pieces: [], gaps: panel.bounds().without(panel.title) }
+  Forme { sorts, panel, blanks, pieces: [], gaps: panel.bounds().without(panel.title) }
 }
 
 pub fn Forme.has_spare(self, sort: Int) -> Bool { @sorts[sort].quantity.exceeds(@used(sort)) }
@@ -70,12 +80,15 @@ pub fn Forme.set(edit self, pose: Pose, left: Int, top: Int) -> Bool {
       and (piece.pose, piece.rect.left, piece.rect.top) == (pose, left, top)
   }
 
-  claim identical(@sorts, old @sorts) and @panel == old @panel
+  claim identical(@sorts, old @sorts) and @panel == old @panel and @blanks == old @blanks
   claim if not result { identical(self, old self) }
 
   rect = @sorts[pose.sort].face.extent.turned(pose.turn).at(left, top)
   if not @panel.has_room_for(rect) or not @has_spare(pose.sort) { return false }
   if @pieces.any(piece => piece.rect.overlaps(rect)) { return false }
+  if not @sorts[pose.sort].is_spacer() and @blanks.any(blank => blank.overlaps(rect)) {
+    return false
+  }
 
   @gaps = geometry.cut_out(@gaps, rect)
   @pieces.push(Piece { pose, rect })

@@ -28,6 +28,12 @@ test "a block can't overhang the panel, the title or another block" {
   expect forme.set(left_hook(), 12, 0)
 }
 
+test "only a spacer may lie on a blank, and it may run past the edge" {
+  var forme = Forme(row().sorts, row().panel, [Extent { width: 1, height: 1 }.at(11, 11)])
+  expect not forme.set(left_hook(), each(0, 11), 0)
+  expect forme.set(left_hook(), 12, 0) and forme.set(standing_spacer, 6, 0)
+}
+
 test "a sort runs out however its blocks are turned" {
   var forme = row()
   expect forme.set(left_hook(), 0, 0) and forme.set(left_hook(:half), 12, 0)

@@ -114,10 +114,16 @@ fn ornament_text(sorts: [Sort], piece: Piece) -> Text {
   "set {sorts[pose.sort].name} at {rect.left} {rect.top}{turn}"
 }
 
+fn reading_order(rect: Rect) -> (Int, Int) { (rect.top, rect.left) }
+
 // The plan that's saved with a design.
 pub fn text_of(forme: Forme, symmetry: Symmetry) -> Text {
   var text = "# {options_text(forme.panel, symmetry)}\n"
-  for piece in forme.ornaments().sorted_by(each => (each.rect.top, each.rect.left)) {
+  for blank in forme.blanks.sorted_by(reading_order) {
+    text.add("blank {blank.extent()} at {blank.left} {blank.top}\n")
+  }
+
+  for piece in forme.ornaments().sorted_by(each => reading_order(each.rect)) {
     text.add("{ornament_text(forme.sorts, piece)}\n")
   }
 

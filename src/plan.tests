@@ -80,3 +80,20 @@ test "a sort runs out though another prints alike, and a later mistake isn't rep
 test "a line that isn't text is named too" {
   expect parsed(['\n', 0xff]) fails PlanError { line: 2, .. }
 }
+
+test "a saved plan lists blanks and then ornaments in reading order, and no spacers" {
+  blanks = [size(6, 3).at(0, 33), size(20, 2).at(20, 11)]
+  var forme = Forme(Frozen.of(case.parse(small_case)), Panel(size(48, 36), size(24, 12)), blanks)
+  expect forme.set(Pose { sort: 0, turn: :quarter }, 0, 6)
+  expect forme.set(Pose { sort: 3, turn: :upright }, 0, 0)
+  expect forme.set(Pose { sort: 0, turn: :half }, 36, 0)
+  expect forme.set(Pose { sort: 1, turn: :upright }, 6, 0)
+  expect text_of(forme, :half_turn).lines() == [
+    "# --panel 48x36 --title 24x12 --symmetry half-turn",
+    "blank 20x2 at 20 11",
+    "blank 6x3 at 0 33",
+    "set twin at 6 0",
+    "set bar at 36 0 turn 180",
+    "set bar at 0 6 turn 90",
+  ]
+}
