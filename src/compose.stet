@@ -3,10 +3,11 @@ import cores
 import random
 import ./case { Sort }
 import ./catalog { Catalog }
-import ./forme { Forme }
-import ./groundwork { Groundwork }
+import ./forme { Forme, Piece }
+import ./groundwork { Groundwork, Obstacle }
 import ./layout { Placement, Score }
 import ./panel { Panel, Symmetry }
+import ./plan { Plan }
 import ./search { Proposal }
 
 pub data Request {
@@ -15,7 +16,11 @@ pub data Request {
   designs: Size,  // how many are wanted
   rounds: Int,    // of each search
   seed: Int,
+  plan: Plan = Plan.empty(),  // what every design has to keep
 }
+
+// The plan can't be completed for any of the symmetries.
+pub data NoSymmetry { obstacles: List<(Symmetry, Obstacle)> }
 
 pub type Design {
   pub readonly symmetry: Symmetry,
@@ -43,13 +48,21 @@ fn set_in_metal(
   sorts: Frozen<List<Sort>>,
   catalog: Catalog,
   panel: Panel,
+  plan: Plan,
   candidate: Candidate,
 ) -> Design {
   claim identical(result.forme.sorts, sorts) and result.forme.panel == panel
 
   Candidate { symmetry, proposal } = candidate
-  var forme = Forme(sorts, panel)
-  for ornament in proposal.ornaments {
+  var forme = Forme(sorts, panel, plan.blanks)
+
+  // Hers go first, so that no other ornament can take a block of the sort that she named.
+  for kept in plan.ornaments {
+    Piece { pose, rect } = kept.piece
+    if not forme.set(pose, rect.left, rect.top) { panic("a kept ornament can't be set") }
+  }
+
+  for ornament in proposal.ornaments[plan.ornaments.size..] {
     pose = catalog.looks[ornament.look].poses.first_where(each => forme.has_spare(each.sort))
       else panic("the search overdrew her stock")
     if not forme.set(pose, ornament.rect.left, ornament.rect.top) {
@@ -103,18 +116,34 @@ fn search_batch(
   sorts: [Sort],
   catalog: Catalog,
   request: Request,
-  symmetries: [Symmetry],
+  groundworks: [Groundwork],
   batch: Int,
 ) -> List<Candidate> {
-  searches = List.filled_by(2 * request.designs.round_up(symmetries.size), index => index)
+  searches = List.filled_by(2 * request.designs.round_up(groundworks.size), index => index)
   found = cores.map(searches, index => {
-    symmetry = symmetries[index % symmetries.size]
+    groundwork = groundworks[index % groundworks.size]
     var rng = random.stream(request.seed, (batch << 32) + index)
-    search.run(sorts, catalog, request.panel, Groundwork { symmetry }, request.rounds, edit rng)
-      .map(proposal => Candidate(symmetry, proposal))
+    search.run(sorts, catalog, request.panel, groundwork, request.rounds, edit rng)
+      .map(proposal => Candidate(groundwork.symmetry, proposal))
   })
 
   found.filter_map(each => each)
+}
+
+// Completes the plan for each symmetry that it can have, and passes over the rest.
+fn lay_groundworks(sorts: [Sort], catalog: Catalog, request: Request) -> List<Groundwork> {
+  var groundworks = List<Groundwork>(), obstacles = List<(Symmetry, Obstacle)>()
+  for symmetry in request.symmetries {
+    groundwork = Groundwork(sorts, catalog, request.panel, request.plan, symmetry) catch obstacle {
+      obstacles.push((symmetry, obstacle))
+      continue
+    }
+
+    groundworks.push(groundwork)
+  }
+
+  if groundworks.is_empty() { fail NoSymmetry { obstacles } }
+  groundworks
 }
 
 // Returns up to the number of designs wanted, all different and best first.
@@ -123,21 +152,24 @@ pub fn designs(sorts: [Sort], request: Request) -> List<Design> {
   require request.symmetries.all(symmetry => request.panel.allows(symmetry))
 
   // A forme's claims are about its own case and panel, so those have to be hers.
-  claim every design in result {
-    design.forme.sorts[..] == sorts and design.forme.panel == request.panel
+  claim if succeeds {
+    every design in result {
+      design.forme.sorts[..] == sorts and design.forme.panel == request.panel
+    }
   }
 
   catalog = Catalog(sorts)
-  var found = search_batch(sorts, catalog, request, request.symmetries, 0)
+  groundworks = lay_groundworks(sorts, catalog, request)
+  var found = search_batch(sorts, catalog, request, groundworks, 0)
 
   // The searches that went to symmetries which her case can't make are made up for.
-  fruitful = request.symmetries.filter(kind => found.any(each => each.symmetry == kind))
-  if 0 < fruitful.size < request.symmetries.size
+  fruitful = groundworks.filter(tried => found.any(each => each.symmetry == tried.symmetry))
+  if 0 < fruitful.size < groundworks.size
       and shortlist(catalog, request, found).size < request.designs {
     found.append(search_batch(sorts, catalog, request, fruitful, 1))
   }
 
   shared_sorts = Frozen.of(copy sorts)
   shortlist(catalog, request, found)
-    .map(candidate => set_in_metal(shared_sorts, catalog, request.panel, candidate))
+    .map(candidate => set_in_metal(shared_sorts, catalog, request.panel, request.plan, candidate))
 }

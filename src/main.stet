@@ -8,7 +8,7 @@ import ./drawing
 import ./geometry { Extent }
 import ./inventory
 import ./panel { Panel, Symmetry }
-import ./plan
+import ./plan { Plan }
 import ./setting
 
 // Composes symmetrical panels from a case of printer's flowers. All lengths are in points.
@@ -27,6 +27,7 @@ data Options {
   designs: Count = 4,   // how many designs to look for
   effort: Count = 50,   // how long to search, in thousands of rounds
   seed: Int = 1,        // another seed gives other designs
+  keep: cli.File?,      // a plan to compose around
   out: cli.File,        // the folder to write to
 }
 
@@ -39,6 +40,7 @@ Options is cli.Cli {
   title as "--title WxH"
   text as "--text LINE"
   symmetry as "--symmetry KIND"
+  keep as "--keep PLAN"
   out as "--out FOLDER"
 }
 
@@ -54,6 +56,13 @@ fn read_case(file: cli.File) -> List<Sort> {
   text = io.read_text(file.path()) catch e { fail Failure { trouble: :bad_input, message: "{e}" } }
   case.parse(text) catch e {
     fail Failure { trouble: :bad_input, message: "line {e.line}: {e.message}" }
+  }
+}
+
+fn read_plan(file: cli.File, sorts: [Sort], panel: Panel) -> Plan {
+  contents = io.read(file.path()) catch e { fail Failure { trouble: :bad_input, message: "{e}" } }
+  plan.parse(contents, sorts, panel) catch e {
+    fail Failure { trouble: :bad_input, message: "plan line {e.line}: {e.message}" }
   }
 }
 
@@ -124,6 +133,10 @@ fn save_designs(designs: [Design], case_file: cli.File, options: Options) -> Tex
   folder = options.out.path()
   io.make_folders(folder)  // Until then, a path such as new/../old leads nowhere.
   refuse_to_replace(case_file, "the case file", folder, designs.size)
+  if options.keep is some(kept) {
+    refuse_to_replace(kept, "the kept plan", folder, designs.size)
+  }
+
   var report = ""
   for index, design in designs {
     caption = "Design {index + 1}: {design.symmetry}, score {design.score.total}"
@@ -145,8 +158,9 @@ fn save_designs(designs: [Design], case_file: cli.File, options: Options) -> Tex
 }
 
 fn compose_panel(case_file: cli.File, options: Options) -> Text {
-  request = make_request(options)
+  var request = make_request(options)
   sorts = read_case(case_file)
+  if options.keep is some(file) { request.plan = read_plan(file, sorts, request.panel) }
   step = case.finest_step(sorts)
   if step > 0 and request.panel.spans().first_where(span => span % step != 0) is some(span) {
     fail Failure {
@@ -155,7 +169,13 @@ fn compose_panel(case_file: cli.File, options: Options) -> Text {
     }
   }
 
-  designs = compose.designs(sorts, request)
+  designs = compose.designs(sorts, request) catch e {
+    faults = e.obstacles.map(
+      ((symmetry, fault)) => "for {symmetry}, line {fault.line} lacks {fault.lack.label}"
+    )
+    fail Failure { trouble: :no_design, message: "no symmetry suits the plan: {faults.join("; ")}" }
+  }
+
   if designs.is_empty() {
     fail Failure {
       trouble: :no_design,

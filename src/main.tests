@@ -19,11 +19,27 @@ const handed_case = """
   spacer 6x6 quantity plenty
   """
 
+const ring_case = """
+  ornament corner 12x12 quantity 4
+    stem 1 M 6 12 V 6 H 12
+  ornament bar 12x12 quantity 6
+    stem 1 M 0 6 H 12
+  ornament sprig 12x12 quantity 2
+    stem 1 M 0 6 H 12
+    dot 3 3 1
+  spacer 12x12 quantity plenty
+  """
+
 fn with_tool(scene: fn()) {
   scenarios.run(
     main,
     autostart: false,
-    files: [("small", small_case), ("handed", handed_case), ("bad", "\nornament a 6x6 quantity 1")],
+    files: [
+      ("small", small_case),
+      ("handed", handed_case),
+      ("ring", ring_case),
+      ("bad", "\nornament a 6x6 quantity 1"),
+    ],
     scene,
   )
 }
@@ -143,5 +159,69 @@ test "compose saves nothing if any of its files would replace the case" with sce
       "compose {name} --panel 60x60 --title 12x12 --effort 1 --designs 2 --symmetry half-turn --out ."
     ) == refusal(2, "{noun} would replace the case file")
     expect read_file(name) == handed_case and read_file("proof-1.svg") is none
+  })
+}
+
+// The title leaves a ring of ten squares.
+fn compose_oblong(options: Str) -> CommandResult {
+  run_command("compose ring --panel 48x36 --title 24x12 {options}")
+}
+
+fn keeping(text: Str, options: Str = "") -> CommandResult {
+  write_file("mine", text)
+  compose_oblong("--keep mine --out o {options}")
+}
+
+test "compose works around a plan's ornaments and blanks" with scenarios {
+  with_tool(() => {
+    outcome = keeping(
+      "set corner at 0 0\nblank 12x12 at 0 12\n",
+      "--symmetry four-way --designs 1 --effort 5",
+    )
+    expect outcome.stdout.lines() == [
+      "Design 1: four-way, score 7171 (proof-1.svg, setting-1.svg, plan-1.txt)",
+      "  8 ornaments and 2 spacers, 2 vines, 12 of 16 tips joined, continuity 75%",
+    ]
+    expect read_file("o/plan-1.txt")?.contains("way\nblank 12x12 at 0 12\nset corner at 0 0\n")
+      == true
+  })
+}
+
+const corner_and_sprig = "set corner at 36 0 turn 90\nset sprig at 24 0\n"
+
+test "if no symmetry suits a plan, each is given a line at fault and what it lacks" with scenarios {
+  with_tool(() => {
+    expect keeping(corner_and_sprig, "--symmetry left-right")
+      == refusal(1, "no symmetry suits the plan: for left-right, line 2 lacks a pair")
+    expect keeping("set bar at 12 0\nset sprig at 24 0\nset sprig at 0 0") == refusal(
+      1,
+      "no symmetry suits the plan: for four-way, line 1 lacks room for an image; "
+        + "for half-turn, line 2 lacks stock for an image; "
+        + "for left-right, line 1 lacks room for an image; for top-bottom, line 2 lacks a pair",
+    )
+    expect read_file("o/proof-1.svg") is none
+  })
+}
+
+test "a plan with a mistake is refused, and nothing is saved" with scenarios {
+  with_tool(() => {
+    sprigs = "set sprig at 0 0\nset sprig at 12 0\nset sprig at 24 0 turn 180"
+    expect keeping("# I own two.\n{sprigs}\nset rose at 36 0\n")
+      == refusal(2, "plan line 4: that's more of sprig than the 2 in the case")
+    expect keeping("set bar at 12 0\nblank 48x12 at 0 12\nblank 12x12 at 23 0\n")
+      == refusal(2, "plan line 3: the blank overlaps the ornament on line 1")
+    expect compose_oblong("--keep x --out o") == refusal(2, "\"x\": no such file or folder")
+    expect read_file("o/proof-1.svg") is none
+  })
+}
+
+test "compose never replaces the plan that it's reading, but may save beside it" with scenarios {
+  with_tool(() => {
+    for name in ["plan-1.txt", "plan-2.txt"] { write_file(name, corner_and_sprig) }
+    expect compose_oblong("--keep plan-1.txt --designs 1 --effort 1 --out .")
+      == refusal(2, "a new plan would replace the kept plan")
+    expect read_file("plan-1.txt") == corner_and_sprig and read_file("proof-1.svg") is none
+    expect compose_oblong("--keep plan-2.txt --designs 1 --effort 1 --out .").exit_code == 0
+    expect read_file("plan-2.txt") == corner_and_sprig
   })
 }
