@@ -16,7 +16,8 @@ pub data Request {
   designs: Size,  // how many are wanted
   rounds: Int,    // of each search
   seed: Int,
-  plan: Plan = Plan.empty(),  // what every design has to keep
+  plan: Plan = Plan.empty(),   // what every design has to keep
+  is_plan_only: Bool = false,  // whether to add just its images and spacers
 }
 
 // The plan can't be completed for any of the symmetries.
@@ -130,6 +131,24 @@ fn search_batch(
   found.filter_map(each => each)
 }
 
+fn search_around(
+  sorts: [Sort],
+  catalog: Catalog,
+  request: Request,
+  groundworks: [Groundwork],
+) -> List<Candidate> {
+  var found = search_batch(sorts, catalog, request, groundworks, 0)
+
+  // The searches that went to symmetries which her case can't make are made up for.
+  fruitful = groundworks.filter(tried => found.any(each => each.symmetry == tried.symmetry))
+  if 0 < fruitful.size < groundworks.size
+      and shortlist(catalog, request, found).size < request.designs {
+    found.append(search_batch(sorts, catalog, request, fruitful, 1))
+  }
+
+  found
+}
+
 // Completes the plan for each symmetry that it can have, and passes over the rest.
 fn lay_groundworks(sorts: [Sort], catalog: Catalog, request: Request) -> List<Groundwork> {
   var groundworks = List<Groundwork>(), obstacles = List<(Symmetry, Obstacle)>()
@@ -160,13 +179,13 @@ pub fn designs(sorts: [Sort], request: Request) -> List<Design> {
 
   catalog = Catalog(sorts)
   groundworks = lay_groundworks(sorts, catalog, request)
-  var found = search_batch(sorts, catalog, request, groundworks, 0)
-
-  // The searches that went to symmetries which her case can't make are made up for.
-  fruitful = groundworks.filter(tried => found.any(each => each.symmetry == tried.symmetry))
-  if 0 < fruitful.size < groundworks.size
-      and shortlist(catalog, request, found).size < request.designs {
-    found.append(search_batch(sorts, catalog, request, fruitful, 1))
+  found = if request.is_plan_only {
+    groundworks.filter_map(groundwork => {
+      search.as_it_stands(sorts, catalog, request.panel, groundwork)
+        .map(proposal => Candidate(groundwork.symmetry, proposal))
+    })
+  } else {
+    search_around(sorts, catalog, request, groundworks)
   }
 
   shared_sorts = Frozen.of(copy sorts)

@@ -28,8 +28,9 @@ data Options {
   effort: Count = 50,   // how long to search, in thousands of rounds
   seed: Int = 1,        // another seed gives other designs
   keep: cli.File?,      // a plan to compose around
+  only: Bool,           // add nothing to the plan but its images and spacers
   out: cli.File,        // the folder to write to
-}
+} where keep is not none or not only, "--only needs --keep"
 
 type Count = u16 where it >= 1
 
@@ -95,6 +96,7 @@ fn make_request(options: Options) -> Request {
     designs: options.designs,
     rounds: 1000 * Int(options.effort),
     seed: options.seed,
+    is_plan_only: options.only,
   }
 }
 
@@ -157,6 +159,17 @@ fn save_designs(designs: [Design], case_file: cli.File, options: Options) -> Tex
   report
 }
 
+fn why_no_design(request: Request) -> Text {
+  if not request.is_plan_only {
+    "found no design: one needs ornaments that fit beside the title, the copies or "
+      + "pairs that the symmetry calls for, and spacers that fill the rest exactly"
+  } else if request.plan.ornaments.is_empty() {
+    "the plan has no ornament"
+  } else {
+    "found no way to fill the rest of the plan's panel with the case's spacers"
+  }
+}
+
 fn compose_panel(case_file: cli.File, options: Options) -> Text {
   var request = make_request(options)
   sorts = read_case(case_file)
@@ -177,11 +190,7 @@ fn compose_panel(case_file: cli.File, options: Options) -> Text {
   }
 
   if designs.is_empty() {
-    fail Failure {
-      trouble: :no_design,
-      message: "found no design: one needs ornaments that fit beside the title, the copies or "
-        + "pairs that the symmetry calls for, and spacers that fill the rest exactly",
-    }
+    fail Failure { trouble: :no_design, message: why_no_design(request) }
   }
 
   save_designs(designs, case_file, options) catch io.Error(e) {

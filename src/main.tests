@@ -225,3 +225,41 @@ test "compose never replaces the plan that it's reading, but may save beside it"
     expect read_file("plan-2.txt") == corner_and_sprig
   })
 }
+
+test "--only completes a quarter of a plan, and its saved plan gives the same design"
+    with scenarios {
+  with_tool(() => {
+    report = CommandResult {
+      exit_code: 0,
+      stdout: "Design 1: four-way, score 11000 (proof-1.svg, setting-1.svg, plan-1.txt)\n"
+        + "  10 ornaments and 0 spacers, 1 vine, 20 of 20 tips joined, continuity 100%\n",
+    }
+
+    quarter = "# One quarter.\nset corner at 0 0\n\nset bar at 12 0\nset bar at 0 12 turn 90  # on the axis\n"
+    expect keeping(quarter, "--only --symmetry four-way") == report
+    expect compose_oblong("--keep o/plan-1.txt --only --out second") == report
+    expect read_file("second/plan-1.txt") == read_file("o/plan-1.txt")
+    expect compose_oblong("--keep o/plan-1.txt --only --out o")
+      == refusal(2, "a new plan would replace the kept plan")
+  })
+}
+
+test "--only passes over the symmetries that a plan can't have" with scenarios {
+  with_tool(() => {
+    expect keeping(corner_and_sprig, "--only").stdout.lines() == [
+      "Design 1: half-turn, score 1685 (proof-1.svg, setting-1.svg, plan-1.txt)",
+      "  4 ornaments and 6 spacers, 2 vines, 4 of 8 tips joined, continuity 50%",
+    ]
+  })
+}
+
+test "--only needs a plan that has an ornament and can be spaced" with scenarios {
+  with_tool(() => {
+    outcome = compose_oblong("--only --out o")
+    expect outcome.exit_code == 2 and outcome.stderr.contains("--only needs --keep")
+    expect keeping(each("", "blank 6x6 at 0 0"), "--only") == refusal(1, "the plan has no ornament")
+    expect keeping("set bar at 1 0", "--only")
+      == refusal(1, "found no way to fill the rest of the plan's panel with the case's spacers")
+    expect read_file("o/proof-1.svg") is none
+  })
+}
