@@ -108,6 +108,11 @@ fn Grower.place(edit self, placement: Placement) {
   @used[@family(placement)] += 1
 }
 
+// How many of the layout's tips are the groundwork's. They come first.
+pub fn Grower.kept_tips(self) -> Int {
+  @groundwork.ornaments.sum(ornament => @catalog.looks[ornament.look].tips.size)
+}
+
 fn Grower.is_free(self, rect: Rect) -> Bool {
   @layout.is_free(rect) and not @groundwork.blanks.any(blank => blank.overlaps(rect))
 }

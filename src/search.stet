@@ -51,9 +51,14 @@ fn prune(edit orbits: List<Orbit>, edit rng: Rng) {
 // score.
 fn regrow(edit grower: Grower, limit: Int, edit rng: Rng) -> (Int, Score)? {
   opening = rng.between(-150, 150)  // Some rounds favor branching out, and others finishing off.
+
+  // A kept tip can't be pruned. Some rounds leave those alone, or one that only continues badly
+  // would stop anything from being planted.
+  kept_tips = grower.kept_tips()
+  first_tip = if kept_tips > 0 and rng.chance(0.2) { kept_tips } else { 0 }
   var best: (Int, Score)? = none, dead_ends = List<Int>()
   for _ in 0..limit {
-    if not grow_once(edit grower, edit dead_ends, opening, edit rng) { break }
+    if not grow_once(edit grower, first_tip, edit dead_ends, opening, edit rng) { break }
     score = grower.layout.score()
     if best is some((_, high)) and high.total >= score.total { continue }
     best = (grower.orbits.size, score)
@@ -62,11 +67,17 @@ fn regrow(edit grower: Grower, limit: Int, edit rng: Rng) -> (Int, Score)? {
   best
 }
 
-// Continues a loose tip, or if none can be continued, plants a new vine.
-fn grow_once(edit grower: Grower, edit dead_ends: List<Int>, opening: Int, edit rng: Rng) -> Bool {
+// Continues a loose tip from `first_tip` on, or if none can be continued, plants a new vine.
+fn grow_once(
+  edit grower: Grower,
+  first_tip: Int,
+  edit dead_ends: List<Int>,
+  opening: Int,
+  edit rng: Rng,
+) -> Bool {
   var loose = List<Int>()
   for index, tip in grower.layout.tips {
-    if tip.quality == 0 and not dead_ends.has(index) { loose.push(index) }
+    if tip.quality == 0 and index >= first_tip and not dead_ends.has(index) { loose.push(index) }
   }
 
   rng.shuffle(edit loose)

@@ -67,3 +67,16 @@ test "it adds nothing to a plan that nothing improves, unless the spacers need i
     """
   expect best_ring(text, :half_turn, kept: "set dot at 0 0")?.ornaments.size == ornaments
 }
+
+test "it can leave a kept tip loose, and plant elsewhere, if continuing it would spoil the score" {
+  text = """
+    ornament bud 12x12 quantity 2
+      stem 1 M 6 6 H 12
+    ornament burr 12x12 quantity 2
+      stem 1 M 0 6 H 12 M 6 0 V 12 M 0 0 L 12 12 M 12 0 L 0 12
+    ornament dot 12x12 quantity 2
+      dot 6 6 2
+    """
+  found = best_ring(text, :half_turn, kept: "set bud at 0 0")
+  expect found?.ornaments.size == 4 and found?.score.loose_tips == 2
+}
