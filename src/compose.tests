@@ -1,4 +1,4 @@
-import ./geometry { Extent }
+import ./geometry { Extent, Turn }
 
 const vine_case: Str = embed "../examples/vine.case"
 
@@ -127,6 +127,17 @@ fn expect_symmetry(design: Design) {
   }
 }
 
+fn expect_rules(sorts: [Sort], design: Design) {
+  for index, sort in sorts {
+    used = design.forme.pieces.count(piece => piece.pose.sort == index)
+    if sort.quantity is :only(owned) { expect used <= owned }
+  }
+
+  expect not design.forme.ornaments().is_empty()
+  expect_exact_fill(design.forme)
+  expect_symmetry(design)
+}
+
 test "any design is within her stock, exactly full and symmetrical" (
   blocks: [Block; 3],
   long_spacers: Few,
@@ -139,14 +150,73 @@ test "any design is within her stock, exactly full and symmetrical" (
   title = Extent { width: 2 * sides[0], height: 2 * sides[1] }
   extent = Extent { width: title.width + 4 * sides[2], height: title.height + 4 * sides[3] }
   panel = Panel(extent, title, if is_raised { 0 } else { none })
-  for design in designs(sorts, request_for(panel, 10, seed)) {
-    for index, sort in sorts {
-      used = design.forme.pieces.count(piece => piece.pose.sort == index)
-      if sort.quantity is :only(owned) { expect used <= owned }
+  for design in designs(sorts, request_for(panel, 10, seed)) { expect_rules(sorts, design) }
+}
+
+type Coordinate = Int where 0 <= it <= 5
+type PlanLine = set(sort: Coordinate, turn: Turn) | blank(width: Side, height: Side)
+
+// Leaves out each line that would be refused.
+fn plan_from(lines: [(PlanLine, Coordinate, Coordinate)], sorts: [Sort], panel: Panel) -> Plan {
+  names = ["twin", "a0", "b0", "a1", "b1", "twin"]
+  var text = ""
+  for (line, x, y) in lines {
+    longer = text + match line {
+      :set(sort, turn) => "set {names[sort]} at {2 * x} {2 * y} turn {turn.degrees}\n"
+      :blank(width, height) => "blank {width}x{height} at {3 * x} {3 * y}\n"
     }
 
-    expect not design.forme.ornaments().is_empty()
-    expect_exact_fill(design.forme)
-    expect_symmetry(design)
+    _ = plan.parse(longer, sorts, panel) catch _ { continue }
+    text = longer
+  }
+
+  plan.parse(text, sorts, panel)
+}
+
+fn expect_same_again(sorts: [Sort], design: Design) {
+  panel = design.forme.panel
+  saved = plan.text_of(design.forme, design.symmetry)
+  request = Request {
+    ..request_for(panel, 0),
+    symmetries: [design.symmetry],
+    plan: plan.parse(saved, sorts, panel),
+    is_plan_only: true,
+  }
+
+  [again] = designs(sorts, request) else panic("expected one design")
+  expect again.score == design.score and Set.of(again.forme.pieces) == Set.of(design.forme.pieces)
+  expect plan.text_of(again.forme, again.symmetry) == saved
+}
+
+test "any design keeps its plan and the rules, and comes again from its own saved plan" (
+  blocks: [Block; 2],
+  twins: Few,
+  long_spacers: Few,
+  small_spacers: Few?,
+  lines: [(PlanLine, Coordinate, Coordinate); 4],
+  is_raised: Bool,
+  is_plan_only: Bool,
+  seed: Int,
+) {
+  twin = "ornament twin {2 * blocks[0].width}x{2 * blocks[0].height} quantity {twins}\nmirror of b0"
+  sorts = case.parse(case_text(blocks, long_spacers, small_spacers) + twin)
+  panel = Panel(
+    Extent { width: 16, height: 16 },
+    Extent { width: 4, height: 4 },
+    if is_raised { 0 } else { none },
+  )
+  kept = plan_from(lines, sorts, panel)
+  request = Request { ..request_for(panel, 10, seed), plan: kept, is_plan_only }
+  found = designs(sorts, request) catch NoSymmetry { obstacles } {
+    expect obstacles.map(each => each.0) == request.symmetries
+    return
+  }
+
+  for design in found {
+    ornaments = design.forme.ornaments()
+    expect kept.ornaments.all(each => ornaments.has(each.piece))
+    expect not ornaments.any(piece => kept.blanks.any(blank => blank.overlaps(piece.rect)))
+    expect_rules(sorts, design)
+    expect_same_again(sorts, design)
   }
 }

@@ -67,7 +67,8 @@ PANELS = [
     ((66, 48), (18, 15), 0),
     ((48, 60), (48, 12), 48),
 ]
-for seed in range(40):
-    panel, title, title_top = PANELS[seed % len(PANELS)]
-    options = f"--designs 6 --effort 1 --seed {seed}"
-    check(case(Random(seed)), panel, title, options, title_top)
+if __name__ == "__main__":
+    for seed in range(40):
+        panel, title, title_top = PANELS[seed % len(PANELS)]
+        options = f"--designs 6 --effort 1 --seed {seed}"
+        check(case(Random(seed)), panel, title, options, title_top)
