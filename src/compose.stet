@@ -3,7 +3,7 @@ import cores
 import random
 import ./case { Sort }
 import ./catalog { Catalog }
-import ./forme { Forme, Piece }
+import ./forme { Forme, Piece, are_apart }
 import ./groundwork { Groundwork, Obstacle }
 import ./layout { Placement, Score }
 import ./panel { Panel, Symmetry }
@@ -44,6 +44,22 @@ fn Candidate.new(symmetry: Symmetry, take proposal: Proposal) -> Candidate {
   Candidate { symmetry, proposal }
 }
 
+// Whether a block of that sort is set in that place, and turned that way.
+spec fn is_set(wanted: Piece, pieces: [Piece]) -> Bool {
+  any piece in pieces {
+    (piece.pose, piece.rect.left, piece.rect.top)
+      == (wanted.pose, wanted.rect.left, wanted.rect.top)
+  }
+}
+
+spec fn follows(forme: Forme, plan: Plan) -> Bool {
+  (every kept in plan.ornaments { is_set(kept.piece, forme.pieces) })
+    and every piece in forme.pieces {
+      forme.sorts[piece.pose.sort].is_spacer()
+        or every blank in plan.blanks { are_apart(piece.rect, blank) }
+    }
+}
+
 // The search is trusted with nothing that could spoil a forme. A refusal here is a bug in it.
 fn set_in_metal(
   sorts: Frozen<List<Sort>>,
@@ -53,6 +69,7 @@ fn set_in_metal(
   candidate: Candidate,
 ) -> Design {
   claim identical(result.forme.sorts, sorts) and result.forme.panel == panel
+  claim follows(result.forme, plan)
 
   Candidate { symmetry, proposal } = candidate
   var forme = Forme(sorts, panel, plan.blanks)
@@ -175,6 +192,10 @@ pub fn designs(sorts: [Sort], request: Request) -> List<Design> {
     every design in result {
       design.forme.sorts[..] == sorts and design.forme.panel == request.panel
     }
+  }
+
+  claim if succeeds {
+    every design in result { follows(design.forme, request.plan) }
   }
 
   catalog = Catalog(sorts)
