@@ -2,8 +2,8 @@
 
 `fleurons` composes symmetrical panels around a title, from the metal ornaments that you own. It
 finds where their strokes reach the edges of the blocks, and searches for arrangements in which those
-continue. Each design comes as an SVG proof at true size, and a mirrored setting diagram with every
-spacer and a list of what to pick.
+continue. Each design comes as an SVG proof at true size, a mirrored setting diagram with every spacer
+and a list of what to pick, and a plan that you can alter.
 
     stet build -o tmp/fleurons
     tmp/fleurons inspect examples/vine.case
@@ -11,7 +11,7 @@ spacer and a list of what to pick.
       --text "The Garden" --text "of Cyrus" --out tmp/garden
 
 `inspect` lists each ornament's *tips*, where its strokes reach an edge, and its mirror partner.
-`compose` saves proof-1.svg, setting-1.svg and so on, best first, in a few seconds.
+`compose` saves proof-1.svg, setting-1.svg, plan-1.txt and so on, best first, in a few seconds.
 
 | Option | |
 |-|-|
@@ -20,9 +20,46 @@ spacer and a list of what to pick.
 | `--designs N` | how many designs to look for (4) |
 | `--seed N` | another seed gives other designs (1) |
 | `--effort N` | how long to search (50). Time grows with this, and with the number of pieces |
+| `--keep PLAN` | composes around a plan |
+| `--only` | with `--keep`, adds just the images that the symmetry needs, and spacers |
 
-The exit code is 1 if no design was found, 2 for a mistake in the case or the options, and 3 if the
-pictures couldn't be saved.
+The exit code is 1 if no design was found, 2 for a mistake in the case, the plan or the options, and 3
+if the files couldn't be saved.
+
+## Altering a design
+
+The run above saved its best design's plan in tmp/garden/plan-1.txt. The first line is a comment with
+the options that go with it, and then there's a line for each ornament.
+
+1. Copy the plan and edit it. This lifts out the florets:
+
+       grep -v floret tmp/garden/plan-1.txt > tmp/mine.txt
+
+2. Give it back with `--only` and the options in its comment. You get a new proof, diagram and plan,
+   with spacers where the florets were:
+
+       tmp/fleurons compose examples/vine.case --panel 192x264 --title 96x120 --symmetry four-way \
+         --keep tmp/mine.txt --only --out tmp/altered
+
+3. Or leave out `--only`, and the search goes on around what you kept. If nothing improves on that,
+   it comes back as it is.
+
+To lift out or move an ornament, delete the lines of its images too, or the symmetry will put it back.
+A run that would replace the plan or the case that it's reading is refused, and saves nothing.
+
+You can also write a plan of your own. This one places the corners and leaves room for an imprint:
+
+    set bend at 168 0 turn 90   # a comment
+    blank 96x24 at 48 228
+
+A place is in whole points across and down from the panel's top left, **as it prints**, to the top
+left of the block as it lies. The turn is 0, 90, 180 or 270, clockwise, and is 0 if left out. Only
+spacers may cover a `blank`, and they may run past its edges. Blanks may overlap each other and the
+title.
+
+Each line takes a block of the very sort that it names. The images that a symmetry needs are added
+from your stock, and a symmetry is passed over if one lacks a pair, stock or room. If none is left,
+you're told a line at fault for each.
 
 ## Describing a case
 
@@ -51,7 +88,7 @@ a richer symmetry, and loses for being lopsided.
 
 ## What's proved, and what isn't
 
-The proofs start from the case as it was read, and stop before the SVG's text is written.
+The proofs start from the case and the plan as they were read, and stop before the SVG's text is written.
 
 **Stock and fit** (src/forme.stet). Proved of every design:
 - It has the panel and the title area that were asked for.
@@ -59,6 +96,14 @@ The proofs start from the case as it was read, and stop before the SVG's text is
 - Each piece has the size of its block, upright or on its side. It prints that block's strokes,
   turned, and turning never changes a curl's hand.
 - No piece overlaps another or the title, or leaves the panel.
+
+**Plans** (src/compose.stet). Proved of every design:
+- It has each of the plan's ornaments, of that sort, in that place and turned that way.
+- None of its ornaments covers any part of a blank.
+
+A design from a plan is covered by all the other proofs and checks here too. It's only tested that a
+saved plan gives the same ornaments and score again, that a symmetry is passed over only when it has
+to be, that `--only` adds nothing else, and that a run never replaces its plan or case.
 
 **Fill and symmetry** (src/forme.stet). Both are checked on every design before it's drawn, and the
 program stops if a check fails. It's proved that the checks can't be fooled:
@@ -89,11 +134,13 @@ Working out which way a stroke runs is only tested. So are that no tip or join i
 stroke's end counts as just one tip, that a leaf has ink between those corners, what a join earns,
 how many vines there are, and that the report describes the design that was saved.
 
-**Only tested** too are reading the case, the rest of the score, the search, and the SVG itself. The
-search isn't exhaustive, so it can miss the best design, or miss them all if spacers are very scarce.
+**Only tested** too are reading the case and the plan, the rest of the score, the search, and the SVG
+itself. The search isn't exhaustive, so it can miss the best design, or miss them all if spacers are
+very scarce. `--only` can miss a way to fit scarce spacers too.
 
 test/rules.py checks the rules again from the saved files, and shares no code with the program. It
 compares whole strokes, sets each design again from its keys and foot marks, and recounts the report's
 tips, vines and continuity. test/pictures.py runs it on the sample case and a poster, and
 test/made_up.py on 40 untidy cases, with false pairs, near misses and titles that aren't centered.
 test/spare_spacers.py checks that owning one more size of spacer doesn't spoil the search.
+test/plans.py alters the plans of 20 untidy jobs, composes around them, and gives every saved plan back.
