@@ -133,7 +133,7 @@ fn refuse_to_replace(input: cli.File, noun: Str, folder: Path, design_count: Int
 // Returns a report of what it saved.
 fn save_designs(designs: [Design], case_file: cli.File, options: Options) -> Text {
   folder = options.out.path()
-  io.make_folders(folder)  // Until then, a path such as new/../old leads nowhere.
+  io.make_folders(folder)
   refuse_to_replace(case_file, "the case file", folder, designs.size)
   if options.keep is some(kept) {
     refuse_to_replace(kept, "the kept plan", folder, designs.size)
