@@ -4,7 +4,7 @@
 None.
 
 ## Rules that must always hold
-1. No design asks for more of a block than I own.
+1. No design asks for more of a block than I own, counting all its copies together.
 2. Ornaments, spacers and the title area fill my panel exactly: no gap, no overlap, nothing outside.
 3. A block may be turned, but it is never mirrored or resized.
 4. A design has the symmetry that it names, stroke for stroke, so a reflection uses a true pair.
@@ -15,6 +15,10 @@ None.
 8. A saved plan, given back with `--only`, the same case and the options in its comment, gives the same
    ornaments and score again.
 9. No plan gets me a design that breaks any other rule.
+10. For each ornament and spacer, the pick list gives exactly `--copies` times the number that the
+    diagram shows, and the report's third line gives the pick list's totals.
+11. Without `--copies`, or with `--copies 1`, the report and every saved file are the same, and say
+    nothing of copies.
 
 ## Other rules
 - Sides of blocks, panels and titles are whole points, from 1 to 10,000.
@@ -44,6 +48,13 @@ None.
   its own image lacks room.
 - A saved plan lists its blanks top to bottom and then left to right too. It leaves out `turn 0`, and
   gives `--title-top` only if the title isn't centered.
+- Copies are set piece for piece, so each sort is divided among them by itself, and what's left over
+  isn't used, even if it prints like another sort. Two such sorts of 3 give each of 2 copies 2 blocks.
+- A plan whose own lines take more of a sort than one copy's share has a mistake (exit 2), at the first
+  line that's over. If only its images do, that symmetry lacks stock, and is passed over.
+- For several copies, the report has a third line, the diagram's last note is "Set N copies.", and a
+  saved plan's comment ends with `--copies N`. The report has commas in its thousands, but the pick
+  list doesn't.
 - A run replaces the files that it names in its report, one at a time, and is refused only if one of
   those is its case or plan. It deletes nothing, so higher-numbered designs from an earlier run stay,
   and a failed save may leave old files beside new.
