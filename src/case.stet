@@ -21,6 +21,17 @@ pub fn Quantity.exceeds(self, used: Int) -> Bool {
   }
 }
 
+// How many of one panel are locked up and printed together.
+pub type Copies = Int where 1 <= it <= 64
+
+// What each copy may use, if they're all to be set alike.
+pub fn Quantity.share(self, copies: Copies) -> Quantity {
+  match self {
+    :only(count) => :only(count / copies)
+    :plenty => :plenty
+  }
+}
+
 // A kind of block. A spacer is a sort whose face is blank.
 pub data Sort { name: Text, quantity: Quantity, face: Face }
 
@@ -29,6 +40,11 @@ pub fn Sort.is_spacer(self) -> Bool {
   claim result == (@face.stems.size + @face.leaves.size + @face.dots.size == 0)
 
   @face.is_blank()
+}
+
+// The case that each copy is set from. Its sorts keep their places, even if they've run out.
+pub fn share(sorts: [Sort], copies: Copies) -> List<Sort> {
+  sorts.map(sort => Sort { ..sort, quantity: sort.quantity.share(copies) })
 }
 
 // Every length that her metal can make up is a multiple of this. It's 0 if she owns nothing.

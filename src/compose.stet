@@ -1,7 +1,7 @@
 // Runs many searches, picks a varied few of their layouts, and sets those in metal.
 import cores
 import random
-import ./case { Sort }
+import ./case { Copies, Sort }
 import ./catalog { Catalog }
 import ./forme { Forme, Piece, are_apart }
 import ./groundwork { Groundwork, Obstacle }
@@ -18,6 +18,7 @@ pub data Request {
   seed: Int,
   plan: Plan = Plan.empty(),   // what every design has to keep
   is_plan_only: Bool = false,  // whether to add just its images and spacers
+  copies: Copies = 1,          // how many of a design her case has to supply at once
 }
 
 // The plan can't be completed for any of the symmetries.
@@ -64,15 +65,16 @@ spec fn follows(forme: Forme, plan: Plan) -> Bool {
 fn set_in_metal(
   sorts: Frozen<List<Sort>>,
   catalog: Catalog,
-  panel: Panel,
-  plan: Plan,
+  request: Request,
   candidate: Candidate,
 ) -> Design {
-  claim identical(result.forme.sorts, sorts) and result.forme.panel == panel
-  claim follows(result.forme, plan)
+  claim identical(result.forme.sorts, sorts) and result.forme.panel == request.panel
+  claim result.forme.copies == request.copies
+  claim follows(result.forme, request.plan)
 
   Candidate { symmetry, proposal } = candidate
-  var forme = Forme(sorts, panel, plan.blanks)
+  Request { panel, plan, copies, .. } = request
+  var forme = Forme(sorts, panel, plan.blanks, copies)
 
   // Hers go first, so that no other ornament can take a block of the sort that she named.
   for kept in plan.ornaments {
@@ -187,10 +189,12 @@ pub fn designs(sorts: [Sort], request: Request) -> List<Design> {
   require not request.symmetries.is_empty()
   require request.symmetries.all(symmetry => request.panel.allows(symmetry))
 
-  // A forme's claims are about its own case and panel, so those have to be hers.
+  // A forme's claims are about its own case, panel and copies, so those have to be hers.
   claim if succeeds {
     every design in result {
-      design.forme.sorts[..] == sorts and design.forme.panel == request.panel
+      design.forme.sorts[..] == sorts
+        and design.forme.panel == request.panel
+        and design.forme.copies == request.copies
     }
   }
 
@@ -198,18 +202,19 @@ pub fn designs(sorts: [Sort], request: Request) -> List<Design> {
     every design in result { follows(design.forme, request.plan) }
   }
 
-  catalog = Catalog(sorts)
-  groundworks = lay_groundworks(sorts, catalog, request)
+  share = case.share(sorts, request.copies)
+  catalog = Catalog(share)
+  groundworks = lay_groundworks(share, catalog, request)
   found = if request.is_plan_only {
     groundworks.filter_map(groundwork => {
-      search.as_it_stands(sorts, catalog, request.panel, groundwork)
+      search.as_it_stands(share, catalog, request.panel, groundwork)
         .map(proposal => Candidate(groundwork.symmetry, proposal))
     })
   } else {
-    search_around(sorts, catalog, request, groundworks)
+    search_around(share, catalog, request, groundworks)
   }
 
-  shared_sorts = Frozen.of(copy sorts)
+  whole_case = Frozen.of(copy sorts)
   shortlist(catalog, request, found)
-    .map(candidate => set_in_metal(shared_sorts, catalog, request.panel, request.plan, candidate))
+    .map(candidate => set_in_metal(whole_case, catalog, request, candidate))
 }

@@ -67,9 +67,20 @@ test "a case with no ornaments gives no designs" {
   expect designs(sorts, request_for(book_panel(), 10)).is_empty()
 }
 
+test "copies are alike piece for piece, so sorts that print alike can't pool what's left over" {
+  dot = "6x6 quantity 3\ndot 3 3 1"
+  sorts = case.parse("ornament a {dot}\nornament b {dot}")
+  panel = Panel(Extent { width: 18, height: 18 }, Extent { width: 6, height: 6 })
+  request = Request { ..request_for(panel, 100), symmetries: [:left_right], copies: 2 }
+  best = designs(sorts, request)[0]
+  expect best.forme.ornaments().map(piece => piece.pose.sort) == [0, 1]
+  expect designs(sorts, Request { ..request, copies: 4 }).is_empty()
+}
+
 // The rest of this file makes up small jobs, and judges their designs a square point at a time.
 type Side = Int where 1 <= it <= 3
 type Few = Int where 0 <= it <= 9
+type Several = Int where 2 <= it <= 4
 data Block { width: Side, height: Side, owned: Few, other_hand: Few, dot_x: Few, dot_y: Few }
 
 // Each ornament has a stem across its middle, and one dot that may give it a hand.
@@ -127,10 +138,10 @@ fn expect_symmetry(design: Design) {
   }
 }
 
-fn expect_rules(sorts: [Sort], design: Design) {
+fn expect_rules(sorts: [Sort], design: Design, copies: Copies) {
   for index, sort in sorts {
     used = design.forme.pieces.count(piece => piece.pose.sort == index)
-    if sort.quantity is :only(owned) { expect used <= owned }
+    if sort.quantity is :only(owned) { expect copies * used <= owned }
   }
 
   expect not design.forme.ornaments().is_empty()
@@ -144,20 +155,29 @@ test "any design is within her stock, exactly full and symmetrical" (
   small_spacers: Few?,
   sides: [Side; 4],
   is_raised: Bool,
+  several: Several,
   seed: Int,
 ) {
   sorts = case.parse(case_text(blocks, long_spacers, small_spacers))
   title = Extent { width: 2 * sides[0], height: 2 * sides[1] }
   extent = Extent { width: title.width + 4 * sides[2], height: title.height + 4 * sides[3] }
   panel = Panel(extent, title, if is_raised { 0 } else { none })
-  for design in designs(sorts, request_for(panel, 10, seed)) { expect_rules(sorts, design) }
+  for copies in [1, Int(several)] {
+    request = Request { ..request_for(panel, 10, seed), copies }
+    for design in designs(sorts, request) { expect_rules(sorts, design, copies) }
+  }
 }
 
 type Coordinate = Int where 0 <= it <= 5
 type PlanLine = set(sort: Coordinate, turn: Turn) | blank(width: Side, height: Side)
 
 // Leaves out each line that would be refused.
-fn plan_from(lines: [(PlanLine, Coordinate, Coordinate)], sorts: [Sort], panel: Panel) -> Plan {
+fn plan_from(
+  lines: [(PlanLine, Coordinate, Coordinate)],
+  sorts: [Sort],
+  panel: Panel,
+  copies: Copies,
+) -> Plan {
   names = ["twin", "a0", "b0", "a1", "b1", "twin"]
   var text = ""
   for (line, x, y) in lines {
@@ -166,26 +186,43 @@ fn plan_from(lines: [(PlanLine, Coordinate, Coordinate)], sorts: [Sort], panel: 
       :blank(width, height) => "blank {width}x{height} at {3 * x} {3 * y}\n"
     }
 
-    _ = plan.parse(longer, sorts, panel) catch _ { continue }
+    _ = plan.parse(longer, sorts, panel, copies) catch _ { continue }
     text = longer
   }
 
-  plan.parse(text, sorts, panel)
+  plan.parse(text, sorts, panel, copies)
 }
 
 fn expect_same_again(sorts: [Sort], design: Design) {
-  panel = design.forme.panel
+  (panel, copies) = (design.forme.panel, design.forme.copies)
   saved = plan.text_of(design.forme, design.symmetry)
   request = Request {
     ..request_for(panel, 0),
     symmetries: [design.symmetry],
-    plan: plan.parse(saved, sorts, panel),
+    plan: plan.parse(saved, sorts, panel, copies),
     is_plan_only: true,
+    copies,
   }
 
   [again] = designs(sorts, request) else panic("expected one design")
   expect again.score == design.score and Set.of(again.forme.pieces) == Set.of(design.forme.pieces)
   expect plan.text_of(again.forme, again.symmetry) == saved
+}
+
+fn expect_plan_kept(sorts: [Sort], request: Request) {
+  kept = request.plan
+  found = designs(sorts, request) catch NoSymmetry { obstacles } {
+    expect obstacles.map(each => each.0) == request.symmetries
+    return
+  }
+
+  for design in found {
+    ornaments = design.forme.ornaments()
+    expect kept.ornaments.all(each => ornaments.has(each.piece))
+    expect not ornaments.any(piece => kept.blanks.any(blank => blank.overlaps(piece.rect)))
+    expect_rules(sorts, design, request.copies)
+    expect_same_again(sorts, design)
+  }
 }
 
 test "any design keeps its plan and the rules, and comes again from its own saved plan" (
@@ -196,6 +233,7 @@ test "any design keeps its plan and the rules, and comes again from its own save
   lines: [(PlanLine, Coordinate, Coordinate); 4],
   is_raised: Bool,
   is_plan_only: Bool,
+  several: Several,
   seed: Int,
 ) {
   twin = "ornament twin {2 * blocks[0].width}x{2 * blocks[0].height} quantity {twins}\nmirror of b0"
@@ -205,18 +243,9 @@ test "any design keeps its plan and the rules, and comes again from its own save
     Extent { width: 4, height: 4 },
     if is_raised { 0 } else { none },
   )
-  kept = plan_from(lines, sorts, panel)
-  request = Request { ..request_for(panel, 10, seed), plan: kept, is_plan_only }
-  found = designs(sorts, request) catch NoSymmetry { obstacles } {
-    expect obstacles.map(each => each.0) == request.symmetries
-    return
-  }
-
-  for design in found {
-    ornaments = design.forme.ornaments()
-    expect kept.ornaments.all(each => ornaments.has(each.piece))
-    expect not ornaments.any(piece => kept.blanks.any(blank => blank.overlaps(piece.rect)))
-    expect_rules(sorts, design)
-    expect_same_again(sorts, design)
+  for copies in [1, Int(several)] {
+    kept = plan_from(lines, sorts, panel, copies)
+    request = Request { ..request_for(panel, 10, seed), plan: kept, is_plan_only, copies }
+    expect_plan_kept(sorts, request)
   }
 }

@@ -1,7 +1,7 @@
 // A forme is the metal that's set in a panel. Its claims hold whatever the search proposes.
 part proofs/forme
 
-import ./case { Quantity, Sort }
+import ./case { Copies, Quantity, Sort }
 import ./catalog { Pose }
 import ./face { Face, maps_to_source, moves_twice }
 import ./geometry { Extent, Motion, Point, Rect, Spot, covers }
@@ -39,12 +39,13 @@ pub type Forme {
   pub readonly sorts: Frozen<List<Sort>>,
   pub readonly panel: Panel,
   pub readonly blanks: List<Rect>,
+  pub readonly copies: Copies,  // how many times she sets these pieces, all from the one case
   pub readonly pieces: List<Piece>,
   pub readonly gaps: List<Rect>,
 }
-  // No sort is used more often than she owns it.
+  // No sort is used more often than she owns it, by all the copies together.
   claim every sort in 0..@sorts.size {
-    is_within(@pieces.count(piece => piece.pose.sort == sort), @sorts[sort].quantity)
+    is_within(@copies * @pieces.count(piece => piece.pose.sort == sort), @sorts[sort].quantity)
   }
   claim every piece in @pieces { is_real(piece, @sorts) }
   // Only spacers lie on a blank.
@@ -59,18 +60,25 @@ pub type Forme {
       == layers(@panel.bounds(), x, y)
   }
 
-pub fn Forme.new(sorts: Frozen<List<Sort>>, panel: Panel, blanks: [Rect] = []) -> Forme {
+pub fn Forme.new(
+  sorts: Frozen<List<Sort>>,
+  panel: Panel,
+  blanks: [Rect] = [],
+  copies: Copies = 1,
+) -> Forme {
   claim identical(result.sorts, sorts) and result.panel == panel and result.pieces.is_empty()
-  claim result.blanks == blanks
+  claim result.blanks == blanks and result.copies == copies
 
-  Forme { sorts, panel, blanks, pieces: [], gaps: panel.bounds().without(panel.title) }
+  Forme { sorts, panel, blanks, copies, pieces: [], gaps: panel.bounds().without(panel.title) }
 }
 
-pub fn Forme.has_spare(self, sort: Int) -> Bool { @sorts[sort].quantity.exceeds(@used(sort)) }
+pub fn Forme.has_spare(self, sort: Int) -> Bool {
+  @sorts[sort].quantity.share(@copies).exceeds(@used(sort))
+}
 
 pub fn Forme.used(self, sort: Int) -> Int { @pieces.count(piece => piece.pose.sort == sort) }
 
-// Sets a block with its top left corner here, if she has one left and there's room for it.
+// Sets a block with its top left corner here, if there's room and she has one left for each copy.
 pub fn Forme.set(edit self, pose: Pose, left: Int, top: Int) -> Bool {
   require 0 <= pose.sort < @sorts.size
   claim @pieces.size == (old @pieces).size + if result { 1 } else { 0 }
@@ -81,6 +89,7 @@ pub fn Forme.set(edit self, pose: Pose, left: Int, top: Int) -> Bool {
   }
 
   claim identical(@sorts, old @sorts) and @panel == old @panel and @blanks == old @blanks
+  claim @copies == old @copies
   claim if not result { identical(self, old self) }
 
   rect = @sorts[pose.sort].face.extent.turned(pose.turn).at(left, top)

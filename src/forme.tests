@@ -41,6 +41,12 @@ test "a sort runs out however its blocks are turned" {
   expect forme.set(right_hook, 36, 0)
 }
 
+test "a block is set only if she has one for every copy" {
+  var forme = Forme(row().sorts, row().panel, copies: 2)
+  expect forme.set(left_hook(), 0, 0) and forme.set(standing_spacer, 12, 0)
+  expect not forme.set(each(left_hook(), right_hook), 36, 0)
+}
+
 test "a forme is full only once its last gap is filled" {
   var forme = row()
   for left in [0, 6, 12, 18, 36, 42, 48, 54] {

@@ -1,5 +1,5 @@
 // A plan says in words where ornaments go, so that she can alter a design or write her own.
-import ./case { Sort }
+import ./case { Copies, Sort }
 import ./catalog { Pose }
 import ./forme { Forme, Piece }
 import ./geometry { Extent, Rect, Turn, max_points }
@@ -47,11 +47,13 @@ fn Plan.refuse_overlap(self, rect: Rect, what: Str) {
   }
 }
 
-fn Plan.keep(edit self, kept: Kept, sorts: [Sort], panel: Panel) {
+fn Plan.keep(edit self, kept: Kept, sorts: [Sort], panel: Panel, copies: Copies) {
   Piece { pose, rect } = kept.piece
   Sort { name, quantity, .. } = sorts[pose.sort]
-  if not quantity.exceeds(@ornaments.count(other => other.piece.pose.sort == pose.sort)) {
-    fail Mistake { message: "that's more of {name} than the {quantity} in the case" }
+  used = @ornaments.count(other => other.piece.pose.sort == pose.sort)
+  if not quantity.share(copies).exceeds(used) {
+    for_copies = if copies > 1 { "for {copies} copies, " } else { "" }
+    fail Mistake { message: "{for_copies}that's more of {name} than the {quantity} in the case" }
   }
 
   if rect.overlaps(panel.title) { fail Mistake { message: "{name} overlaps the title" } }
@@ -63,7 +65,14 @@ fn Plan.keep(edit self, kept: Kept, sorts: [Sort], panel: Panel) {
   @ornaments.push(kept)
 }
 
-fn Plan.read_line(edit self, line: Int, content: [u8], sorts: [Sort], panel: Panel) {
+fn Plan.read_line(
+  edit self,
+  line: Int,
+  content: [u8],
+  sorts: [Sort],
+  panel: Panel,
+  copies: Copies,
+) {
   text = content.utf8() else fail Mistake { message: "it isn't UTF-8 text" }
   words = text.cut('#').0.words().list()
   match words {
@@ -73,7 +82,7 @@ fn Plan.read_line(edit self, line: Int, content: [u8], sorts: [Sort], panel: Pan
       sort = sorts.find_where(each => each.name == name)  // A spacer's name is two words.
         else fail Mistake { message: "the case has no ornament named {name}" }
       rect = read_place(sorts[sort].face.extent.turned(turn), across, down, panel, name)
-      @keep(Kept { line, piece: Piece { pose: Pose { sort, turn }, rect } }, sorts, panel)
+      @keep(Kept { line, piece: Piece { pose: Pose { sort, turn }, rect } }, sorts, panel, copies)
     }
     ["blank", size, "at", across, down] => {
       extent = geometry.parse_extent(size) else fail Mistake {
@@ -89,11 +98,11 @@ fn Plan.read_line(edit self, line: Int, content: [u8], sorts: [Sort], panel: Pan
 }
 
 // Fails at the first line that's wrong, by itself or beside those above it.
-pub fn parse(contents: [u8], sorts: [Sort], panel: Panel) -> Plan {
+pub fn parse(contents: [u8], sorts: [Sort], panel: Panel, copies: Copies = 1) -> Plan {
   var plan = Plan.empty()
   for index, content in (contents.strip_prefix("\u{feff}") else contents).lines() {
     line = index + 1
-    plan.read_line(line, content, sorts, panel) catch e {
+    plan.read_line(line, content, sorts, panel, copies) catch e {
       fail PlanError { line, message: e.message }
     }
   }

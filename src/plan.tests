@@ -19,8 +19,8 @@ const small_case = """
   """
 
 // The title runs from 12 to 36 across, and from 12 to 24 down.
-fn parsed(contents: [u8]) -> Plan {
-  parse(contents, case.parse(small_case), Panel(size(48, 36), size(24, 12)))
+fn parsed(contents: [u8], copies: Copies = 1) -> Plan {
+  parse(contents, case.parse(small_case), Panel(size(48, 36), size(24, 12)), copies)
 }
 
 test "a plan is read past its comments and empty lines, and a turned block lies on its side" {
@@ -75,6 +75,17 @@ test mistake {
 test "a sort runs out though another prints alike, and a later mistake isn't reported first" {
   expect mistake("set bar at 0 0\nset bar at 12 0\n\nset bar at 24 0 turn 180\nnonsense")
     == "4: that's more of bar than the 2 in the case"
+}
+
+test "each line takes a block for every copy" {
+  twins = "set twin at 0 0\nset twin at 12 0\nset twin at 24 0"
+  expect parsed(twins, copies: 3).ornaments.size == 3
+  expect parsed(twins, copies: 4) fails PlanError {
+    line: 3,
+    message: "for 4 copies, that's more of twin than the 9 in the case",
+  }
+
+  expect parsed(twins, copies: 10) fails PlanError { line: 1, .. }
 }
 
 test "a line that isn't text is named too" {
