@@ -110,7 +110,8 @@ pub fn blocks(forme: Forme) -> List<Block> {
 
 pub data Pick { sort: Int, count: Int }
 
-// What to fetch from the case: the ornaments by their keys, and then the spacers.
+// What to fetch from the case for all the copies: the ornaments by their keys, and then the
+// spacers.
 pub fn picks(forme: Forme) -> List<Pick> {
   claim every piece in forme.pieces {
     any pick in result { pick.sort == piece.pose.sort }
@@ -118,12 +119,13 @@ pub fn picks(forme: Forme) -> List<Pick> {
 
   claim result.all_distinct(pick => pick.sort)
   claim every pick in result {
-    0 < pick.count and pick.count == forme.pieces.count(piece => piece.pose.sort == pick.sort)
+    0 < pick.count
+      and pick.count == forme.copies * forme.pieces.count(piece => piece.pose.sort == pick.sort)
   }
 
   in_use = Set.of(forme.pieces.map(piece => piece.pose.sort))
     .keys()
     .sorted_by(sort => (forme.sorts[sort].is_spacer(), sort))
   prove in_use.all_distinct(sort => sort)
-  in_use.map(sort => Pick { sort, count: forme.used(sort) })
+  in_use.map(sort => Pick { sort, count: forme.copies * forme.used(sort) })
 }

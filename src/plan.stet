@@ -110,11 +110,12 @@ pub fn parse(contents: [u8], sorts: [Sort], panel: Panel, copies: Copies = 1) ->
   plan
 }
 
-fn options_text(panel: Panel, symmetry: Symmetry) -> Text {
+fn options_text(panel: Panel, symmetry: Symmetry, copies: Copies) -> Text {
   title = panel.title
   is_centered = title.top + title.bottom == panel.extent.height
   title_top = if is_centered { "" } else { " --title-top {title.top}" }
-  "--panel {panel.extent} --title {title.extent()}{title_top} --symmetry {symmetry}"
+  several = if copies > 1 { " --copies {copies}" } else { "" }
+  "--panel {panel.extent} --title {title.extent()}{title_top} --symmetry {symmetry}{several}"
 }
 
 fn ornament_text(sorts: [Sort], piece: Piece) -> Text {
@@ -127,7 +128,7 @@ fn reading_order(rect: Rect) -> (Int, Int) { (rect.top, rect.left) }
 
 // The plan that's saved with a design.
 pub fn text_of(forme: Forme, symmetry: Symmetry) -> Text {
-  var text = "# {options_text(forme.panel, symmetry)}\n"
+  var text = "# {options_text(forme.panel, symmetry, forme.copies)}\n"
   for blank in forme.blanks.sorted_by(reading_order) {
     text.add("blank {blank.extent()} at {blank.left} {blank.top}\n")
   }

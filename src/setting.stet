@@ -112,11 +112,12 @@ fn pick_list_svg(forme: Forme, left: Int) -> (List<Html>, Rect) {
 pub fn diagram_svg(forme: Forme, caption: Str) -> Text {
   Extent { width, height } = forme.panel.extent
   (pick_list, room) = pick_list_svg(forme, width + margin)
-  notes: List<Text> = [
+  var notes: List<Text> = [
     "{caption}. {forme.panel.extent} points, drawn twice life size.",
     "Mirrored: set the metal face up, just as shown. Red marks each block's foot.",
   ]
 
+  if forme.copies > 1 { notes.push("Set {forme.copies} copies.") }
   var drawn = chase_svg(forme) + pick_list, right = room.right
   for i, note in notes {
     drawn.push(note_svg(note, 0, (i - notes.size) * line_height))

@@ -48,6 +48,18 @@ test "the pick list counts the sorts that are used, and no others" {
   expect svg.count(">12x6<") == 2
 }
 
+test "for several copies, the pick list counts them all, and the chase shows one" {
+  sorts = case.parse("ornament a 12x12 quantity 7\ndot 2 1 0.5\nspacer 12x6 quantity plenty")
+  panel = Panel(Extent { width: 36, height: 12 }, Extent { width: 12, height: 12 })
+  var forme = Forme(Frozen.of(sorts), panel, copies: 3)
+  expect forme.set(Pose { sort: 0, turn: :upright }, 0, 0)
+  for left in [24, 30] { expect forme.set(Pose { sort: 1, turn: :quarter }, left, 0) }
+  svg = diagram_svg(forme, "Design 1")
+  expect svg.contains(each(">a: 3 of 7<", ">spacer 12x6: 6 of plenty<", ">Set 3 copies.<"))
+  expect lines_from(svg, "<rect class=") == lines_from(sample_diagram(:upright), "<rect class=")
+  expect not sample_diagram(:upright).contains("copies")
+}
+
 // In the order that they're drawn, which is the chase and then the pick list.
 fn keys_in(svg: Str) -> List<Text> {
   lines_from(svg, "  fill='#fff'>").map(line => "{line.trim_suffix("</text>")}")
