@@ -22,6 +22,7 @@ and a list of what to pick, and a plan that you can alter.
 | `--effort N` | how long to search (50). Time grows with this, and with the number of pieces |
 | `--keep PLAN` | composes around a plan |
 | `--only` | with `--keep`, adds just the images that the symmetry needs, and spacers |
+| `--copies N` | how many of the panel you'll lock up and print together, from 1 to 64 (1) |
 
 The exit code is 1 if no design was found, 2 for a mistake in the case, the plan or the options, and 3
 if the files couldn't be saved.
@@ -60,6 +61,19 @@ title.
 Each line takes a block of the very sort that it names. The images that a symmetry needs are added
 from your stock, and a symmetry is passed over if one lacks a pair, stock or room. If none is left,
 you're told a line at fault for each.
+
+## Printing several copies
+
+With `--copies 2`, you get designs that your case can set twice over, piece for piece. Each copy has an
+equal share of each ornament and spacer, so if you own 5 of a sort, a panel uses 2 at most. More copies
+may therefore give barer designs, or none.
+
+The proof, the diagram, the plan and the score are those of one panel. The pick list counts for all the
+copies, and the report gives its totals:
+
+    2 copies take 20 ornaments and 0 spacers
+
+A plan that you keep describes one panel too, and is refused if you can't set its lines in every copy.
 
 ## Describing a case
 

@@ -129,3 +129,12 @@ pub fn picks(forme: Forme) -> List<Pick> {
   prove in_use.all_distinct(sort => sort)
   in_use.map(sort => Pick { sort, count: forme.copies * forme.used(sort) })
 }
+
+pub data Totals { ornaments: Int, spacers: Int }
+
+// How much metal all the copies take.
+pub fn totals(forme: Forme) -> Totals {
+  spacers = forme.pieces.count(piece => forme.sorts[piece.pose.sort].is_spacer())
+  ornaments = forme.pieces.size - spacers
+  Totals { ornaments: forme.copies * ornaments, spacers: forme.copies * spacers }
+}

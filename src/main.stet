@@ -2,7 +2,8 @@
 import cli
 import io
 import system
-import ./case { Sort }
+import ./case { Copies, Sort }
+import ./chase
 import ./compose { Design, Request }
 import ./drawing
 import ./geometry { Extent }
@@ -29,6 +30,7 @@ data Options {
   seed: Int = 1,        // another seed gives other designs
   keep: cli.File?,      // a plan to compose around
   only: Bool,           // add nothing to the plan but its images and spacers
+  copies: Copies = 1,   // how many of the panel to set from the case and print together
   out: cli.File,        // the folder to write to
 } where keep is not none or not only, "--only needs --keep"
 
@@ -60,9 +62,9 @@ fn read_case(file: cli.File) -> List<Sort> {
   }
 }
 
-fn read_plan(file: cli.File, sorts: [Sort], panel: Panel) -> Plan {
+fn read_plan(file: cli.File, sorts: [Sort], request: Request) -> Plan {
   contents = io.read(file.path()) catch e { fail Failure { trouble: :bad_input, message: "{e}" } }
-  plan.parse(contents, sorts, panel) catch e {
+  plan.parse(contents, sorts, request.panel, request.copies) catch e {
     fail Failure { trouble: :bad_input, message: "plan line {e.line}: {e.message}" }
   }
 }
@@ -97,15 +99,19 @@ fn make_request(options: Options) -> Request {
     rounds: 1000 * Int(options.effort),
     seed: options.seed,
     is_plan_only: options.only,
+    copies: options.copies,
   }
+}
+
+fn metal_text(ornaments: Int, spacers: Int) -> Text {
+  "{ornaments.with_noun("ornament", "ornaments")} and {spacers.with_noun("spacer", "spacers")}"
 }
 
 fn summary(design: Design) -> Text {
   score = design.score
   ornaments = design.forme.ornaments().size
   spacers = design.forme.pieces.size - ornaments
-  metal =
-    "{ornaments.with_noun("ornament", "ornaments")} and {spacers.with_noun("spacer", "spacers")}"
+  metal = metal_text(ornaments, spacers)
   tips = score.joined_tips + score.loose_tips
   if tips == 0 { return "{metal}, with no stems to continue" }
   "{metal}, {score.vines.with_noun("vine", "vines")}, {score.joined_tips} of {tips} tips joined, continuity {score.quality / tips}%"
@@ -154,31 +160,43 @@ fn save_designs(designs: [Design], case_file: cli.File, options: Options) -> Tex
 
     names = Output.all.map(output => output.file_name(index + 1))
     report.add("{caption} ({names.join(", ")})\n  {summary(design)}\n")
+    if options.copies > 1 {
+      chase.Totals { ornaments, spacers } = chase.totals(design.forme)
+      report.add("  {options.copies} copies take {metal_text(ornaments, spacers)}\n")
+    }
   }
 
   report
+}
+
+// Her case may make one panel but not several, so a shortage mentions the copies.
+fn sharing_note(copies: Copies) -> Text {
+  if copies > 1 { " (the case is shared among {copies} copies)" } else { "" }
 }
 
 fn why_no_design(request: Request) -> Text {
   if not request.is_plan_only {
     "found no design: one needs ornaments that fit beside the title, the copies or "
       + "pairs that the symmetry calls for, and spacers that fill the rest exactly"
+      + sharing_note(request.copies)
   } else if request.plan.ornaments.is_empty() {
     "the plan has no ornament"
   } else {
     "found no way to fill the rest of the plan's panel with the case's spacers"
+      + sharing_note(request.copies)
   }
 }
 
 fn compose_panel(case_file: cli.File, options: Options) -> Text {
   var request = make_request(options)
   sorts = read_case(case_file)
-  if options.keep is some(file) { request.plan = read_plan(file, sorts, request.panel) }
-  step = case.finest_step(sorts)
+  if options.keep is some(file) { request.plan = read_plan(file, sorts, request) }
+  step = case.finest_step(case.share(sorts, request.copies))
   if step > 0 and request.panel.spans().first_where(span => span % step != 0) is some(span) {
     fail Failure {
       trouble: :no_design,
-      message: "the case's metal comes in steps of {step} points, so it can't fill a span of {span}",
+      message: "the case's metal comes in steps of {step} points, so it can't fill a span of {span}"
+        + sharing_note(request.copies),
     }
   }
 
@@ -186,7 +204,10 @@ fn compose_panel(case_file: cli.File, options: Options) -> Text {
     faults = e.obstacles.map(
       ((symmetry, fault)) => "for {symmetry}, line {fault.line} lacks {fault.lack.label}"
     )
-    fail Failure { trouble: :no_design, message: "no symmetry suits the plan: {faults.join("; ")}" }
+    fail Failure {
+      trouble: :no_design,
+      message: "no symmetry suits the plan: {faults.join("; ")}" + sharing_note(request.copies),
+    }
   }
 
   if designs.is_empty() {

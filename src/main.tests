@@ -263,3 +263,136 @@ test "--only needs a plan that has an ornament and can be spaced" with scenarios
     expect read_file("o/proof-1.svg") is none
   })
 }
+
+// Gives her this many of each of the ring's ornaments.
+fn stock_ring(quantity: Int, spacers: Str = "spacer 12x12 quantity plenty") {
+  write_file(
+    "ring",
+    """
+      ornament corner 12x12 quantity {quantity}
+        stem 1 M 6 12 V 6 H 12
+      ornament bar 12x12 quantity {quantity}
+        stem 1 M 0 6 H 12
+      ornament sprig 12x12 quantity {quantity}
+        stem 1 M 0 6 H 12
+        dot 3 3 1
+      {spacers}
+      """,
+  )
+}
+
+const quarter_ring = "set corner at 0 0\nset bar at 12 0\nset bar at 0 12 turn 90\n"
+const ring_report = """
+  Design 1: four-way, score 11000 (proof-1.svg, setting-1.svg, plan-1.txt)
+    10 ornaments and 0 spacers, 1 vine, 20 of 20 tips joined, continuity 100%
+
+  """
+
+test "--copies counts the metal for all of them, and saves one panel" with scenarios {
+  with_tool(() => {
+    stock_ring(40)
+    report = CommandResult {
+      exit_code: 0,
+      stdout: "{ring_report}  2 copies take 20 ornaments and 0 spacers\n",
+    }
+
+    expect keeping(quarter_ring, "--only --symmetry four-way --copies 2") == report
+    diagram = read_file("o/setting-1.svg") else panic("no diagram")
+    expect diagram.contains(">corner: 8 of 40<") and diagram.contains(">Set 2 copies.<")
+    expect read_file("o/plan-1.txt")?.contains("four-way --copies 2\nset") == true
+
+    again = "--symmetry four-way --keep o/plan-1.txt --only"
+    expect compose_oblong("{again} --copies 2 --out two") == report
+    expect compose_oblong("{again} --copies 1 --out one").stdout == ring_report
+    expect compose_oblong("{again} --out plain").stdout == ring_report
+    expect read_file("two/proof-1.svg") == read_file("one/proof-1.svg")
+    for name in Output.all.map(output => output.file_name(1)) {
+      expect read_file("one/{name}") == read_file("plain/{name}")
+    }
+  })
+}
+
+test "--copies works with a search" with scenarios {
+  with_tool(() => {
+    stock_ring(40)
+    expect compose_oblong("--symmetry four-way --designs 1 --effort 5 --copies 4 --out o").stdout
+      == "{ring_report}  4 copies take 40 ornaments and 0 spacers\n"
+  })
+}
+
+test "the copies' totals count spacers, and have commas in the thousands" with scenarios {
+  with_tool(() => {
+    stock_ring(40)
+    expect keeping(corner_and_sprig, "--only --copies 3").stdout.lines() == [
+      "Design 1: half-turn, score 1685 (proof-1.svg, setting-1.svg, plan-1.txt)",
+      "  4 ornaments and 6 spacers, 2 vines, 4 of 8 tips joined, continuity 50%",
+      "  3 copies take 12 ornaments and 18 spacers",
+    ]
+
+    stock_ring(640)
+    write_file("mine", "set corner at 0 0\n")
+    options = "--keep mine --only --symmetry four-way --copies 64 --out o"
+    expect run_command("compose ring --panel 72x48 --title 24x24 {options}").stdout.lines() == [
+      "Design 1: four-way, score 400 (proof-1.svg, setting-1.svg, plan-1.txt)",
+      "  4 ornaments and 16 spacers, 4 vines, 0 of 8 tips joined, continuity 0%",
+      "  64 copies take 256 ornaments and 1,024 spacers",
+    ]
+  })
+}
+
+test "--copies is a whole number from 1 to 64" with scenarios {
+  with_tool(() => {
+    stock_ring(1000)
+    outcome = compose_oblong("--copies {each("0", "65", "-1", "1.5", "two")} --out o")
+    expect outcome.exit_code == 2 and outcome.stdout == ""
+    expect outcome.stderr.lines()[0].contains("--copies")
+    expect read_file("o/proof-1.svg") is none
+  })
+}
+
+test "a plan is refused if her case can't supply its lines or their images for every copy"
+    with scenarios {
+  with_tool(() => {
+    stock_ring(11)
+    expect keeping(quarter_ring, "--copies 6")
+      == refusal(2, "plan line 3: for 6 copies, that's more of bar than the 11 in the case")
+    expect keeping(quarter_ring, "--symmetry four-way --copies 2 {each("", "--only")}") == refusal(
+      1,
+      "no symmetry suits the plan: for four-way, line 3 lacks stock for an image "
+        + "(the case is shared among 2 copies)",
+    )
+    expect read_file("o/proof-1.svg") is none
+
+    stock_ring(12)
+    expect keeping(quarter_ring, "--symmetry four-way --copies 2 --only").exit_code == 0
+    expect read_file("o/setting-1.svg")?.contains(">bar: 12 of 12<") == true
+  })
+}
+
+test "the copies share her spacers too" with scenarios {
+  with_tool(() => {
+    (options, note) =
+      ("--only --symmetry four-way --copies 2", "(the case is shared among 2 copies)")
+    stock_ring(8, "spacer 12x12 quantity 11\nspacer 6x6 quantity 1")
+    expect keeping("set corner at 0 0", options) == refusal(
+      1,
+      "found no way to fill the rest of the plan's panel with the case's spacers {note}",
+    )
+    expect compose_ring("--title 24x24 --copies 2 --out o", "ring") == refusal(
+      1,
+      "the case's metal comes in steps of 12 points, so it can't fill a span of 6 {note}",
+    )
+
+    stock_ring(8, "spacer 12x12 quantity 12")
+    expect keeping("set corner at 0 0", options).exit_code == 0
+    expect read_file("o/setting-1.svg")?.contains(">spacer 12x12: 12 of 12<") == true
+  })
+}
+
+test "there's no design if no ornament is enough for the copies" with scenarios {
+  with_tool(() => {
+    outcome = compose_oblong("--copies 7 --out o")
+    expect outcome.exit_code == 1 and outcome.stderr.starts_with("fleurons: found no design")
+    expect outcome.stderr.ends_with(" (the case is shared among 7 copies)\n")
+  })
+}
