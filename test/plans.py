@@ -55,14 +55,14 @@ def best_score(designs):
     return int(re.search(r"score (\S+)", designs[0][1])[1])
 
 
-for seed in range(20):
+for seed, copies in enumerate([1] * 20 + [2, 3] * 5):
     rng = Random(seed)
     text, (panel, title, title_top) = case(rng), PANELS[seed % len(PANELS)]
     owned = read_case(text)
 
     def compose(options, mine=""):
         Path("mine.txt").write_text(mine)
-        designs = check(text, panel, title, f"--effort 1 --seed {seed} {options}", title_top)
+        designs = check(text, panel, title, f"--effort 1 --seed {seed} {options}", title_top, copies)
         for plan, (_, report) in zip(saved_plans(designs), designs):
             check_kept(mine, plan, owned)
             check_same_again(plan, report)

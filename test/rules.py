@@ -16,6 +16,7 @@ USUAL_SPACERS = {f"spacer {long}x{short}": "plenty" for long, short in product(U
 DESIGN = re.compile(
     r"Design \d+: (?P<symmetry>\S+), score \S+ \((?P<proof>\S+), (?P<setting>\S+), (?P<plan>\S+)\)\n"
     r"  (?P<summary>.*)\n"
+    r"(  (?P<totals>.*)\n)?"
 )
 
 
@@ -61,15 +62,30 @@ def check_keys(case, diagram, printed, right):
     )
 
 
-def check_stock(case, diagram):
-    """The pick list counts what's in the chase, and she owns that many."""
+def check_stock(case, diagram, copies):
+    """The pick list counts what's in the chase once for each copy, and she owns that many."""
     owned = dict(re.findall(r"^ornament (\S+) \S+ quantity (\d+)", case, re.M))
     owned.update(re.findall(r"^(spacer \S+) quantity (\w+)", case, re.M) or USUAL_SPACERS)
-    used = diagram.sorts_in_chase()
+    used = {name: copies * count for name, count in diagram.sorts_in_chase().items()}
     assert sorted(line[1:] for line in diagram.lines) == sorted(
         (name, str(count), owned[name]) for name, count in used.items()
     )
     assert all(owned[name] == "plenty" or count <= int(owned[name]) for name, count in used.items())
+
+
+def check_copies(totals, diagram, plan, copies):
+    """Several copies are named in each place, and the report adds up the pick list."""
+    comment = plan.splitlines()[0]
+    notes = [text for (_, y), text in diagram.texts.items() if y < 0]
+    if copies == 1:
+        assert totals is None and not any("copies" in text for text in [comment, *notes])
+        return
+    picked = Counter()
+    for _, name, count, _ in diagram.lines:
+        picked["spacer" if name.startswith("spacer ") else "ornament"] += int(count)
+    ornaments, spacers = (joins.with_noun(picked[kind], kind) for kind in ["ornament", "spacer"])
+    assert totals == f"{copies} copies take {ornaments} and {spacers}"
+    assert f"Set {copies} copies." in notes and comment.endswith(f" --copies {copies}")
 
 
 def read_plan(text):
@@ -99,7 +115,7 @@ def check_plan(plan, diagram, right):
     assert read_plan(plan)[0] == sorted(shown, key=lambda each: (each[2], each[1]))
 
 
-def check_design(case, width, height, title, design):
+def check_design(case, width, height, title, design, copies):
     """Returns how many ornaments it has."""
     right, bottom = 1000 * width, 1000 * height
     printed = read_blocks(ElementTree.parse(f"out/{design['proof']}").getroot())
@@ -111,8 +127,10 @@ def check_design(case, width, height, title, design):
     assert diagram.rects("title") == [title]
     check_fill(diagram, width, height)
     check_keys(case, diagram, printed, right)
-    check_stock(case, diagram)
-    check_plan(Path("out", design["plan"]).read_text(), diagram, right)
+    check_stock(case, diagram, copies)
+    plan = Path("out", design["plan"]).read_text()
+    check_plan(plan, diagram, right)
+    check_copies(design["totals"], diagram, plan, copies)
     ornaments = joins.with_noun(len(printed), "ornament")
     spacers = joins.with_noun(len(diagram.rects("spacer")), "spacer")
     recount = f"{ornaments} and {spacers}, {joins.summary(printed)}"
@@ -120,13 +138,15 @@ def check_design(case, width, height, title, design):
     return len(printed)
 
 
-def check(case, panel, title, options, title_top=None):
+def check(case, panel, title, options, title_top=None, copies=1):
     """Checks every design of a run, and returns each one's count of ornaments and its report."""
     (width, height), (across, down) = panel, title
     command = f"compose job.case --panel {width}x{height} --title {across}x{down} --out out {options}"
     left, top = (width - across) // 2, (height - down) // 2
     if title_top is not None:
         command, top = f"{command} --title-top {title_top}", title_top
+    if copies > 1:
+        command += f" --copies {copies}"
     title_area = Rect(*map(fine, (left, top, left + across, top + down)))
 
     print(command)
@@ -134,4 +154,4 @@ def check(case, panel, title, options, title_top=None):
     report = subprocess.check_output([os.environ["PROGRAM"], *command.split()], text=True)
     designs = list(DESIGN.finditer(report))
     assert designs and "".join(design[0] for design in designs) == report
-    return [(check_design(case, width, height, title_area, each), each[0]) for each in designs]
+    return [(check_design(case, width, height, title_area, each, copies), each[0]) for each in designs]
