@@ -105,8 +105,8 @@ a richer symmetry, and loses for being lopsided.
 The proofs start from the case and the plan as they were read, and stop before the SVG's text is written.
 
 **Stock and fit** (src/forme.stet). Proved of every design:
-- It has the panel and the title area that were asked for.
-- It uses no more of any ornament or spacer than the case has.
+- It has the panel, the title area and the number of copies that were asked for.
+- All its copies together use no more of any ornament or spacer than the case has.
 - Each piece has the size of its block, upright or on its side. It prints that block's strokes,
   turned, and turning never changes a curl's hand.
 - No piece overlaps another or the title, or leaves the panel.
@@ -133,9 +133,12 @@ outline which one leaf repeats is repeated as often in its image.
 - Each ornament and spacer is there once, in the mirror position, with its face mirrored stroke for
   stroke. The proof gets each ornament once.
 - Each ornament's key is its number among the case's ornaments, so no two sorts share a key.
-- The list of what to pick has each sort that's used, once, with the number that are used.
+- The list of what to pick has each sort that's used, once, with the number in one panel times the
+  number of copies. That's never more than the case has.
+- The totals that are handed over for the report's third line are that list's totals.
 
-The foot marks, the labels, the title's area and the laying out of the pick list are only tested.
+The foot marks, the labels, the notes, the title's area, the laying out of the pick list and the wording
+of the report are only tested.
 
 **Joins** (src/tips.stet, src/layout.stet). Proved of every layout that the search scores:
 - A tip is on its block's edge. It's within half a point of the ink at a stem's end, both across and
@@ -157,4 +160,5 @@ compares whole strokes, sets each design again from its keys and foot marks, and
 tips, vines and continuity. test/pictures.py runs it on the sample case and a poster, and
 test/made_up.py on 40 untidy cases, with false pairs, near misses and titles that aren't centered.
 test/spare_spacers.py checks that owning one more size of spacer doesn't spoil the search.
-test/plans.py alters the plans of 20 untidy jobs, composes around them, and gives every saved plan back.
+test/plans.py alters the plans of 30 untidy jobs, composes around them, and gives every saved plan back.
+Ten of those jobs are for several copies.

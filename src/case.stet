@@ -26,6 +26,13 @@ pub type Copies = Int where 1 <= it <= 64
 
 // What each copy may use, if they're all to be set alike.
 pub fn Quantity.share(self, copies: Copies) -> Quantity {
+  // The shares don't come to more than she owns, and too few are left over to give each another.
+  claim if self is :only(owned) {
+    result is :only(part) and 0 <= owned - copies * part < copies
+  } else {
+    result is :plenty
+  }
+
   match self {
     :only(count) => :only(count / copies)
     :plenty => :plenty

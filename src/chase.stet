@@ -1,9 +1,11 @@
 // What the setting diagram shows: the metal as it lies face up in the chase, and what to pick for
 // it.
+part proofs/chase
+
 import ./case { Sort }
 import ./catalog { Pose }
 import ./face { Face, moves_twice }
-import ./forme { Forme, Piece, is_real }
+import ./forme { Forme, Piece, is_real, is_within }
 import ./geometry { Motion, Point, Rect, covers, mirror }
 import ./panel { Panel }
 
@@ -123,6 +125,9 @@ pub fn picks(forme: Forme) -> List<Pick> {
       and pick.count == forme.copies * forme.pieces.count(piece => piece.pose.sort == pick.sort)
   }
 
+  // She's never sent for more than she owns.
+  claim every pick in result { is_within(pick.count, forme.sorts[pick.sort].quantity) }
+
   in_use = Set.of(forme.pieces.map(piece => piece.pose.sort))
     .keys()
     .sorted_by(sort => (forme.sorts[sort].is_spacer(), sort))
@@ -132,8 +137,29 @@ pub fn picks(forme: Forme) -> List<Pick> {
 
 pub data Totals { ornaments: Int, spacers: Int }
 
+spec fn is_spacer(sorts: [Sort], sort: Int) -> Bool {
+  0 <= sort < sorts.size and sorts[sort].is_spacer()
+}
+
+spec fn total_of(list: [Pick], is_wanted: fn(Int) -> Bool) -> Int {
+  list.sum(pick => if is_wanted(pick.sort) { pick.count } else { 0 })
+}
+
 // How much metal all the copies take.
 pub fn totals(forme: Forme) -> Totals {
+  claim result.ornaments == total_of(picks(forme), sort => not is_spacer(forme.sorts, sort)) by {
+    all_picks_add_up(
+      picks(forme),
+      forme.pieces,
+      forme.copies,
+      sort => not is_spacer(forme.sorts, sort),
+    )
+  }
+
+  claim result.spacers == total_of(picks(forme), sort => is_spacer(forme.sorts, sort)) by {
+    all_picks_add_up(picks(forme), forme.pieces, forme.copies, sort => is_spacer(forme.sorts, sort))
+  }
+
   spacers = forme.pieces.count(piece => forme.sorts[piece.pose.sort].is_spacer())
   ornaments = forme.pieces.size - spacers
   Totals { ornaments: forme.copies * ornaments, spacers: forme.copies * spacers }

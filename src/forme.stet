@@ -10,7 +10,7 @@ import ./panel { Panel, Symmetry }
 // A block in its place, as the panel prints.
 pub data Piece { pose: Pose, rect: Rect }
 
-spec fn is_within(count: Int, quantity: Quantity) -> Bool {
+pub spec fn is_within(count: Int, quantity: Quantity) -> Bool {
   if quantity is :only(owned) { count <= owned } else { true }
 }
 
