@@ -39,9 +39,4 @@ proof fn all_picks_add_up(list: [Pick], pieces: [Piece], copies: Int, is_wanted:
   claim total_of(list, is_wanted) == copies * pieces.count(piece => is_wanted(piece.pose.sort))
 
   picks_add_up(list, pieces, copies, is_wanted)
-  count_same(
-    pieces,
-    piece => is_wanted(piece.pose.sort) and list.any(pick => pick.sort == piece.pose.sort),
-    piece => is_wanted(piece.pose.sort),
-  )
 }
