@@ -161,4 +161,4 @@ tips, vines and continuity. test/pictures.py runs it on the sample case and a po
 test/made_up.py on 40 untidy cases, with false pairs, near misses and titles that aren't centered.
 test/spare_spacers.py checks that owning one more size of spacer doesn't spoil the search.
 test/plans.py alters the plans of 30 untidy jobs, composes around them, and gives every saved plan back.
-Ten of those jobs are for several copies.
+Ten of those jobs are for several copies, and test/copies.py checks the rules on up to 64.

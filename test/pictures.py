@@ -14,16 +14,9 @@ for kind in ["left-right", "top-bottom", "four-way", "half-turn", "pinwheel", "e
     assert ornaments >= 40 and re.search(r" (\d+) of \1 tips joined", summary), summary
 
 check(VINE, (192, 264), (96, 72), "--designs 2 --effort 1", title_top=48)
-for copies in [2, 3, 4]:
-    check(VINE, (144, 192), (96, 96), "--effort 1", copies=copies)
 
 # A poster of odd measures, from 1,500 ornaments and the usual spacers.
 foundry = re.sub(r"quantity \d+", "quantity 100", re.sub(r"(?m)^spacer.*", "", VINE))
 options = "--symmetry four-way --designs 1 --effort 1"
 [(ornaments, summary)] = check(foundry, (865, 1151), (289, 287), options)
 assert ornaments >= 600 and "four-way" in summary, summary
-
-# The most copies, from a case that gives each the same 100 of a sort and has 63 left over.
-warehouse = foundry.replace("quantity 100", "quantity 6463")
-[(_, report)] = check(warehouse, (865, 1151), (289, 287), options, copies=64)
-assert report.startswith(summary), report
