@@ -102,7 +102,8 @@ a richer symmetry, and loses for being lopsided.
 
 ## What's proved, and what isn't
 
-The proofs start from the case and the plan as they were read, and stop before the SVG's text is written.
+What's proved starts from the case, the plan and the options as they were read, and stops before the
+files and the report are written. That reading and writing are only tested.
 
 **Stock and fit** (src/forme.stet). Proved of every design:
 - It has the panel, the title area and the number of copies that were asked for.
@@ -126,19 +127,18 @@ program stops if a check fails. It's proved that the checks can't be fooled:
   says, lays each ornament on an ornament, and each of its stems, leaves and dots on one with the same
   curves, weight or radius.
 
-It's only tested that a good design passes both, that a true pair is always recognized, and that an
-outline which one leaf repeats is repeated as often in its image.
+It's only tested that a good design passes both, and that a true pair is always recognized. If a leaf
+draws the same outline more than once, it's only tested that its image does so as many times.
 
 **The setting diagram** (src/chase.stet). Proved of the blocks that are handed over to be drawn:
 - Each ornament and spacer is there once, in the mirror position, with its face mirrored stroke for
-  stroke. The proof gets each ornament once.
+  stroke. The picture in proof-N.svg gets each ornament once too.
 - Each ornament's key is its number among the case's ornaments, so no two sorts share a key.
-- The list of what to pick has each sort that's used, once, with the number in one panel times the
-  number of copies. That's never more than the case has.
-- The totals that are handed over for the report's third line are that list's totals.
+- The pick list has each sort that's used, once. Its count is the number in one panel times the number
+  of copies, and is never more than the case has.
+- The totals for "2 copies take …" in the report are the pick list's totals.
 
-The foot marks, the labels, the notes, the title's area, the laying out of the pick list and the wording
-of the report are only tested.
+The foot marks, the labels, the notes, the title's area and the layout of the pick list are only tested.
 
 **Joins** (src/tips.stet, src/layout.stet). Proved of every layout that the search scores:
 - A tip is on its block's edge. It's within half a point of the ink at a stem's end, both across and
@@ -151,14 +151,15 @@ Working out which way a stroke runs is only tested. So are that no tip or join i
 stroke's end counts as just one tip, that a leaf has ink between those corners, what a join earns,
 how many vines there are, and that the report describes the design that was saved.
 
-**Only tested** too are reading the case and the plan, the rest of the score, the search, and the SVG
-itself. The search isn't exhaustive, so it can miss the best design, or miss them all if spacers are
-very scarce. `--only` can miss a way to fit scarce spacers too.
+**Only tested** too are the rest of the score, and the search. It isn't proved that a design is found
+whenever there is one. The search can miss the best design or miss them all, and `--only` can miss a
+way to fit the spacers. Missing every design is meant to happen only if spacers are scarce, but today it
+can also happen with plenty, in mixed sizes such as 12 and 18 points (see REVIEWS.md).
 
 test/rules.py checks the rules again from the saved files, and shares no code with the program. It
 compares whole strokes, sets each design again from its keys and foot marks, and recounts the report's
 tips, vines and continuity. test/pictures.py runs it on the sample case and a poster, and
 test/made_up.py on 40 untidy cases, with false pairs, near misses and titles that aren't centered.
-test/spare_spacers.py checks that owning one more size of spacer doesn't spoil the search.
+test/spare_spacers.py checks, on one panel, that owning one more size of spacer doesn't spoil the search.
 test/plans.py alters the plans of 30 untidy jobs, composes around them, and gives every saved plan back.
 Ten of those jobs are for several copies, and test/copies.py checks the rules on up to 64.
