@@ -396,3 +396,25 @@ test "there's no design if no ornament is enough for the copies" with scenarios 
     expect outcome.stderr.ends_with(" (the case is shared among 7 copies)\n")
   })
 }
+
+test "a panel's score is a single copy's, though the copies can't share the one large block"
+    with scenarios {
+  with_tool(() => {
+    write_file(
+      "ring",
+      """
+        ornament pearl 12x12 quantity 8
+          dot 6 6 3
+        ornament boss 24x24 quantity 1
+          dot 12 12 8
+        spacer 12x12 quantity plenty
+        """,
+    )
+    expect keeping("set pearl at 0 0\n", "--only --symmetry four-way --copies 2").stdout.lines()
+      == [
+        "Design 1: four-way, score 3874 (proof-1.svg, setting-1.svg, plan-1.txt)",
+        "  4 ornaments and 6 spacers, with no stems to continue",
+        "  2 copies take 8 ornaments and 12 spacers",
+      ]
+  })
+}
