@@ -249,3 +249,22 @@ test "any design keeps its plan and the rules, and comes again from its own save
     expect_plan_kept(sorts, request)
   }
 }
+
+test "any design for several copies gets the score that its plan gets for one" (
+  blocks: [Block; 3],
+  several: Several,
+  seed: Int,
+) {
+  sorts = case.parse(case_text(blocks, 0, none))
+  panel = Panel(Extent { width: 16, height: 16 }, Extent { width: 4, height: 4 })
+  for design in designs(sorts, Request { ..request_for(panel, 3, seed), copies: several }) {
+    alone = Request {
+      ..request_for(panel, 0),
+      symmetries: [design.symmetry],
+      plan: plan.parse(plan.text_of(design.forme, design.symmetry), sorts, panel),
+      is_plan_only: true,
+    }
+
+    expect designs(sorts, alone).map(again => again.score) == [design.score]
+  }
+}
