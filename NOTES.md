@@ -19,6 +19,8 @@ None.
     diagram shows, and the report's third line gives the pick list's totals.
 11. Without `--copies`, or with `--copies 1`, the report and every saved file are the same, and say
     nothing of copies.
+12. With the same case, panel, title and symmetry, the same ornaments in the same places get the same
+    score, whatever `--copies` is.
 
 ## Other rules
 - Sides of blocks, panels and titles are whole points, from 1 to 10,000.

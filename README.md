@@ -68,8 +68,8 @@ With `--copies 2`, you get designs that your case can set twice over, piece for 
 equal share of each ornament and spacer, so if you own 5 of a sort, a panel uses 2 at most. More copies
 may therefore give barer designs, or none.
 
-The proof, the diagram, the plan and the score are those of one panel. The pick list counts for all the
-copies, and the report gives its totals:
+The proof, the diagram, the plan and the score are those of one panel, so a design scores the same for
+any number of copies. The pick list counts for all the copies, and the report gives its totals:
 
     2 copies take 20 ornaments and 0 spacers
 

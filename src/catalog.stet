@@ -1,5 +1,5 @@
 // Everything that the case can print: each ornament in each turn, and which mirrors which.
-import ./case { Sort }
+import ./case { Copies, Sort }
 import ./face { Face, Likeness }
 import ./geometry { Motion, Turn }
 import ./tips { Tip }
@@ -14,12 +14,20 @@ pub type Catalog {
   pub readonly looks: List<Look> = [],
   pub readonly family_stock: List<i128> = [],
   by_likeness: Map<Likeness, Int> = Map(),
+  owned_areas: List<Int> = [],  // of the whole case's looks, with any that the copies can't share
 }
   claim every look in @looks {
     every tip in look.tips { tip.belongs_to(look.face) }
   }
 
-pub fn Catalog.new(sorts: [Sort]) -> Catalog {
+// What each of the copies can print from its share of her whole case.
+pub fn Catalog.new(sorts: [Sort], copies: Copies = 1) -> Catalog {
+  var catalog = catalog_of(case.share(sorts, copies))
+  catalog.owned_areas = catalog_of(sorts).looks.map(look => look.face.extent.area())
+  catalog
+}
+
+fn catalog_of(sorts: [Sort]) -> Catalog {
   var catalog = Catalog {}
   for index, sort in sorts {
     if not sort.is_spacer() and sort.quantity is :only(count) and count > 0 {
@@ -48,9 +56,10 @@ fn Catalog.add(edit self, sort: Int, upright: Face, count: Int) {
 // The look with exactly these strokes, if some block that she owns can print it.
 pub fn Catalog.find(self, face: Face) -> Int? { try @by_likeness.get(face.likeness()) }
 
-// The mean area of the looks, in square points.
+// The mean area of the whole case's looks, in square points. Scores are measured against it, so it
+// mustn't depend on the number of copies.
 pub fn Catalog.average_area(self) -> Int {
-  require not @looks.is_empty()
+  require not @owned_areas.is_empty()
 
-  @looks.sum(look => look.face.extent.area()) / @looks.size
+  @owned_areas.sum() / @owned_areas.size
 }

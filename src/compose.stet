@@ -203,7 +203,7 @@ pub fn designs(sorts: [Sort], request: Request) -> List<Design> {
   }
 
   share = case.share(sorts, request.copies)
-  catalog = Catalog(share)
+  catalog = Catalog(sorts, request.copies)
   groundworks = lay_groundworks(share, catalog, request)
   found = if request.is_plan_only {
     groundworks.filter_map(groundwork => {
