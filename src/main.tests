@@ -418,3 +418,55 @@ test "a panel's score is a single copy's, though the copies can't share the one 
       ]
   })
 }
+
+// Sets a row of four along the head and the foot, and returns the report.
+fn rows_of(strokes: Str) -> List<Text> {
+  write_file("ribbon", "ornament ribbon 20x20 quantity 8\n{strokes}\nspacer 20x20 quantity plenty")
+  write_file("mine", [0, 20, 40, 60].map(left => "set ribbon at {left} 0\n").join(""))
+  options = "--keep mine --only --symmetry top-bottom --out o"
+  run_command("compose ribbon --panel 80x60 --title 40x20 {options}").stdout
+    .lines()
+    .map(line => "{line}")
+}
+
+const unbroken_rows: List<Text> = [
+  "Design 1: top-bottom, score 5171 (proof-1.svg, setting-1.svg, plan-1.txt)",
+  "  8 ornaments and 2 spacers, 2 vines, 12 of 16 tips joined, continuity 75%",
+]
+
+const traced_leaf = "leaf m 0 9 l 6.667 -2 6.667 0 6.667 2 v 2 l -6.667 2 -6.667 0 -6.667 -2 z"
+
+test "a leaf that's traced a thousandth of a point past its edge joins the next" with scenarios {
+  with_tool(() => { expect rows_of(traced_leaf) == unbroken_rows })
+}
+
+test "inspect finds the tips of traced strokes" with scenarios {
+  with_tool(() => {
+    write_file(
+      "traced",
+      """
+        ornament past 20x20 quantity 2
+          {traced_leaf}
+        ornament short 20x20 quantity 2
+          leaf M 0 8 H 19.998 V 12 H 0 Z
+        ornament clear 20x20 quantity 2
+          leaf M 0 7 H 19.9 V 13 H 0 Z
+        ornament twice 12x12 quantity 2
+          leaf M 0 4 L 0 8 L 8 6 Z
+          leaf M 0 4 L 0 8 L 8 6 Z
+        spacer 20x20 quantity plenty
+        """,
+    )
+    expect run_command("inspect traced").stdout.lines() == [
+      "past 20x20: 2, its own mirror image",
+      "  reaches left at 10, right at 10",
+      "short 20x20: 2, its own mirror image",
+      "  reaches left at 10, right at 10",
+      "clear 20x20: 2, its own mirror image",
+      "  reaches left at 10",
+      "twice 12x12: 2, its own mirror image",
+      "  reaches left at 6",
+      "spacer 20x20: plenty",
+    ]
+  })
+}
