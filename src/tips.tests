@@ -68,6 +68,25 @@ test "a cut's tip is the same through whatever places its side is drawn" (
   expect find(in_parts.moved(motion)) == find(face_of("leaf M 4 24 H 20 L 12 4 Z").moved(motion))
 }
 
+// What tracing may add to a place, in thousandths of a point.
+type Error = Int where -10 <= it <= 10
+
+fn traced(points: Int, error: Error) -> F64 { curves.to_points(1000 * points + error) }
+
+test "leaves have the tips of the one that they print as, to within a hundredth of a point" (
+  first: [Error; 6],
+  others: List<[Error; 6]>,
+  motion: Motion,
+) {
+  leaves = ([first] + others).map(errors => {
+    x = errors.map(error => traced(24, error))
+    "leaf M {x[0]} 4 L {x[1]} 9 C {x[2]} 11 {x[3]} 13 {x[4]} 20 L {traced(0, errors[5])} 14 V 10 Z"
+  })
+
+  expect find(face_of(leaves.join("\n")).moved(motion))
+    == find(face_of("leaf M 24 4 V 20 L 0 14 V 10 Z").moved(motion))
+}
+
 type Step = Int where 1 <= it <= 4
 
 test "stems that leave an edge together have one tip, however long their first legs are" (
