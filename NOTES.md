@@ -33,8 +33,11 @@ None.
 - A stem has a tip where it ends with its ink within half a point of an edge, unless it meets that
   edge at under about 10 degrees, or another runs on from there within about 25 degrees. Stems of one
   weight that end together, going the same way, make one tip. The point of a V is two tips.
-- A leaf has a tip for each unbroken stretch where its outline lies along an edge, apart from any that
-  a hole takes out of it. The middle of the stretch has to lie on a block to join it. Dots have none.
+- A leaf has a tip for each unbroken stretch where whole lines or curves of its outline lie along an
+  edge, apart from any that a hole takes out of it. For joins, its ink is taken to be right on the edge
+  there. The middle of the stretch has to lie on a block to join it. Dots have none.
+- A stretch that's no longer than a hundredth of a point makes a tip only if it's exactly on the edge,
+  so a pointed leaf doesn't get one from rounding.
 - Tips join only if their blocks touch, at a side or a corner, and the strokes' ends overlap as seen
   along the way that they run. No more than one point of paper may show between the strokes as they
   print, on a way that crosses that side or corner. So stems that each stop half a point short meet.

@@ -93,6 +93,10 @@ Paths are SVG's, with M, L, H, V, Q, C and Z in either case, and each place in o
 thousandth of a point. If you list no spacers, you're taken to have plenty of every size whose sides
 are 1, 2, 3, 6, 12, 18, 24, 36 or 48 points.
 
+A traced path needn't be exact. The limit is **a hundredth of a point**:
+- A leaf's outline lies along an edge, and has a tip there, if it's that close to it, inside or outside.
+  Leaves of one ornament that lie along the very same stretch of an edge make one tip.
+
 ## The score
 
 A tip earns up to 100 for meeting a neighbor's in place, direction, weight and curl, and the average
@@ -142,10 +146,12 @@ The foot marks, the labels, the notes, the title's area and the layout of the pi
 
 **Joins** (src/tips.stet, src/layout.stet). Proved of every layout that the search scores:
 - A tip is on its block's edge. It's within half a point of the ink at a stem's end, both across and
-  down, or else it's between two corners of a leaf. Each tip that was found is counted once.
+  down, or else it's between two corners of a leaf, give or take a hundredth of a point. Each tip that
+  was found is counted once.
 - A tip counts as joined, and earns points, only if it meets a tip of another block. Each has to lie
   on the other's block, and their ends have to overlap as seen along the way that they run. At most a
-  point of paper may separate their ink, as it prints when it's cut off at the edges of its block.
+  point of paper may separate their ink, as it prints when it's cut off at the edges of its block. A
+  leaf that stops within a hundredth of a point of its edge is taken to reach it.
 
 Working out which way a stroke runs is only tested. So are that no tip or join is missed, that a
 stroke's end counts as just one tip, that a leaf has ink between those corners, what a join earns,

@@ -101,7 +101,7 @@ fn read_thickness(text: Str, what: Str) -> Int {
 fn read_path(face: Face, text: Str) -> List<Curve> {
   path = curves.parse_path(text) catch PathError { message } { fail Mistake { message } }
   if path.is_empty() { fail Mistake { message: "the path draws nothing" } }
-  if not path.all(curve => curve.stays_in(face.fine_extent())) {
+  if not path.all(curve => curve.stays_in(face.fine_extent().at(0, 0))) {
     fail Mistake { message: "the path leaves its {face.extent} block" }
   }
 

@@ -1,10 +1,20 @@
 // Lines and Bézier curves, and the part of SVG's path notation that describes them.
 import scan { Scanner }
 import vectors { Vec2, vec2 }
-import ./geometry { Extent, Motion, Point, max_points }
+import ./geometry { Extent, Motion, Point, Rect, max_points }
 
 // Strokes are kept in whole thousandths of a point, so that turning and mirroring them is exact.
 pub const fine_per_point = 1000
+
+// A hundredth of a point, which is how far off a traced or rounded path may be.
+pub const slack = fine_per_point / 100
+
+// Whether two places differ by no more than the slack, both across and down.
+pub fn are_close(a: Point, b: Point) -> Bool {
+  (a.x - b.x).abs() <= slack and (a.y - b.y).abs() <= slack
+}
+
+fn is_close_to(box: Rect, point: Point) -> Bool { are_close(point, box.nearest_to(point)) }
 
 pub type Vector = Vec2<F64>
 
@@ -51,14 +61,15 @@ pub fn Curve.at(self, t: F64) -> Vector {
   places[0]
 }
 
-// Whether the curve stays in the box, give or take a hundredth of a point. Its control points
-// needn't.
-pub fn Curve.stays_in(self, box: Extent) -> Bool {
-  slack = F64(fine_per_point) / 100.0
-  for sample in 0..=64 {
+// Whether the curve stays in the box, give or take the slack. Its control points needn't.
+pub fn Curve.stays_in(self, box: Rect) -> Bool {
+  claim if result { is_close_to(box, @start()) and is_close_to(box, @end()) }
+
+  if not is_close_to(box, @start()) or not is_close_to(box, @end()) { return false }
+  for sample in 1..64 {
     place = @at(F64(sample) / 64.0)
-    if not (-slack <= place.x <= F64(box.width) + slack) { return false }
-    if not (-slack <= place.y <= F64(box.height) + slack) { return false }
+    if not (F64(box.left - slack) <= place.x <= F64(box.right + slack)) { return false }
+    if not (F64(box.top - slack) <= place.y <= F64(box.bottom + slack)) { return false }
   }
 
   true

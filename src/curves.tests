@@ -43,7 +43,7 @@ test "a path reads back as it was written" (cubics: List<[(i16, i16); 4]>) {
 }
 
 test "a control point may leave the box, but the curve may not" {
-  box = Extent { width: 10_000, height: 10_000 }
+  box = Extent { width: 10_000, height: 10_000 }.at(0, 0)
   expect parse_path("M 0 5 Q 5 -5 10 5")[0].stays_in(box)
   expect not parse_path(each("M 0 5 Q 5 -6 10 5", "M 0 5 H 10.1"))[0].stays_in(box)
 }

@@ -81,12 +81,13 @@ table Edge | outward: Vector {
   bottom   | vec2(0.0, 1.0)
 }
 
-fn Edge.has(self, point: Point, box: Extent) -> Bool {
+fn Edge.line(self, box: Extent) -> Rect {
+  block = box.at(0, 0)
   match self {
-    :left => point.x == 0
-    :right => point.x == box.width
-    :top => point.y == 0
-    :bottom => point.y == box.height
+    :left => Rect { ..block, right: 0 }
+    :right => Rect { ..block, left: box.width }
+    :top => Rect { ..block, bottom: 0 }
+    :bottom => Rect { ..block, top: box.height }
   }
 }
 
@@ -104,12 +105,13 @@ fn cut_tip(a: Point, b: Point, edge: Edge, box: Extent) -> Tip {
 
 // Along an edge, the ink starts or stops at each end of a side, so a hole's side leaves a notch.
 // Two ends at one place cancel out, as where a side is drawn in parts.
-fn cut_ends(leaf: [Curve], edge: Edge, box: Extent) -> List<Point> {
-  claim every end in result { edge.has(end, box) and is_corner_of(end, leaf) }
+fn cut_ends(leaf: [Curve], line: Rect) -> List<Point> {
+  claim every end in result { end == line.nearest_to(end) and is_at_corner_of(end, leaf) }
   claim result.all_distinct(end => end)
 
-  sides = leaf.filter(curve => curve.points.all(point => edge.has(point, box)))
-  ends = sides.map(side => side.start()) + sides.map(side => side.end())
+  sides = leaf.filter(curve => curve.stays_in(line))
+  ends = sides.map(side => line.nearest_to(side.start()))
+    + sides.map(side => line.nearest_to(side.end()))
   var unpaired = List<Point>()
   for end in ends {
     if ends.count(other => other == end) % 2 == 1 { unpaired.push_unique(end) }
@@ -118,14 +120,23 @@ fn cut_ends(leaf: [Curve], edge: Edge, box: Extent) -> List<Point> {
   unpaired.sorted()
 }
 
+// Rounding can close a pointed leaf with a speck of a side, which only comes near to the edge.
+fn is_speck(a: Point, b: Point, leaf: [Curve]) -> Bool {
+  curves.are_close(a, b) and not [a, b].all(end => leaf.any(side => side.start() == end))
+}
+
 fn cut_tips(leaf: [Curve], edge: Edge, box: Extent) -> List<Tip> {
   claim every tip in result {
     tip.is_on_edge(box.width, box.height) and tip.is_cut_of(leaf)
   }
 
-  ends = cut_ends(leaf, edge, box)
+  ends = cut_ends(leaf, edge.line(box))
   var found = List<Tip>()
-  for i in 0..ends.size / 2 { found.push(cut_tip(ends[2 * i], ends[2 * i + 1], edge, box)) }
+  for i in 0..ends.size / 2 {
+    (from, to) = (ends[2 * i], ends[2 * i + 1])
+    if not is_speck(from, to, leaf) { found.push(cut_tip(from, to, edge, box)) }
+  }
+
   found
 }
 
@@ -164,7 +175,9 @@ pub fn find(face: Face) -> List<Tip> {
   box = face.fine_extent()
   var found = stem_tips(face.stems, box)
   for leaf in face.leaves {
-    for edge in Edge.all { found.append(cut_tips(leaf, edge, box)) }
+    for edge in Edge.all {
+      for tip in cut_tips(leaf, edge, box) { found.push_unique(tip) }
+    }
   }
 
   found.sorted_by(tip => (tip.at.y, tip.at.x))
@@ -347,8 +360,14 @@ spec fn Tip.is_cut(self, from: Point, to: Point) -> Bool {
     and @weight == @ink.core.right - @ink.core.left + @ink.core.bottom - @ink.core.top
 }
 
-spec fn is_corner_of(point: Point, leaf: [Curve]) -> Bool {
-  any side in leaf { point == side.start() or point == side.end() }
+spec fn is_within_hundredth(a: Point, b: Point) -> Bool {
+  -10 <= a.x - b.x <= 10 and -10 <= a.y - b.y <= 10
+}
+
+spec fn is_at_corner_of(point: Point, leaf: [Curve]) -> Bool {
+  any side in leaf {
+    is_within_hundredth(point, side.start()) or is_within_hundredth(point, side.end())
+  }
 }
 
 // Whether the tip's ink is cut off by a block of this size, and the tip is on that block's edge.
@@ -359,7 +378,7 @@ spec fn Tip.is_on_edge(self, width: Int, height: Int) -> Bool {
 
 spec fn Tip.is_cut_of(self, leaf: [Curve]) -> Bool {
   any from: Point, to: Point {
-    @is_cut(from, to) and is_corner_of(from, leaf) and is_corner_of(to, leaf)
+    @is_cut(from, to) and is_at_corner_of(from, leaf) and is_at_corner_of(to, leaf)
   }
 }
 
@@ -370,7 +389,8 @@ spec fn Tip.is_end_of(self, stems: [Stem], width: Int, height: Int) -> Bool {
   }
 }
 
-// Whether the tip is on the block's edge, at a stem's end or between two corners of a leaf.
+// Whether the tip is on the block's edge, at a stem's end or between two corners of a leaf, give or
+// take a hundredth of a point.
 pub spec fn Tip.belongs_to(self, face: Face) -> Bool {
   (width, height) = (1000 * face.extent.width, 1000 * face.extent.height)
   @is_on_edge(width, height)

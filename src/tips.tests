@@ -87,6 +87,27 @@ test "leaves have the tips of the one that they print as, to within a hundredth 
     == find(face_of("leaf M 24 4 V 20 L 0 14 V 10 Z").moved(motion))
 }
 
+test "a leaf lies along an edge just if its outline is within a hundredth of a point of it" {
+  expect places("leaf M 0.01 4 V 8 L 8 6 Z") == ["0,6"]
+  expect places("leaf M 0 4 Q {each(0.02, -0.02)} 6 0 8 L 8 6 Z") == ["0,6"]
+  expect places("leaf M 0 4 {each("L 0.011 8", "Q 0.021 6 0 8")} L 8 6 Z").is_empty()
+}
+
+test "a cut stops at its block's corner" {
+  expect find(face_of("leaf M -0.01 -0.01 H 4 L -0.01 8 Z"))
+    == find(face_of("leaf M 0 0 H 4 L 0 8 Z"))
+}
+
+test "a pointed leaf has no tip, though rounding leaves a speck for Z to close" {
+  expect places("leaf M 0 6 L 9 2 V 10 L 0.001 6.001 Z").is_empty()
+  expect places("leaf M 0 6 L 9 2 V 10 L 0 6.001 Z") == ["0,6"]
+}
+
+test "leaves that share only part of a stretch have a tip each" {
+  expect places("leaf M 0 4 V 8 L 8 6 Z\nleaf M 0 4 V 8 L 9 9 Z") == ["0,6"]
+  expect places("leaf M 0 4 V 8 L 8 6 Z\nleaf M 0 5 V 7 L 9 9 Z") == ["0,6", "0,6"]
+}
+
 type Step = Int where 1 <= it <= 4
 
 test "stems that leave an edge together have one tip, however long their first legs are" (

@@ -1,10 +1,11 @@
 """Counts a proof's tips, joins and vines by NOTES.md and README.md, looking at every pair."""
 from itertools import chain, combinations, groupby
-from math import gcd
+from math import comb, gcd
 from statistics import mean
 from typing import NamedTuple
 
 SHOULDER = 500
+HUNDREDTH = 10
 
 
 class Tip(NamedTuple):
@@ -50,17 +51,29 @@ def stem_tips(block):
     return found
 
 
+def lies_along(numbers, edge):
+    """Whether a curve stays by an edge, given how far across or down its control points are."""
+    degree = len(numbers) - 1
+    at = lambda t: sum(comb(degree, i) * t**i * (1 - t) ** (degree - i) * (n - edge) for i, n in enumerate(numbers))
+    return all(abs(at(step / 256)) <= HUNDREDTH for step in range(257))
+
+
 def leaf_tips(block):
+    left, top, right, bottom = block.rect
     for curves in (curves for kind, _, curves in block.strokes if kind == "leaf"):
         for edge, axis, heading in zip(block.rect, (0, 1, 0, 1), (-1, -1j, 1, 1j)):
-            sides = [(c[0], c[-1]) for c in curves if all(point[axis] == edge for point in c)]
+            on_edge = lambda x, y: (min(max(left, x), right), edge) if axis else (edge, min(max(top, y), bottom))
+            along = [c for c in curves if lies_along([point[axis] for point in c], edge)]
+            sides = [sorted([on_edge(*c[0]), on_edge(*c[-1])]) for c in along]
             stops = sorted({end for side in sides for end in side})
             is_inked = lambda part: sum(low <= part[0] and part[1] <= high for low, high in sides) % 2
             for inked, parts in groupby(zip(stops, stops[1:]), is_inked):
                 if inked:
                     a, *_, b = chain(*parts)
+                    is_exact = {a, b} <= {c[i] for c in curves for i in (0, -1)}
                     a, b = complex(*a), complex(*b)
-                    yield Tip((a + b) / 2, heading, abs(b - a), 0, (a, b), 0)
+                    if is_exact or abs(b - a) > HUNDREDTH:
+                        yield Tip((a + b) / 2, heading, abs(b - a), 0, (a, b), 0)
 
 
 def distance_to_line(point, a, b):
@@ -99,7 +112,7 @@ def touch(a, b):
 
 def summary(blocks):
     """What the report should say of these blocks' stems."""
-    tips = {block.rect: [*stem_tips(block), *leaf_tips(block)] for block in blocks}
+    tips = {block.rect: [*stem_tips(block), *set(leaf_tips(block))] for block in blocks}
     best = {(rect, i): 0 for rect in tips for i in range(len(tips[rect]))}
     if not best:
         return "with no stems to continue"
