@@ -440,6 +440,13 @@ test "a leaf that's traced a thousandth of a point past its edge joins the next"
   with_tool(() => { expect rows_of(traced_leaf) == unbroken_rows })
 }
 
+const traced_stem = "stem 1 M 0 10 C 0 10.001 20 10.001 20 10"
+
+test "a level stem joins the next, though its control points are a hair from its ends"
+    with scenarios {
+  with_tool(() => { expect rows_of(traced_stem) == unbroken_rows })
+}
+
 test "inspect finds the tips of traced strokes" with scenarios {
   with_tool(() => {
     write_file(
@@ -454,6 +461,8 @@ test "inspect finds the tips of traced strokes" with scenarios {
         ornament twice 12x12 quantity 2
           leaf M 0 4 L 0 8 L 8 6 Z
           leaf M 0 4 L 0 8 L 8 6 Z
+        ornament bar 20x20 quantity 2
+          {traced_stem}
         spacer 20x20 quantity plenty
         """,
     )
@@ -466,6 +475,8 @@ test "inspect finds the tips of traced strokes" with scenarios {
       "  reaches left at 10",
       "twice 12x12: 2, its own mirror image",
       "  reaches left at 6",
+      "bar 20x20: 2, its own mirror image",
+      "  reaches left at 10, right at 10",
       "spacer 20x20: plenty",
     ]
   })
