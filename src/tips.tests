@@ -108,6 +108,33 @@ test "leaves that share only part of a stretch have a tip each" {
   expect places("leaf M 0 4 V 8 L 8 6 Z\nleaf M 0 5 V 7 L 9 9 Z") == ["0,6", "0,6"]
 }
 
+type Place = start | middle | end
+data Control { place: Place, across: Error, down: Error }
+
+// Only a control point that's at one of the stem's ends is moved.
+fn Control.text(self) -> Text {
+  match @place {
+    :start => "{traced(0, @across)} {traced(10, @down)}"
+    :middle => "9 3"
+    :end => "{traced(24, @across)} {traced(14, @down)}"
+  }
+}
+
+fn stem_through(controls: [Control]) -> Face {
+  command = if controls.size == 1 { "Q" } else { "C" }
+  face_of("stem 1 M 0 10 {command} {controls.map(each => each.text()).join(" ")} 24 14")
+}
+
+test "a stem's tips are the same with control points at its ends, or within a hundredth of a point" (
+  first: Control,
+  second: Control?,
+  motion: Motion,
+) {
+  controls: List<Control> = if second is some(other) { [first, other] } else { [first] }
+  exact = controls.map(control => Control { ..control, across: 0, down: 0 })
+  expect find(stem_through(controls).moved(motion)) == find(stem_through(exact).moved(motion))
+}
+
 type Step = Int where 1 <= it <= 4
 
 test "stems that leave an edge together have one tip, however long their first legs are" (
