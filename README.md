@@ -96,6 +96,7 @@ are 1, 2, 3, 6, 12, 18, 24, 36 or 48 points.
 A traced path needn't be exact. The limit is **a hundredth of a point**:
 - A leaf's outline lies along an edge, and has a tip there, if it's that close to it, inside or outside.
   Leaves of one ornament that lie along the very same stretch of an edge make one tip.
+- A control point that's that close to a stem's end, both across and down, counts as being at that end.
 
 ## The score
 
@@ -165,7 +166,8 @@ can also happen with plenty, in mixed sizes such as 12 and 18 points (see REVIEW
 test/rules.py checks the rules again from the saved files, and shares no code with the program. It
 compares whole strokes, sets each design again from its keys and foot marks, and recounts the report's
 tips, vines and continuity. test/pictures.py runs it on the sample case and a poster, and
-test/made_up.py on 40 untidy cases, with false pairs, near misses and titles that aren't centered.
+test/made_up.py on 45 untidy cases, with false pairs, near misses, traced paths and titles that aren't
+centered.
 test/spare_spacers.py checks, on one panel, that owning one more size of spacer doesn't spoil the search.
 test/plans.py alters the plans of 30 untidy jobs, composes around them, and gives every saved plan back.
 Ten of those jobs are for several copies, and test/copies.py checks the rules on up to 64.

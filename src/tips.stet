@@ -1,6 +1,6 @@
 // Finds where strokes reach the edge of their block, and judges how well one runs on into another.
 import vectors { vec2 }
-import ./curves { Curve, Vector, fine_per_point }
+import ./curves { Curve, Vector, are_close, fine_per_point }
 import ./face { Face, Stem }
 import ./geometry { Extent, Point, Rect, max_points }
 
@@ -33,13 +33,30 @@ fn direction(from: Point, to: Point) -> Vector {
   vec2(F64(across / unit), F64(down / unit)).normalize_or_zero()
 }
 
-// The tip at a curve's start, as seen by someone who travels the curve backward.
-fn tip_at_start(curve: Curve, weight: Int, box: Extent) -> Tip {
-  claim result.at == curve.start() and result.has_round_end(curve.start(), weight)
-  claim result.ink.block == box.at(0, 0)
-
+// The places that steer a curve, with no repeats in a row. A control point that's close to an end
+// counts as being at it, since the hook that it makes is too small to print.
+fn steering_points(curve: Curve) -> List<Point> {
+  ends = [curve.start(), curve.end()]
   var points = copy curve.points
+  for i in 1..points.size - 1 {
+    if ends.first_where(end => are_close(end, points[i])) is some(end) { points[i] = end }
+  }
+
   points.dedup()
+  points
+}
+
+// The tip at a curve's start, as seen by someone who travels the curve backward. A curve that
+// stays on one spot has none.
+fn tip_at_start(curve: Curve, weight: Int, box: Extent) -> Tip? {
+  claim if result is some(tip) {
+    tip.at == curve.start()
+      and tip.has_round_end(curve.start(), weight)
+      and tip.ink.block == box.at(0, 0)
+  }
+
+  points = steering_points(curve)
+  if points.size < 2 { return none }
   last_leg = offset(points[1], points[0])
   var bend = 0.0
   if points.size > 2 {
@@ -48,8 +65,9 @@ fn tip_at_start(curve: Curve, weight: Int, box: Extent) -> Tip {
     bend = (degree - 1.0) / degree * turning / last_leg.length().powi(3) * F64(fine_per_point)
   }
 
-  ink = Ink { core: Rect.between(points[0], points[0]), pen: weight, block: box.at(0, 0) }
-  Tip { at: points[0], ink, heading: direction(points[1], points[0]), weight, bend }
+  at = curve.start()
+  ink = Ink { core: Rect.between(at, at), pen: weight, block: box.at(0, 0) }
+  Tip { at, ink, heading: direction(points[1], points[0]), weight, bend }
 }
 
 // Along one axis, the edge that a tip is within reach of and heading for.
@@ -122,7 +140,7 @@ fn cut_ends(leaf: [Curve], line: Rect) -> List<Point> {
 
 // Rounding can close a pointed leaf with a speck of a side, which only comes near to the edge.
 fn is_speck(a: Point, b: Point, leaf: [Curve]) -> Bool {
-  curves.are_close(a, b) and not [a, b].all(end => leaf.any(side => side.start() == end))
+  are_close(a, b) and not [a, b].all(end => leaf.any(side => side.start() == end))
 }
 
 fn cut_tips(leaf: [Curve], edge: Edge, box: Extent) -> List<Tip> {
@@ -151,8 +169,8 @@ fn stem_tips(stems: [Stem], box: Extent) -> List<Tip> {
       end.ink.block == box.at(0, 0) and any each in stems { end.is_at_end_of(each) }
     }
 
-    ends.push(tip_at_start(stem.curve, stem.weight, box))
-    ends.push(tip_at_start(stem.curve.reversed(), stem.weight, box))
+    if tip_at_start(stem.curve, stem.weight, box) is some(end) { ends.push(end) }
+    if tip_at_start(stem.curve.reversed(), stem.weight, box) is some(end) { ends.push(end) }
   }
 
   for end in ends {

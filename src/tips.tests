@@ -135,6 +135,18 @@ test "a stem's tips are the same with control points at its ends, or within a hu
   expect find(stem_through(controls).moved(motion)) == find(stem_through(exact).moved(motion))
 }
 
+test "a control point that's more than a hundredth of a point from an end steers the stem" {
+  expect places("stem 1 M 0 10 Q 0.01 10.01 12 10") == ["0,10"]
+  expect places("stem 1 M 0 10 Q 0 10.011 12 10").is_empty()
+  expect places("stem 1 M 10 0 Q 10.011 0 10 12").is_empty()
+}
+
+test "a curl that's all within a hundredth of a point of its end is a dot, and has no tip" {
+  speck = "stem 1 M 0 10 C 0.01 10 0.01 10.01 0 10"
+  expect places(speck).is_empty()
+  expect places("{speck} H 12") == ["0,10"]
+}
+
 type Step = Int where 1 <= it <= 4
 
 test "stems that leave an edge together have one tip, however long their first legs are" (

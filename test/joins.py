@@ -19,6 +19,13 @@ class Tip(NamedTuple):
     radius: float
 
 
+def settled(points):
+    """Puts each control point that's within a hundredth of a point of an end at that end."""
+    first, *controls, last = points
+    is_close = lambda a, b: abs(a[0] - b[0]) <= HUNDREDTH and abs(a[1] - b[1]) <= HUNDREDTH
+    return [first, *(next(at for at in (first, last, each) if is_close(at, each)) for each in controls), last]
+
+
 def stem_end(points, weight):
     points = [complex(*point) for i, point in enumerate(points) if i == 0 or point != points[i - 1]]
     degree = len(points) - 1
@@ -37,7 +44,8 @@ def edge_reached(place, heading, low, high, radius):
 def stem_tips(block):
     left, top, right, bottom = block.rect
     stems = [(curves[0], weight) for kind, weight, curves in block.strokes if kind == "stem"]
-    ends = [stem_end(points[::way], weight) for points, weight in stems for way in (1, -1)]
+    ways = [(settled(points[::way]), weight) for points, weight in stems for way in (1, -1)]
+    ends = [stem_end(points, weight) for points, weight in ways if len(set(points)) > 1]
     found = set()
     for end in ends:
         here = [other for other in ends if other.at == end.at]

@@ -59,6 +59,19 @@ def case(rng):
     return "\n".join(lines)
 
 
+def traced_case(rng):
+    """Its leaves and control points are off by up to a hundredth of a point, or just over."""
+    off = lambda place: f"{place + rng.choice([0, 0.001, -0.004, 0.01, -0.01]):.3f}"
+    lines = []
+    for i in range(3):
+        far = rng.choice([off(12), off(12), 11.989])
+        leaves = [f"leaf M {off(0)} 5 L 6 4 L {far} 5 Q {off(12)} 6 {far} 7 L {off(0)} 7 Z" for _ in range(i)]
+        stem = f"stem 2 M 6 0 C {off(6)} {off(0)} {rng.choice([off(6), 6.011])} {off(12)} 6 12"
+        lines += [f"ornament a{i} 12x12 quantity 6", stem, *leaves]
+        lines += [f"ornament b{i} 12x12 quantity 6", f"mirror of a{i}"]
+    return "\n".join(lines)
+
+
 # The title is centered, raised, at the very top, or as wide as the panel and at its foot.
 PANELS = [
     ((60, 60), (12, 12), None),
@@ -72,3 +85,5 @@ if __name__ == "__main__":
         panel, title, title_top = PANELS[seed % len(PANELS)]
         options = f"--designs 6 --effort 1 --seed {seed}"
         check(case(Random(seed)), panel, title, options, title_top)
+    for seed in range(5):
+        check(traced_case(Random(seed)), (72, 48), (24, 12), f"--effort 1 --seed {seed}")
