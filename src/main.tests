@@ -481,3 +481,46 @@ test "inspect finds the tips of traced strokes" with scenarios {
     ]
   })
 }
+
+// The report on the best four-way design around a plan.
+fn best_around(case_text: Str, plan_text: Str, options: Str) -> Text {
+  write_file("case", case_text)
+  write_file("mine", plan_text)
+  outcome =
+    run_command("compose case --keep mine --symmetry four-way --designs 1 --out o {options}")
+  outcome.stderr + outcome.stdout.replace(" (proof-1.svg, setting-1.svg, plan-1.txt)\n ", ";")
+}
+
+const pearls = "ornament pearl 12x12 quantity 4\ndot 6 6 3\n"
+const corners_and_bars = """
+  ornament corner 12x12 quantity 4
+    stem 1 M 6 12 V 6 H 12
+  ornament bar 12x12 quantity 200
+    stem 1 M 0 6 H 12
+
+  """
+
+test "compose uses the bands that blanks leave, 6 points in from the head and the foot"
+    with scenarios {
+  with_tool(() => {
+    expect best_around(
+      "{pearls}spacer 6x6 quantity plenty",
+      "blank 192x6 at 0 0\nblank 192x228 at 0 18\nblank 192x6 at 0 258\n",
+      "--panel 192x264 --title 96x120 --effort 5",
+    )
+      == "Design 1: four-way, score 2557; 4 ornaments and 1,072 spacers, with no stems to continue\n"
+  })
+}
+
+test "compose closes a border in the lane that blanks leave" with scenarios {
+  set_time_limit(120s)
+  with_tool(() => {
+    expect best_around(
+      "{corners_and_bars}spacer 3x3 quantity plenty",
+      "blank 138x3 at 0 0\nblank 3x186 at 0 0\nblank 108x156 at 15 15\n",
+      "--panel 138x186 --title 102x150",
+    )
+      == "Design 1: four-way, score 16400; 48 ornaments and 384 spacers, "
+        + "1 vine, 96 of 96 tips joined, continuity 100%\n"
+  })
+}
