@@ -268,3 +268,46 @@ test "any design for several copies gets the score that its plan gets for one" (
     expect designs(sorts, alone).map(again => again.score) == [design.score]
   }
 }
+
+type Step = Int where 0 <= it <= 20
+type Leeway = Int where 0 <= it <= 2
+
+test "any room that blanks leave for an ornament and its images is used" (
+  block: [Side; 2],
+  place: [Step; 2],
+  leeway: [Leeway; 4],
+  symmetry: Symmetry,
+  seed: Int,
+) {
+  (width, height) = (4 * block[0], 4 * block[1])
+  sorts = case.parse("""
+    ornament a {width}x{height} quantity 8
+      dot {width / 2} {height / 2} 1
+    spacer 2x2 quantity plenty
+    spacer 16x16 quantity plenty
+    """)
+  panel = Panel(Extent { width: 224, height: 224 }, Extent { width: 20, height: 20 })
+
+  // The blanks cover all but a window around one place, and that window's images. The place is
+  // clear of every axis and on the spacers' grid, but the window's sides needn't be.
+  (left, top) = (2 + 2 * place[0], 58 + 2 * place[1])
+  window = Extent {
+    width: leeway[0] + width + leeway[1],
+    height: leeway[2] + height + leeway[3],
+  }.at(left - leeway[0], top - leeway[2])
+
+  var blanks: List<geometry.Rect> = [panel.bounds()]
+  for motion in symmetry.motions() {
+    blanks = geometry.cut_out(blanks, window.moved(motion, panel.extent))
+  }
+
+  lines = blanks.map(blank => "blank {blank.extent()} at {blank.left} {blank.top}")
+  request = Request {
+    ..request_for(panel, 20, seed),
+    symmetries: [symmetry],
+    designs: 1,
+    plan: plan.parse(lines.join("\n"), sorts, panel),
+  }
+
+  expect designs(sorts, request).size == 1
+}
