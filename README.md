@@ -56,7 +56,7 @@ You can also write a plan of your own. This one places the corners and leaves ro
 A place is in whole points across and down from the panel's top left, **as it prints**, to the top
 left of the block as it lies. The turn is 0, 90, 180 or 270, clockwise, and is 0 if left out. Only
 spacers may cover a `blank`, and they may run past its edges. Blanks may overlap each other and the
-title.
+title. The search uses the room that they leave, wherever it starts, so a plan may be all blanks.
 
 Each line takes a block of the very sort that it names. The images that a symmetry needs are added
 from your stock, and a symmetry is passed over if one lacks a pair, stock or room. If none is left,

@@ -2,6 +2,7 @@
 import random { Rng }
 import ./case { Sort }
 import ./catalog { Catalog }
+import ./clearings
 import ./curves { fine_per_point }
 import ./geometry { Extent, Rect, common_unit }
 import ./groundwork { Groundwork }
@@ -20,6 +21,8 @@ pub type Grower {
   pattern: Pattern,
   usable_looks: List<Int>,
   pitch: Int,  // the largest length that divides every side of the usable looks
+  stagger: Int,
+  clearings: List<Rect>,  // where there's room for a block, if the plan has blanks
   sequels: List<List<List<Placement>>>,  // by look and tip, what continues it if it's at the origin
   used: List<Int>,  // by family
   pub readonly orbits: List<Orbit> = [],  // what has grown around the groundwork
@@ -44,13 +47,16 @@ pub fn Grower.of(sorts: [Sort], catalog: Catalog, panel: Panel, groundwork: Grou
     look.tips.map(tip => find_sequels(catalog, usable_looks, look.face.extent, tip, stagger))
   })
 
+  blocks = Set.of(usable_looks.map(look => catalog.looks[look].face.extent)).keys()
   var grower = Grower {
     catalog,
     panel,
     groundwork,
     pattern,
     usable_looks,
-    pitch: common_unit(usable_looks.map(look => catalog.looks[look].face.extent)),
+    pitch: common_unit(blocks),
+    stagger,
+    clearings: clearings_for(blocks, panel, groundwork, stagger),
     sequels,
     used: List.filled(catalog.family_stock.size, 0),
     layout: Layout(catalog, panel),
@@ -58,6 +64,17 @@ pub fn Grower.of(sorts: [Sort], catalog: Catalog, panel: Panel, groundwork: Grou
 
   grower.reset([])
   grower
+}
+
+fn clearings_for(
+  blocks: [Extent],
+  panel: Panel,
+  groundwork: Groundwork,
+  stagger: Int,
+) -> List<Rect> {
+  if groundwork.blanks.is_empty() { return [] }
+  obstacles = groundwork.blanks + groundwork.ornaments.map(kept => kept.rect) + [panel.title]
+  clearings.find(panel.bounds(), obstacles, blocks, stagger)
 }
 
 fn find_sequels(
@@ -207,28 +224,46 @@ fn random_position(size: Int, span: Int, guides: [Int], pitch: Int, edit rng: Rn
   }
 }
 
-// Starts a vine at a random place. Returns false if a number of tries find no room.
-pub fn Grower.plant(edit self, edit rng: Rng) -> Bool {
+// A place for a block that lines up with the panel or the title.
+fn Grower.place_by_guides(self, block: Extent, edit rng: Rng) -> Rect {
   Extent { width, height } = @panel.extent
   title = @panel.title
+  across = [0, title.left, width / 2, title.right, width]
+  down = [0, title.top, height / 2, title.bottom, height]
+  left = random_position(block.width, width, across, @pitch, edit rng)
+  block.at(left, random_position(block.height, height, down, @pitch, edit rng))
+}
+
+// Along one axis, a place from `first` to `last`: midway, at either end, or some way from one.
+fn Grower.position_between(self, first: Int, last: Int, edit rng: Rng) -> Int {
+  if rng.chance(0.15) { return first + (last - first) / (2 * @stagger) * @stagger }
+
+  // The clearing's sides may be where her spacers can't reach, so some steps are finer.
+  step = if rng.chance(0.5) { @pitch } else { @stagger }
+  inset = if rng.chance(0.5) { 0 } else { step * rng.below((last - first) / step + 1) }
+  if rng.chance(0.5) { first + inset } else { last - inset }
+}
+
+// A place for a block in one of the clearings, or none if the one that's picked is too small.
+fn Grower.place_in_clearing(self, block: Extent, edit rng: Rng) -> Rect? {
+  clearing = @clearings[rng.below(@clearings.size)]
+  if not clearings.can_hold(clearing, block) { return none }
+  left = @position_between(clearing.left, clearing.right - block.width, edit rng)
+  block.at(left, @position_between(clearing.top, clearing.bottom - block.height, edit rng))
+}
+
+// Starts a vine at a random place. Returns false if a number of tries find no room.
+pub fn Grower.plant(edit self, edit rng: Rng) -> Bool {
   for _ in 0..30 {
     look = @usable_looks[rng.below(@usable_looks.size)]
     block = @catalog.looks[look].face.extent
-    left = random_position(
-      block.width,
-      width,
-      [0, title.left, width / 2, title.right, width],
-      @pitch,
-      edit rng,
-    )
-    top = random_position(
-      block.height,
-      height,
-      [0, title.top, height / 2, title.bottom, height],
-      @pitch,
-      edit rng,
-    )
-    @add(@affordable_orbit(Placement { look, rect: block.at(left, top) }) else continue)
+    rect = if not @clearings.is_empty() and rng.chance(0.5) {
+      @place_in_clearing(block, edit rng) else continue
+    } else {
+      @place_by_guides(block, edit rng)
+    }
+
+    @add(@affordable_orbit(Placement { look, rect }) else continue)
     return true
   }
 
