@@ -524,3 +524,28 @@ test "compose closes a border in the lane that blanks leave" with scenarios {
         + "1 vine, 96 of 96 tips joined, continuity 100%\n"
   })
 }
+
+const spare_square = "spacer 12x6 quantity plenty\nspacer 18x18 quantity 1"
+
+test "--only can leave a spare 18-point spacer unused" with scenarios {
+  with_tool(() => {
+    expect best_around(
+      corners_and_bars + spare_square,
+      "set corner at 0 0\n",
+      "--panel 192x264 --title 108x144 --only",
+    )
+      == "Design 1: four-way, score -485; 4 ornaments and 480 spacers, "
+        + "4 vines, 0 of 8 tips joined, continuity 0%\n"
+  })
+}
+
+test "the search can leave a spare 18-point spacer unused" with scenarios {
+  with_tool(() => {
+    write_file("case", pearls + spare_square)
+    options = "--symmetry four-way --designs 1 --effort 5 --out o"
+    expect run_command("compose case --panel 192x264 --title 108x144 {options}").stdout.lines() == [
+      "Design 1: four-way, score 2715 (proof-1.svg, setting-1.svg, plan-1.txt)",
+      "  4 ornaments and 480 spacers, with no stems to continue",
+    ]
+  })
+}
