@@ -53,3 +53,57 @@ test "a long row that can't be filled is given up, however many spacers were lai
   squares = max_retreats + each(-1..=2)
   expect fill(case.parse("spacer 6x6 quantity plenty"), [gap(6 * squares + 1, 6)]) == :stuck(6)
 }
+
+// Plenty of 6x6s would fill anything.
+const everyday_sizes = ["12x6", "12x12", "18x6", "18x12", "18x18", "36x18"]
+
+type Few = Int where 1 <= it <= 30
+type Stock = absent | some_of(Few) | plenty
+type Units = Int where 1 <= it <= 8
+
+fn spacers_of(stocks: [Stock]) -> List<Sort> {
+  var text = ""
+  for i, stock in stocks {
+    quantity = match stock {
+      :absent => "0"
+      :some_of(count) => "{count}"
+      :plenty => "plenty"
+    }
+
+    text.add("spacer {everyday_sizes[i]} quantity {quantity}\n")
+  }
+
+  case.parse(text)
+}
+
+// The margins around a title. They are in units of 6 points, and the title is in units of 18.
+fn frame(across: Units, down: Units, title: [Units; 2]) -> List<Rect> {
+  (width, height) = (18 * title[0], 18 * title[1])
+  gap(width + 12 * across, height + 12 * down).without(gap(width, height, 6 * across, 6 * down))
+}
+
+fn expect_filled(sorts: [Sort], gaps: [Rect]) {
+  :filled(pieces) = fill(sorts, gaps) else panic("stuck")
+  var uncovered = copy gaps
+  for piece in pieces {
+    expect piece.rect.extent() == sorts[piece.pose.sort].face.extent.turned(piece.pose.turn)
+    uncovered = cut_out(uncovered, piece.rect)
+  }
+
+  expect uncovered.is_empty() and area_of(pieces.map(piece => piece.rect)) == area_of(gaps)
+  for index, sort in sorts {
+    expect sort.quantity.exceeds(pieces.count(piece => piece.pose.sort == index) - 1)
+  }
+}
+
+test "if some of her sizes fill a panel's margins, owning one more doesn't spoil that" (
+  stocks: [Stock; 6],
+  margins: [Units; 2],
+  title: [Units; 2],
+) {
+  gaps = frame(margins[0], margins[1], title)
+  for spare in 0..stocks.size {
+    fewer = List.filled_by(stocks.size, i => if i == spare { Stock.absent } else { stocks[i] })
+    if fill(spacers_of(fewer), gaps) is :filled(_) { expect_filled(spacers_of(stocks), gaps) }
+  }
+}
