@@ -89,9 +89,10 @@ fn grow_once(
   grower.plant(edit rng)
 }
 
-fn gaps_around(panel: Panel, ornaments: [Placement]) -> List<Rect> {
+fn gaps_around(panel: Panel, groundwork: Groundwork, orbits: [Orbit]) -> List<Rect> {
   var gaps = panel.bounds().without(panel.title)
-  for ornament in ornaments { gaps = cut_out(gaps, ornament.rect) }
+  for ornament in groundwork.ornaments { gaps = cut_out(gaps, ornament.rect) }
+  for ornament in orbits.flat_map(orbit => orbit) { gaps = cut_out(gaps, ornament.rect) }
   gaps
 }
 
@@ -104,7 +105,7 @@ pub fn as_it_stands(
 ) -> Proposal? {
   ornaments = groundwork.ornaments
   if ornaments.is_empty() { return none }
-  :filled(spacers) = spacing.fill(sorts, gaps_around(panel, ornaments)) else return none
+  :filled(spacers) = spacing.fill(sorts, gaps_around(panel, groundwork, [])) else return none
   var layout = Layout(catalog, panel)
   for ornament in ornaments { layout.add(ornament) }
   Proposal { score: layout.score(), ornaments, spacers }
@@ -121,13 +122,14 @@ pub fn run(
 ) -> Proposal? {
   var grower = try Grower.of(sorts, catalog, panel, groundwork)
   var current = List<Orbit>(), current_worth = -F64.infinity()
-  var best = as_it_stands(sorts, catalog, panel, groundwork)
+  var best: Score? = as_it_stands(sorts, catalog, panel, groundwork)?.score
+  var tester = spacing.Tester(sorts)
   start = first_temperature * F64(groundwork.symmetry.motions().size)
   var best_orbits = List<Orbit>(), misfits = 0
   for round in 0..rounds {
-    if misfits > max_misfits and best is some(proposal) {
+    if misfits > max_misfits and best is some(high) {
       current = copy best_orbits
-      current_worth = F64(proposal.score.total)
+      current_worth = F64(high.total)
       misfits = 0
     }
 
@@ -148,18 +150,15 @@ pub fn run(
 
     // Fitting spacers is slow, so only a layout that would be the best so far is put to that test.
     orbits = grower.orbits[..count]
-    if score.total > (best?.score.total else Int.min_value()) {
-      ornaments = groundwork.ornaments + orbits.flat_map(orbit => orbit)
-      match spacing.fill(sorts, gaps_around(panel, ornaments)) {
-        :filled(spacers) => {
-          best = Proposal { score, ornaments, spacers }
-          best_orbits = copy orbits
-          misfits = 0
-        }
-        :stuck(area) => {
-          worth -= F64(unfilled_cost * area) / F64(panel.extent.area())
-          misfits += 1
-        }
+    if score.total > (best?.total else Int.min_value()) {
+      unfilled = tester.unfilled_area(gaps_around(panel, groundwork, orbits))
+      if unfilled == 0 {
+        best = score
+        best_orbits = copy orbits
+        misfits = 0
+      } else {
+        worth -= F64(unfilled_cost * unfilled) / F64(panel.extent.area())
+        misfits += 1
       }
     }
 
@@ -169,5 +168,9 @@ pub fn run(
     }
   }
 
-  best
+  score = try best
+  ornaments = groundwork.ornaments + best_orbits.flat_map(orbit => orbit)
+  :filled(spacers) = spacing.fill(sorts, gaps_around(panel, groundwork, best_orbits))
+    else panic("the best layout was filled once")
+  Proposal { score, ornaments, spacers }
 }

@@ -107,3 +107,12 @@ test "if some of her sizes fill a panel's margins, owning one more doesn't spoil
     if fill(spacers_of(fewer), gaps) is :filled(_) { expect_filled(spacers_of(stocks), gaps) }
   }
 }
+
+test "a search's tester comes round to the way that works, and then tries it first" {
+  sorts = spacers_of([:plenty, :plenty, :some_of(1), :absent, :some_of(1), :absent])
+  gaps = frame(7, 8, [6, 8])
+  var tester = Tester(sorts)
+  areas = List.filled_by(tester.ways.size, _ => tester.unfilled_area(gaps))
+  first = areas.find(0) else panic("no way worked")
+  expect first > 0 and areas[first..].all(area => area == 0)
+}
