@@ -2,7 +2,7 @@
 import ./case { Quantity, Sort }
 import ./catalog { Pose }
 import ./forme { Piece }
-import ./geometry { Extent, Rect, common_unit, cut_out }
+import ./geometry { Extent, Point, Rect, common_unit, cut_out }
 
 // `stuck` holds the least area that was left empty, in square points.
 pub type Fill = filled(List<Piece>) | stuck(Int)
@@ -65,6 +65,18 @@ fn selections(sorts: [Sort]) -> List<List<Shape>> {
   found
 }
 
+// The plain method goes by rows, as far as it can, and takes back one spacer at a time. The others
+// avoid slivers, and go straight back to a spacer that's near the trouble.
+type Method = plain | rows | columns
+
+// One try at a fill.
+data Way { shapes: List<Shape>, method: Method }
+
+fn ways_for(sorts: [Sort]) -> List<Way> {
+  choices = selections(sorts)
+  Method.all.flat_map(method => choices.map(shapes => Way { shapes, method }))
+}
+
 fn area_of(gaps: [Rect]) -> Int { gaps.sum(gap => gap.extent().area()) }
 
 // Whether she has enough of these spacers to cover the area.
@@ -120,24 +132,39 @@ fn shared_area(a: Rect, b: Rect) -> Int {
   (min(a.right, b.right) - max(a.left, b.left)) * (min(a.bottom, b.bottom) - max(a.top, b.top))
 }
 
-// A spacer that's been laid, and what's needed to take it back.
-data Choice { shape: Int, rect: Rect, gaps_before: List<Rect> }
+fn is_open(gaps: [Rect], rect: Rect) -> Bool {
+  gaps.sum(gap => shared_area(gap, rect)) == rect.extent().area()
+}
+
+// Whether a spacer here would leave a gap below it or beside it that's less than `thinnest` across.
+fn leaves_sliver(gaps: [Rect], rect: Rect, thinnest: Int) -> Bool {
+  gaps.any(gap => {
+    Rect { left, top, right, bottom } = gap.shared_with(rect) else return false
+    is_below = left < right and bottom == rect.bottom < gap.bottom
+    is_after = top < bottom and right == rect.right < gap.right
+    is_before = top < bottom and gap.left < left == rect.left
+    (is_below and not is_open(gaps, Rect { left, top: bottom, right, bottom: bottom + thinnest }))
+      or (is_after
+        and not is_open(gaps, Rect { left: right, top, right: right + thinnest, bottom }))
+      or (is_before and not is_open(gaps, Rect { left: left - thinnest, top, right: left, bottom }))
+  })
+}
 
 // What it finds depends only on the ground that the gaps cover, so a saved plan is filled as its
 // design was.
-pub fn fill(sorts: [Sort], gaps: [Rect]) -> Fill { first_fill(sorts, selections(sorts), gaps).0 }
+pub fn fill(sorts: [Sort], gaps: [Rect]) -> Fill { first_fill(sorts, ways_for(sorts), gaps).0 }
 
 // Returns the first fill that one of the ways gives, and which way that was.
-fn first_fill(sorts: [Sort], ways: [List<Shape>], gaps: [Rect]) -> (Fill, Int?) {
+fn first_fill(sorts: [Sort], ways: [Way], gaps: [Rect]) -> (Fill, Int?) {
   area = area_of(gaps)
   var least_area = area, spans = List<Int>()
   for index, way in ways {
-    if not has_metal_for(sorts, way, area) { continue }
+    if not has_metal_for(sorts, way.shapes, area) { continue }
 
     // The first usually works. Even if it can't, the search needs to know how near it came.
     if index > 0 {
       if spans.is_empty() { spans = spans_of(gaps) }
-      if not may_fill(way, area, spans) { continue }
+      if not may_fill(way.shapes, area, spans) { continue }
     }
 
     match pack(sorts, way, gaps) {
@@ -151,11 +178,11 @@ fn first_fill(sorts: [Sort], ways: [List<Shape>], gaps: [Rect]) -> (Fill, Int?) 
 
 // Tests one layout after another for a search, which hasn't the time to try every way on each. Its
 // layouts are much alike, so it tries the ways that worked last, and then one of the rest in turn.
-pub type Tester { sorts: [Sort], ways: List<List<Shape>> }
+pub type Tester { sorts: [Sort], ways: List<Way> }
 
 const ways_per_test = 3
 
-pub fn Tester.new(sorts: [Sort]) -> Tester { Tester { sorts, ways: selections(sorts) } }
+pub fn Tester.new(sorts: [Sort]) -> Tester { Tester { sorts, ways: ways_for(sorts) } }
 
 // The area that was left empty. If that's 0, then `fill` succeeds too, since it tries every way.
 pub fn Tester.unfilled_area(edit self, gaps: [Rect]) -> Int {
@@ -170,36 +197,62 @@ pub fn Tester.unfilled_area(edit self, gaps: [Rect]) -> Int {
   if outcome is :stuck(area) { area } else { 0 }
 }
 
+fn first_corner(gaps: [Rect], method: Method) -> Point? {
+  first = try gaps.min_by(gap => if method is :columns {
+    (gap.left, gap.top)
+  } else {
+    (gap.top, gap.left)
+  })
+
+  Point { x: first.left, y: first.top }
+}
+
+// A spacer that's been laid, by its place among the way's shapes.
+data Choice { shape: Int, rect: Rect }
+
 // Some spacer's corner has to go in the first empty corner, so this tries each there in turn.
-fn pack(sorts: [Sort], shapes: [Shape], empty: [Rect]) -> Fill {
+fn pack(sorts: [Sort], way: Way, empty: [Rect]) -> Fill {
+  Way { shapes, method } = way
+  thinnest = shapes.map(shape => shape.extent.width).min() else 1
   var least_area = area_of(empty)
   var gaps = copy empty, choices = List<Choice>(), used = List.filled(sorts.size, 0)
-  var first_untried = 0, retreats = 0
-  while gaps.find_min_by(gap => (gap.top, gap.left)) is some(first) {
-    Rect { left, top, .. } = gaps[first]
+  var first_untried = 0, retreats = 0, trouble = Rect { left: 0, top: 0, right: 0, bottom: 0 }
+  while first_corner(gaps, method) is some(Point { x, y }) {
     fitting = shapes[first_untried..].find_where(shape => {
+      rect = shape.extent.at(x, y)
       sorts[shape.pose.sort].quantity.exceeds(used[shape.pose.sort])
-        and gaps.sum(gap => shared_area(gap, shape.extent.at(left, top))) == shape.extent.area()
+        and is_open(gaps, rect)
+        and (method is :plain or not leaves_sliver(gaps, rect, thinnest))
     })
 
     if fitting is some(skipped) {
       shape = first_untried + skipped
-      rect = shapes[shape].extent.at(left, top)
-      gaps_after = cut_out(gaps, rect)
-      choices.push(Choice { shape, rect, gaps_before: replace(edit gaps, gaps_after) })
+      rect = shapes[shape].extent.at(x, y)
+      gaps = cut_out(gaps, rect)
+      choices.push(Choice { shape, rect })
       used[shapes[shape].pose.sort] += 1
       first_untried = 0
+      continue
+    }
 
-      // No retreat can reach this far back, and on a large panel these lists would fill the memory.
-      if choices.size > max_retreats { choices[choices.size - max_retreats - 1].gaps_before = [] }
-    } else {
-      least_area = min(least_area, area_of(gaps))
-      retreats += 1
-      if retreats > max_retreats { return :stuck(least_area) }
-      last = choices.pop() else return :stuck(least_area)
-      used[shapes[last.shape].pose.sort] -= 1
-      first_untried = last.shape + 1
-      gaps = last.gaps_before
+    least_area = min(least_area, area_of(gaps))
+    retreats += 1
+    if retreats > max_retreats { return :stuck(least_area) }
+
+    // The trouble is around the corner where nothing fit, until a spacer is laid another way.
+    if first_untried == 0 {
+      reach = 2 * thinnest
+      trouble = Rect { left: x - reach, top: y - reach, right: x + reach, bottom: y + reach }
+    }
+
+    culprit = choices.find_last_where(choice => {
+      method is :plain or choice.rect.shared_with(trouble) is not none
+    }) else return :stuck(least_area)
+
+    first_untried = choices[culprit].shape + 1
+    for choice in choices.split_off(culprit) {
+      used[shapes[choice.shape].pose.sort] -= 1
+      gaps.push(choice.rect)
     }
   }
 

@@ -116,3 +116,24 @@ test "a search's tester comes round to the way that works, and then tries it fir
   first = areas.find(0) else panic("no way worked")
   expect first > 0 and areas[first..].all(area => area == 0)
 }
+
+// There is a 24-point ornament in each corner. The rest can be cut into rectangles whose sides are
+// 12 points or more, and either mix fills any of those.
+test "everyday mixes fill margins that take more than one of their sizes" {
+  stocks: [Stock; 6] = each(
+    [:absent, :plenty, :absent, :plenty, :plenty, :absent],
+    [:plenty, :absent, :plenty, :absent, :absent, :absent],
+  )
+  (across, down) = (each(24, 36, 42, 48, 54), each(24, 36, 42, 48, 54))
+  var gaps = gap(198, 270).without(gap(198 - 2 * across, 270 - 2 * down, across, down))
+  for (left, top) in [(0, 0), (174, 0), (0, 246), (174, 246)] {
+    gaps = cut_out(gaps, gap(24, 24, left, top))
+  }
+
+  expect_filled(spacers_of(stocks), gaps)
+}
+
+test "a spacer isn't laid where it would leave a sliver, which may not be reached for a long way" {
+  spacers = "spacer 18x18 quantity plenty\nspacer 12x12 quantity plenty"
+  expect laid(spacers, [each(gap(360, 42), gap(42, 360))]).size == 20 + 2 * 30
+}
