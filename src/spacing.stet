@@ -1,4 +1,5 @@
 // Fills the gaps between ornaments with the spacers that she owns.
+import graph { UnionFind }
 import ./case { Quantity, Sort }
 import ./catalog { Pose }
 import ./forme { Piece }
@@ -152,7 +153,55 @@ fn leaves_sliver(gaps: [Rect], rect: Rect, thinnest: Int) -> Bool {
 
 // What it finds depends only on the ground that the gaps cover, so a saved plan is filled as its
 // design was.
-pub fn fill(sorts: [Sort], gaps: [Rect]) -> Fill { first_fill(sorts, ways_for(sorts), gaps).0 }
+pub fn fill(sorts: [Sort], gaps: [Rect]) -> Fill {
+  ways = ways_for(sorts)
+  (at_once, _) = first_fill(sorts, ways, gaps)
+  if at_once is :stuck(_) and fill_each_hole(sorts, ways, gaps) is some(pieces) {
+    return :filled(pieces)
+  }
+
+  at_once
+}
+
+fn share_a_side(a: Rect, b: Rect) -> Bool {
+  a.shared_with(b) is some(border) and (border.left < border.right or border.top < border.bottom)
+}
+
+// Groups the gaps that open into each other. The smallest go first, as they leave the least choice.
+fn holes_in(gaps: [Rect]) -> List<List<Rect>> {
+  var links = UnionFind.new(), holes = Map<Int, List<Rect>>()
+  for i, gap in gaps {
+    for j in 0..i {
+      if share_a_side(gap, gaps[j]) { _ = links.union(i, j) }
+    }
+  }
+
+  for i, gap in gaps { holes.get_or_insert(links.find(i), []).push(gap) }
+  holes.values()
+    .sorted_by(hole => (area_of(hole), hole.map(gap => (gap.top, gap.left)).sorted()[0]))
+}
+
+// One hole may need a size that spoils another, so this lets each have its own way.
+fn fill_each_hole(sorts: [Sort], ways: [Way], gaps: [Rect]) -> List<Piece>? {
+  holes = holes_in(gaps)
+  if holes.size < 2 { return none }
+
+  // A spacer that may run out is kept for a hole that can't do without it.
+  thrifty =
+    ways.sorted_by(way => way.shapes.any(shape => sorts[shape.pose.sort].quantity is :only(_)))
+  var remaining = copy sorts, pieces = List<Piece>()
+  for hole in holes {
+    (:filled(laid), _) = first_fill(remaining, thrifty, hole) else return none
+    for piece in laid {
+      edit quantity = remaining[piece.pose.sort].quantity
+      if quantity is :only(count) { quantity = :only(count - 1) }
+    }
+
+    pieces.append(laid)
+  }
+
+  pieces
+}
 
 // Returns the first fill that one of the ways gives, and which way that was.
 fn first_fill(sorts: [Sort], ways: [Way], gaps: [Rect]) -> (Fill, Int?) {

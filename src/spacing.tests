@@ -137,3 +137,48 @@ test "a spacer isn't laid where it would leave a sliver, which may not be reache
   spacers = "spacer 18x18 quantity plenty\nspacer 12x12 quantity plenty"
   expect laid(spacers, [each(gap(360, 42), gap(42, 360))]).size == 20 + 2 * 30
 }
+
+type Kind = Int where 0 <= it <= 5
+
+test "holes that each take one size are filled, though they take different ones" (
+  holes: [(Kind, Units, Units); 4],
+  others: [Stock; 6],
+) {
+  sorts = spacers_of(List.filled_by(6, i => if holes.any(hole => hole.0 == i) {
+    Stock.plenty
+  } else {
+    others[i]
+  }))
+
+  var gaps = List<Rect>()
+  for i, (kind, across, down) in holes {
+    Extent { width, height } = sorts[kind].face.extent
+    gaps.push(gap(across * width, down * height, 300 * i, 6 * i))
+  }
+
+  expect_filled(sorts, gaps)
+}
+
+test "a scarce spacer is kept for the hole that needs it" {
+  spacers = "spacer 18x18 quantity 1\nspacer 12x6 quantity plenty"
+  expect laid(spacers, [gap(180, 180), gap(18, 18, 0, 200)]).size == 450 + 1
+  expect laid("{spacers}\nspacer 18x6 quantity 1", [
+    gap(36, 18),
+    gap(18, 30, 0, 200),
+    gap(6, 198, 100),
+  ]).size == 9 + 4 + 16
+}
+
+test "a fill is the same however the gaps are cut up" (
+  stocks: [Stock; 6],
+  margins: [Units; 2],
+  title: [Units; 2],
+  cut: Units,
+) {
+  (sorts, gaps) = (spacers_of(stocks), frame(margins[0], margins[1], title) + [gap(36, 18, 300)])
+  strip = gap(6, 300, 6 * cut)
+  parts = gaps.filter_map(each => each.shared_with(strip)).filter(part => not part.is_empty())
+  if fill(sorts, gaps) is :filled(pieces) {
+    expect fill(sorts, parts + cut_out(gaps, strip).reversed()) == :filled(pieces)
+  }
+}
