@@ -80,3 +80,20 @@ test "it can leave a kept tip loose, and plant elsewhere, if continuing it would
   found = best_ring(text, :half_turn, kept: "set bud at 0 0")
   expect found?.ornaments.size == 4 and found?.score.loose_tips == 2
 }
+
+const vine_case: Str = embed "../examples/vine.case"
+
+// The spare spacer lets blocks be staggered by 6 points, which nearly always leaves a gap.
+test "a search that sets out with a layout that can't be filled still finds one that can" {
+  set_time_limit(120s)
+  spacers = "spacer 12x12 quantity plenty\nspacer 18x18 quantity 1"
+  sorts = case.parse(vine_case).filter(sort => not sort.is_spacer()) + case.parse(spacers)
+  panel = Panel(Extent { width: 216, height: 288 }, Extent { width: 96, height: 120 })
+  (catalog, groundwork) = (Catalog(sorts), Groundwork { symmetry: each(:half_turn, :top_bottom) })
+  lost = List.filled_by(20, seed => seed).filter(seed => {
+    var rng = random.new(seed)
+    run(sorts, catalog, panel, groundwork, 300, edit rng) is none
+  })
+
+  expect lost == []
+}
