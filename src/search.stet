@@ -125,12 +125,20 @@ pub fn run(
   var best: Score? = as_it_stands(sorts, catalog, panel, groundwork)?.score
   var tester = spacing.Tester(sorts)
   start = first_temperature * F64(groundwork.symmetry.motions().size)
-  var best_orbits = List<Orbit>(), misfits = 0
+  var best_orbits = List<Orbit>(), misfits = 0, patience = max_misfits
+  can_be_bare = spacing.has_enough(sorts, gaps_around(panel, groundwork, []))
   for round in 0..rounds {
     if misfits > max_misfits and best is some(high) {
       current = copy best_orbits
       current_worth = F64(high.total)
       misfits = 0
+    } else if misfits > patience and can_be_bare {
+      // With no best to go back to, it starts again, since a few ornaments are easier to fill
+      // around. It waits longer each time, in case only a crowded layout will do.
+      current = []
+      current_worth = -F64.infinity()
+      misfits = 0
+      patience *= 2
     }
 
     var kept = copy current

@@ -92,6 +92,11 @@ fn has_metal_for(sorts: [Sort], shapes: [Shape], area: Int) -> Bool {
   owned >= area
 }
 
+// Whether all her spacers together have the area of the gaps.
+pub fn has_enough(sorts: [Sort], gaps: [Rect]) -> Bool {
+  has_metal_for(sorts, spacer_shapes(sorts), area_of(gaps))
+}
+
 // The gap that has the square point whose top left corner is here.
 fn gap_at(gaps: [Rect], x: Int, y: Int) -> Rect? {
   try gaps.first_where(gap => gap.left <= x < gap.right and gap.top <= y < gap.bottom)
