@@ -3,15 +3,8 @@ import graph { UnionFind }
 import ./case { Quantity, Sort }
 import ./catalog { Pose }
 import ./forme { Piece }
-import ./geometry { Extent, Point, Rect, common_unit, cut_out }
-
-// `stuck` holds the least area that was left empty, in square points.
-pub type Fill = filled(List<Piece>) | stuck(Int)
-
-// Packing is hard in general, and the search has other layouts to offer, so give up early.
-const max_retreats = 300
-
-data Shape { pose: Pose, extent: Extent }
+import ./geometry { Extent, Rect, common_unit }
+import ./packing { Fill, Method, Shape, Way, area_of, pack }
 
 // Each way to lay each spacer, largest first, so that there are few pieces to set.
 fn spacer_shapes(sorts: [Sort]) -> List<Shape> {
@@ -66,19 +59,10 @@ fn selections(sorts: [Sort]) -> List<List<Shape>> {
   found
 }
 
-// The plain method goes by rows, as far as it can, and takes back one spacer at a time. The others
-// avoid slivers, and go straight back to a spacer that's near the trouble.
-type Method = plain | rows | columns
-
-// One try at a fill.
-data Way { shapes: List<Shape>, method: Method }
-
 fn ways_for(sorts: [Sort]) -> List<Way> {
   choices = selections(sorts)
   Method.all.flat_map(method => choices.map(shapes => Way { shapes, method }))
 }
-
-fn area_of(gaps: [Rect]) -> Int { gaps.sum(gap => gap.extent().area()) }
 
 // Whether she has enough of these spacers to cover the area.
 fn has_metal_for(sorts: [Sort], shapes: [Shape], area: Int) -> Bool {
@@ -131,29 +115,6 @@ fn may_fill(shapes: [Shape], area: Int, spans: [Int]) -> Bool {
   unit = common_unit(shapes.map(shape => shape.extent))
   is_multiple(area, area_unit)
     and spans.all(span => is_multiple(span, unit) and shapes.any(each => each.extent.width <= span))
-}
-
-fn shared_area(a: Rect, b: Rect) -> Int {
-  if not a.overlaps(b) { return 0 }
-  (min(a.right, b.right) - max(a.left, b.left)) * (min(a.bottom, b.bottom) - max(a.top, b.top))
-}
-
-fn is_open(gaps: [Rect], rect: Rect) -> Bool {
-  gaps.sum(gap => shared_area(gap, rect)) == rect.extent().area()
-}
-
-// Whether a spacer here would leave a gap below it or beside it that's less than `thinnest` across.
-fn leaves_sliver(gaps: [Rect], rect: Rect, thinnest: Int) -> Bool {
-  gaps.any(gap => {
-    Rect { left, top, right, bottom } = gap.shared_with(rect) else return false
-    is_below = left < right and bottom == rect.bottom < gap.bottom
-    is_after = top < bottom and right == rect.right < gap.right
-    is_before = top < bottom and gap.left < left == rect.left
-    (is_below and not is_open(gaps, Rect { left, top: bottom, right, bottom: bottom + thinnest }))
-      or (is_after
-        and not is_open(gaps, Rect { left: right, top, right: right + thinnest, bottom }))
-      or (is_before and not is_open(gaps, Rect { left: left - thinnest, top, right: left, bottom }))
-  })
 }
 
 // What it finds depends only on the ground that the gaps cover, so a saved plan is filled as its
@@ -249,66 +210,4 @@ pub fn Tester.unfilled_area(edit self, gaps: [Rect]) -> Int {
   }
 
   if outcome is :stuck(area) { area } else { 0 }
-}
-
-fn first_corner(gaps: [Rect], method: Method) -> Point? {
-  first = try gaps.min_by(gap => if method is :columns {
-    (gap.left, gap.top)
-  } else {
-    (gap.top, gap.left)
-  })
-
-  Point { x: first.left, y: first.top }
-}
-
-// A spacer that's been laid, by its place among the way's shapes.
-data Choice { shape: Int, rect: Rect }
-
-// Some spacer's corner has to go in the first empty corner, so this tries each there in turn.
-fn pack(sorts: [Sort], way: Way, empty: [Rect]) -> Fill {
-  Way { shapes, method } = way
-  thinnest = shapes.map(shape => shape.extent.width).min() else 1
-  var least_area = area_of(empty)
-  var gaps = copy empty, choices = List<Choice>(), used = List.filled(sorts.size, 0)
-  var first_untried = 0, retreats = 0, trouble = Rect { left: 0, top: 0, right: 0, bottom: 0 }
-  while first_corner(gaps, method) is some(Point { x, y }) {
-    fitting = shapes[first_untried..].find_where(shape => {
-      rect = shape.extent.at(x, y)
-      sorts[shape.pose.sort].quantity.exceeds(used[shape.pose.sort])
-        and is_open(gaps, rect)
-        and (method is :plain or not leaves_sliver(gaps, rect, thinnest))
-    })
-
-    if fitting is some(skipped) {
-      shape = first_untried + skipped
-      rect = shapes[shape].extent.at(x, y)
-      gaps = cut_out(gaps, rect)
-      choices.push(Choice { shape, rect })
-      used[shapes[shape].pose.sort] += 1
-      first_untried = 0
-      continue
-    }
-
-    least_area = min(least_area, area_of(gaps))
-    retreats += 1
-    if retreats > max_retreats { return :stuck(least_area) }
-
-    // The trouble is around the corner where nothing fit, until a spacer is laid another way.
-    if first_untried == 0 {
-      reach = 2 * thinnest
-      trouble = Rect { left: x - reach, top: y - reach, right: x + reach, bottom: y + reach }
-    }
-
-    culprit = choices.find_last_where(choice => {
-      method is :plain or choice.rect.shared_with(trouble) is not none
-    }) else return :stuck(least_area)
-
-    first_untried = choices[culprit].shape + 1
-    for choice in choices.split_off(culprit) {
-      used[shapes[choice.shape].pose.sort] -= 1
-      gaps.push(choice.rect)
-    }
-  }
-
-  :filled(choices.map(choice => Piece { pose: shapes[choice.shape].pose, rect: choice.rect }))
 }

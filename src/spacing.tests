@@ -1,3 +1,6 @@
+import ./geometry { cut_out }
+import ./packing { max_retreats }
+
 fn gap(width: Int, height: Int, left: Int = 0, top: Int = 0) -> Rect {
   Extent { width, height }.at(left, top)
 }
