@@ -33,6 +33,7 @@ None.
 - A stem has a tip where it ends with its ink within half a point of an edge, unless it meets that
   edge at under about 10 degrees, or another runs on from there within about 25 degrees. Stems of one
   weight that end together, going the same way, make one tip. The point of a V is two tips.
+  A curl that starts and ends on one spot, with its control points within a hundredth of it, has none.
 - A leaf has a tip for each unbroken stretch where whole lines or curves of its outline lie along an
   edge, apart from any that a hole takes out of it. For joins, its ink is taken to be right on the edge
   there. The middle of the stretch has to lie on a block to join it. Dots have none.
@@ -53,6 +54,8 @@ None.
   its own image lacks room.
 - A saved plan lists its blanks top to bottom and then left to right too. It leaves out `turn 0`, and
   gives `--title-top` only if the title isn't centered.
+- Covered area is scored against the average ornament in the whole case, even one that's too scarce to
+  give each copy a block.
 - Copies are set piece for piece, so each sort is divided among them by itself, and what's left over
   isn't used, even if it prints like another sort. Two such sorts of 3 give each of 2 copies 2 blocks.
 - A plan whose own lines take more of a sort than one copy's share has a mistake (exit 2), at the first

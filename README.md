@@ -98,6 +98,25 @@ A traced path needn't be exact. The limit is **a hundredth of a point**:
   Leaves of one ornament that lie along the very same stretch of an edge make one tip.
 - A control point that's that close to a stem's end, both across and down, counts as being at that end.
 
+## What may be missed
+
+Spacers are fitted by trial, largest first. If that gets stuck, it's tried again in other orders and
+with some sizes left in the case, so mixes of 6-, 12- and 18-point spacers work, and a spare size can
+stay unused. But not every packing is tried, so you may be told that there's no design or no fill, or
+get a barer design, when one exists:
+- **Spacers are scarce,** so that the ornaments have to cover most of the panel, or the few that you
+  have of one size have to go in just the right places.
+- **The sizes have to interlock in one particular way.** That's likeliest with no thin spacer, as with
+  just 12x12 and 18x18. Such a search can also take two or three times as long.
+- **You list more than six sizes.** Every choice is tried only among the six that you have the most
+  metal in, starting from the smallest that you have plenty of. The rest are tried all together, and in
+  sets whose sides have a common factor.
+- **Separate holes need different sizes.** `--only` can give each hole its own, but a search tries only
+  a few choices on each layout, for the whole panel at once.
+
+With plenty of a square spacer that divides every length and place in the job, such as 6x6, no fill is
+missed. The search can still miss the best design, so try another `--seed` or more `--effort`.
+
 ## The score
 
 A tip earns up to 100 for meeting a neighbor's in place, direction, weight and curl, and the average
@@ -154,20 +173,22 @@ The foot marks, the labels, the notes, the title's area and the layout of the pi
   point of paper may separate their ink, as it prints when it's cut off at the edges of its block. A
   leaf that stops within a hundredth of a point of its edge is taken to reach it.
 
-Working out which way a stroke runs is only tested. So are that no tip or join is missed, that a
-stroke's end counts as just one tip, that a leaf has ink between those corners, what a join earns,
-how many vines there are, and that the report describes the design that was saved.
+Working out which way a stroke runs is only tested, with the hundredth of a point for its control
+points. So are that no tip or join is missed, that a stroke's end or a shared stretch counts as just one
+tip, that a leaf has ink between those corners, what a join earns, how many vines there are, and that
+the report describes the design that was saved.
 
 **Only tested** too are the rest of the score, and the search. It isn't proved that a design is found
-whenever there is one. The search can miss the best design or miss them all, and `--only` can miss a
-way to fit the spacers. Missing every design is meant to happen only if spacers are scarce, but today it
-can also happen with plenty, in mixed sizes such as 12 and 18 points (see REVIEWS.md).
+whenever there is one (see "What may be missed"). Generated tests check that one more size of spacer
+doesn't spoil the fill of a panel's margins, that any room among blanks is used, and that a design
+scores the same for several copies as for one.
 
 test/rules.py checks the rules again from the saved files, and shares no code with the program. It
 compares whole strokes, sets each design again from its keys and foot marks, and recounts the report's
 tips, vines and continuity. test/pictures.py runs it on the sample case and a poster, and
 test/made_up.py on 45 untidy cases, with false pairs, near misses, traced paths and titles that aren't
 centered.
-test/spare_spacers.py checks, on one panel, that owning one more size of spacer doesn't spoil the search.
+test/spare_spacers.py checks, on one panel, that owning one more size of spacer doesn't spoil the search,
+and test/mixed_spacers.py composes and alters designs with 12- and 18-point spacers together.
 test/plans.py alters the plans of 30 untidy jobs, composes around them, and gives every saved plan back.
 Ten of those jobs are for several copies, and test/copies.py checks the rules on up to 64.

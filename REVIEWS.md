@@ -1,5 +1,7 @@
 # Reviews
 
+Bugs 1 to 5 below have since been mended. What's listed for the owner to decide still stands.
+
 ## 2027-01-08, after `--copies`
 
 Tried: the sample case for 1 to 64 copies, and bad numbers of copies; 200 new untidy jobs for 1 to 5
