@@ -10,17 +10,13 @@ None.
 4. A design has the symmetry that it names, stroke for stroke, so a reflection uses a true pair.
 5. The setting diagram is the mirror image of the proof, and shows every spacer.
 6. A stem counts as continuing only where it really meets a stem on a neighboring block.
-7. Every ornament that I keep is in every design, of that sort, in that place and turned that way, and
-   no ornament lies on a blank.
+7. Every ornament that I keep is in every design, of that sort, in that place and turned that way. No
+   ornament lies on a blank, and no plan gets me a design that breaks another rule.
 8. A saved plan, given back with `--only`, the same case and the options in its comment, gives the same
    ornaments and score again.
-9. No plan gets me a design that breaks any other rule.
-10. For each ornament and spacer, the pick list gives exactly `--copies` times the number that the
-    diagram shows, and the report's third line gives the pick list's totals.
-11. Without `--copies`, or with `--copies 1`, the report and every saved file are the same, and say
-    nothing of copies.
-12. With the same case, panel, title and symmetry, the same ornaments in the same places get the same
-    score, whatever `--copies` is.
+9. Copies multiply the metal, but never change a design's score. For each ornament and spacer, the pick
+   list gives exactly `--copies` times the number that the diagram shows. For several copies, the
+   report's third line gives the pick list's totals. For one, the report and files say nothing of copies.
 
 ## Other rules
 - Sides of blocks, panels and titles are whole points, from 1 to 10,000.
@@ -54,15 +50,15 @@ None.
   its own image lacks room.
 - A saved plan lists its blanks top to bottom and then left to right too. It leaves out `turn 0`, and
   gives `--title-top` only if the title isn't centered.
-- Covered area is scored against the average ornament in the whole case, even one that's too scarce to
-  give each copy a block.
+- Covered area is scored against the average ornament in the whole case. Each turn that prints
+  differently counts once in that average, however many blocks or sorts can print it. A sort that's too
+  scarce to give each copy a block counts too, but one whose quantity is 0 doesn't.
 - Copies are set piece for piece, so each sort is divided among them by itself, and what's left over
   isn't used, even if it prints like another sort. Two such sorts of 3 give each of 2 copies 2 blocks.
 - A plan whose own lines take more of a sort than one copy's share has a mistake (exit 2), at the first
   line that's over. If only its images do, that symmetry lacks stock, and is passed over.
-- For several copies, the report has a third line, the diagram's last note is "Set N copies.", and a
-  saved plan's comment ends with `--copies N`. The report has commas in its thousands, but the pick
-  list doesn't.
+- For several copies, the diagram's last note is "Set N copies.", and a saved plan's comment ends with
+  `--copies N`. The report's counts of metal have commas in their thousands, but the pick list's don't.
 - A run replaces the files that it names in its report, one at a time, and is refused only if one of
   those is its case or plan. It deletes nothing, so higher-numbered designs from an earlier run stay,
   and a failed save may leave old files beside new.
