@@ -549,3 +549,150 @@ test "the search can leave a spare 18-point spacer unused" with scenarios {
     ]
   })
 }
+
+fn run_inspect(case_text: Str) -> CommandResult {
+  write_file("case", case_text)
+  run_command("inspect case")
+}
+
+fn run_compose(case_text: Str, options: Str, keep: Str? = none, out: Str = "o") -> CommandResult {
+  write_file("case", case_text)
+  command = "compose case {options} --out {out}"
+  plan_text = keep else return run_command(command)
+  write_file("mine", plan_text)
+  run_command("{command} --keep mine")
+}
+
+test "inspect pairs an ornament only with one that she has a block of" with scenarios {
+  with_tool(() => {
+    case_text = """
+      ornament hook 24x12 quantity 3
+        stem 1 M 0 0 L 6 6 H 24
+      ornament crook 24x12 quantity 1
+        mirror of hook
+      spacer 6x12 quantity 7
+      ornament sprig 12x12 quantity 4
+        stem 2 M 4.5 10.5 V 3 H 9
+      ornament lost 12x12 quantity 0
+        mirror of sprig
+      ornament pearl 12x12 quantity 2
+        dot 6 6 3
+      """
+    expect run_inspect(case_text).stdout.lines() == [
+      "hook 24x12: 3, pairs with crook",
+      "  reaches top left corner, right at 6",
+      "crook 24x12: 1, pairs with hook",
+      "  reaches top right corner, left at 6",
+      "spacer 12x6: 7",
+      "sprig 12x12: 4, no mirror image",
+      "  reaches bottom at 4.5",
+      "lost 12x12: 0, pairs with sprig",
+      "  reaches bottom at 7.5",
+      "pearl 12x12: 2, its own mirror image",
+      "  reaches no edge",
+    ]
+  })
+}
+
+test "a case's lines are counted past a byte order mark, comments and CR LF" with scenarios {
+  with_tool(() => {
+    case_text = "\u{feff}# My case.\r\nornament pearl 12x12 quantity 4\r\n  dot 6 6 3# round\r\n"
+      + "\r\nspacer 12x0 quantity 4\r\n"
+    expect run_inspect(case_text)
+      == refusal(2, "line 5: expected a size such as 24x12, in whole points from 1 to 10000")
+  })
+}
+
+test "each turn that prints differently counts once in the average ornament" with scenarios {
+  with_tool(() => {
+    case_text = """
+      ornament berry 12x12 quantity 4
+        dot 2 1 1
+      ornament boss 24x24 quantity 1
+        dot 12 12 8
+      spacer 12x12 quantity plenty
+      """
+    options = "--panel 60x60 --title 12x12 --only"
+    expect run_compose(case_text, options, keep: "set berry at 12 0\n").stdout.lines() == [
+      "Design 1: pinwheel, score 2850 (proof-1.svg, setting-1.svg, plan-1.txt)",
+      "  4 ornaments and 20 spacers, with no stems to continue",
+      "Design 2: half-turn, score 425 (proof-2.svg, setting-2.svg, plan-2.txt)",
+      "  2 ornaments and 22 spacers, with no stems to continue",
+    ]
+  })
+}
+
+test "a lopsided design can score below zero, though all its tips are joined" with scenarios {
+  with_tool(() => {
+    case_text = """
+      ornament left 12x12 quantity 1
+        stem 1 M 12 6 H 4 V 3
+      ornament right 12x12 quantity 1
+        mirror of left
+      spacer 12x12 quantity plenty
+      """
+    options = "--panel 48x36 --title 24x12 --title-top 0 --only"
+    expect run_compose(case_text, options, keep: "set left at 12 24\n").stdout.lines() == [
+      "Design 1: left-right, score -7172 (proof-1.svg, setting-1.svg, plan-1.txt)",
+      "  2 ornaments and 8 spacers, 1 vine, 2 of 2 tips joined, continuity 100%",
+    ]
+  })
+}
+
+test "stems of different weights join, but with less continuity" with scenarios {
+  with_tool(() => {
+    case_text = """
+      ornament corner 12x12 quantity 4
+        stem 1 M 6 12 V 6 H 12
+      ornament bar 12x12 quantity 2
+        stem 2 M 0 6 H 12
+      ornament post 12x12 quantity 2
+        stem 2 M 6 0 V 12
+      """
+    options = "--panel 36x36 --title 12x12 --designs 1 --only"
+    outcome = run_compose(case_text, options, keep: "set corner at 0 0\nset bar at 12 0\n")
+    expect outcome.stdout.lines() == [
+      "Design 1: eight-way, score 12600 (proof-1.svg, setting-1.svg, plan-1.txt)",
+      "  8 ornaments and 0 spacers, 1 vine, 16 of 16 tips joined, continuity 50%",
+    ]
+  })
+}
+
+test "a plan's lines are counted past a byte order mark, comments and CR LF" with scenarios {
+  with_tool(() => {
+    expect run_compose(
+      "ornament pearl 12x12 quantity 5\ndot 6 6 3\nspacer 12x12 quantity plenty",
+      "--panel 48x36 --title 24x12 --copies 3 --only",
+      keep: "\u{feff}# Each copy gets one.\r\nset pearl at 0 0\r\n"
+        + "\r\nset pearl at 36 0# one too many\r\n",
+    ) == refusal(2, "plan line 4: for 3 copies, that's more of pearl than the 5 in the case")
+  })
+}
+
+test "two copies can't be spaced if she's one spacer short" with scenarios {
+  with_tool(() => {
+    expect run_compose(
+      "ornament pearl 12x12 quantity 8\ndot 6 6 3\nspacer 12x12 quantity 11",
+      "--panel 48x36 --title 24x12 --symmetry four-way --copies 2 --only",
+      keep: "set pearl at 0 0\n",
+    )
+      == refusal(
+        1,
+        "found no way to fill the rest of the plan's panel with the case's spacers "
+          + "(the case is shared among 2 copies)",
+      )
+  })
+}
+
+test "compose names the file that's in the way of its folder" with scenarios {
+  with_tool(() => {
+    write_file("taken", "A file, and not a folder.\n")
+    outcome = run_compose(
+      "ornament pearl 12x12 quantity 4\ndot 6 6 3\nspacer 12x12 quantity plenty",
+      "--panel 48x36 --title 24x12 --only",
+      keep: "set pearl at 0 0\n",
+      out: "taken",
+    )
+    expect outcome.exit_code == 3 and outcome.stdout == "" and outcome.stderr.contains("taken")
+  })
+}
