@@ -49,16 +49,6 @@ pub fn Sort.is_spacer(self) -> Bool {
   @face.is_blank()
 }
 
-// The case that each copy is set from. Its sorts keep their places, even if they've run out.
-pub fn share(sorts: [Sort], copies: Copies) -> List<Sort> {
-  sorts.map(sort => Sort { ..sort, quantity: sort.quantity.share(copies) })
-}
-
-// Every length that her metal can make up is a multiple of this. It's 0 if she owns nothing.
-pub fn finest_step(sorts: [Sort]) -> Int {
-  geometry.common_unit(sorts.filter(sort => sort.quantity.exceeds(0)).map(sort => sort.face.extent))
-}
-
 pub data CaseError { line: Int, message: Text }
 
 // What's wrong with the line that's being read.

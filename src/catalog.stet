@@ -1,7 +1,8 @@
-// Everything that the case can print: each ornament in each turn, and which mirrors which.
-import ./case { Copies, Sort }
+// Everything that one copy's share can print: each ornament in each turn, and which mirrors which.
+import ./case { Sort }
 import ./face { Face, Likeness }
 import ./geometry { Motion, Turn }
+import ./share { Share }
 import ./tips { Tip }
 
 // A way to set a block. It can name a turn but not a reflection, as metal can't be mirrored.
@@ -13,29 +14,41 @@ pub data Look { face: Face, tips: List<Tip>, family: Int, poses: List<Pose> }
 pub type Catalog {
   pub readonly looks: List<Look> = [],
   pub readonly family_stock: List<i128> = [],
+  pub readonly average_area: Int,  // of the whole case, so that copies don't change a score
   by_likeness: Map<Likeness, Int> = Map(),
-  owned_areas: List<Int> = [],  // of the whole case's looks, with any that the copies can't share
 }
   claim every look in @looks {
     every tip in look.tips { tip.belongs_to(look.face) }
   }
 
-// What each of the copies can print from its share of her whole case.
-pub fn Catalog.new(sorts: [Sort], copies: Copies = 1) -> Catalog {
-  var catalog = catalog_of(case.share(sorts, copies))
-  catalog.owned_areas = catalog_of(sorts).looks.map(look => look.face.extent.area())
-  catalog
-}
-
-fn catalog_of(sorts: [Sort]) -> Catalog {
-  var catalog = Catalog {}
-  for index, sort in sorts {
+// The looks and their stock are the share's. The whole case gives only the average area.
+pub fn Catalog.new(share: Share, whole_case: [Sort]) -> Catalog {
+  var catalog = Catalog { average_area: average_ornament_area(whole_case) }
+  for index, sort in share.sorts {
     if not sort.is_spacer() and sort.quantity is :only(count) and count > 0 {
       catalog.add(index, sort.face, count)
     }
   }
 
   catalog
+}
+
+// A single copy has the whole case to itself.
+pub fn Catalog.for_one_copy(whole_case: [Sort]) -> Catalog {
+  Catalog(Share(whole_case, copies: 1), whole_case)
+}
+
+// In square points, or 0 if she owns no ornament. Each turn that prints differently counts once.
+fn average_ornament_area(whole_case: [Sort]) -> Int {
+  var areas = Map<Likeness, Int>()
+  for sort in whole_case {
+    if sort.is_spacer() or not sort.quantity.exceeds(0) { continue }
+    for turn in Turn.all {
+      areas[sort.face.moved(Motion { turn }).likeness()] = sort.face.extent.area()
+    }
+  }
+
+  if areas.is_empty() { 0 } else { areas.values().sum() / areas.size }
 }
 
 fn Catalog.add(edit self, sort: Int, upright: Face, count: Int) {
@@ -53,13 +66,5 @@ fn Catalog.add(edit self, sort: Int, upright: Face, count: Int) {
   }
 }
 
-// The look with exactly these strokes, if some block that she owns can print it.
+// The look with exactly these strokes, if some block in the share can print it.
 pub fn Catalog.find(self, face: Face) -> Int? { try @by_likeness.get(face.likeness()) }
-
-// The mean area of the whole case's looks, in square points. Scores are measured against it, so it
-// mustn't depend on the number of copies.
-pub fn Catalog.average_area(self) -> Int {
-  require not @owned_areas.is_empty()
-
-  @owned_areas.sum() / @owned_areas.size
-}

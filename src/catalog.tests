@@ -5,7 +5,7 @@ const bend = "ornament bend 12x12 quantity 4\nstem 1 M 6 12 Q 6 6 12 6\n"
 
 fn mirror_poses(text: Str) -> List<Pose> {
   sorts = case.parse(text)
-  catalog = Catalog(sorts)
+  catalog = Catalog.for_one_copy(sorts)
   look = catalog.find(sorts[0].face.moved(mirror)) else return []
   catalog.looks[look].poses
 }
@@ -23,12 +23,14 @@ test "a symmetrical block is its own mirror image" {
 }
 
 test "turns that print alike are one look" {
-  expect Catalog(case.parse("ornament rule 12x6 quantity 1\nstem 1 M 0 3 H 12")).looks.size == 2
-  expect Catalog(case.parse("ornament dot 6x6 quantity 1\ndot 3 3 1")).looks.size == 1
+  expect Catalog.for_one_copy(
+    case.parse("ornament rule 12x6 quantity 1\nstem 1 M 0 3 H 12")
+  ).looks.size == 2
+  expect Catalog.for_one_copy(case.parse("ornament dot 6x6 quantity 1\ndot 3 3 1")).looks.size == 1
 }
 
 test "sorts that print alike share their stock, and the two hands of a pair don't" {
   copies =
     "ornament a 12x12 quantity 5\nmirror of hook\nornament b 12x12 quantity 6\nmirror of bend"
-  expect Catalog(case.parse(hook + bend + copies)).family_stock == [3, 10, 5]
+  expect Catalog.for_one_copy(case.parse(hook + bend + copies)).family_stock == [3, 10, 5]
 }

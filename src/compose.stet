@@ -9,6 +9,7 @@ import ./layout { Placement, Score }
 import ./panel { Panel, Symmetry }
 import ./plan { Plan }
 import ./search { Proposal }
+import ./share { Share }
 
 pub data Request {
   panel: Panel,
@@ -23,6 +24,9 @@ pub data Request {
 
 // The plan can't be completed for any of the symmetries.
 pub data NoSymmetry { obstacles: List<(Symmetry, Obstacle)> }
+
+// A copy's metal comes in steps that can't make up this span of the panel.
+pub data UnevenSpan { step: Int, span: Int }
 
 pub type Design {
   pub readonly symmetry: Symmetry,
@@ -133,7 +137,7 @@ fn shortlist(catalog: Catalog, request: Request, take found: List<Candidate>) ->
 // Runs at least two searches for each design that's wanted, shared evenly among the symmetries.
 // Each batch has its own random numbers.
 fn search_batch(
-  sorts: [Sort],
+  share: Share,
   catalog: Catalog,
   request: Request,
   groundworks: [Groundwork],
@@ -143,7 +147,7 @@ fn search_batch(
   found = cores.map(searches, index => {
     groundwork = groundworks[index % groundworks.size]
     var rng = random.stream(request.seed, (batch << 32) + index)
-    search.run(sorts, catalog, request.panel, groundwork, request.rounds, edit rng)
+    search.run(share, catalog, request.panel, groundwork, request.rounds, edit rng)
       .map(proposal => Candidate(groundwork.symmetry, proposal))
   })
 
@@ -151,28 +155,28 @@ fn search_batch(
 }
 
 fn search_around(
-  sorts: [Sort],
+  share: Share,
   catalog: Catalog,
   request: Request,
   groundworks: [Groundwork],
 ) -> List<Candidate> {
-  var found = search_batch(sorts, catalog, request, groundworks, 0)
+  var found = search_batch(share, catalog, request, groundworks, 0)
 
   // The searches that went to symmetries which her case can't make are made up for.
   fruitful = groundworks.filter(tried => found.any(each => each.symmetry == tried.symmetry))
   if 0 < fruitful.size < groundworks.size
       and shortlist(catalog, request, found).size < request.designs {
-    found.append(search_batch(sorts, catalog, request, fruitful, 1))
+    found.append(search_batch(share, catalog, request, fruitful, 1))
   }
 
   found
 }
 
 // Completes the plan for each symmetry that it can have, and passes over the rest.
-fn lay_groundworks(sorts: [Sort], catalog: Catalog, request: Request) -> List<Groundwork> {
+fn lay_groundworks(share: Share, catalog: Catalog, request: Request) -> List<Groundwork> {
   var groundworks = List<Groundwork>(), obstacles = List<(Symmetry, Obstacle)>()
   for symmetry in request.symmetries {
-    groundwork = Groundwork(sorts, catalog, request.panel, request.plan, symmetry) catch obstacle {
+    groundwork = Groundwork(share, catalog, request.panel, request.plan, symmetry) catch obstacle {
       obstacles.push((symmetry, obstacle))
       continue
     }
@@ -182,6 +186,13 @@ fn lay_groundworks(sorts: [Sort], catalog: Catalog, request: Request) -> List<Gr
 
   if groundworks.is_empty() { fail NoSymmetry { obstacles } }
   groundworks
+}
+
+fn refuse_uneven_span(share: Share, panel: Panel) {
+  step = share.finest_step()
+  if step > 0 and panel.spans().first_where(span => span % step != 0) is some(span) {
+    fail UnevenSpan { step, span }
+  }
 }
 
 // Returns up to the number of designs wanted, all different and best first.
@@ -202,8 +213,9 @@ pub fn designs(sorts: [Sort], request: Request) -> List<Design> {
     every design in result { follows(design.forme, request.plan) }
   }
 
-  share = case.share(sorts, request.copies)
-  catalog = Catalog(sorts, request.copies)
+  share = Share(sorts, request.copies)
+  refuse_uneven_span(share, request.panel)
+  catalog = Catalog(share, sorts)
   groundworks = lay_groundworks(share, catalog, request)
   found = if request.is_plan_only {
     groundworks.filter_map(groundwork => {

@@ -77,6 +77,13 @@ test "copies are alike piece for piece, so sorts that print alike can't pool wha
   expect designs(sorts, Request { ..request, copies: 4 }).is_empty()
 }
 
+test "a span is refused if the one spacer that's fine enough can't go round the copies" {
+  sorts = case.parse("{lone_hand}\nspacer 12x12 quantity plenty\nspacer 6x6 quantity 1")
+  panel = Panel(Extent { width: 84, height: 84 }, Extent { width: 24, height: 24 })
+  request = Request { ..request_for(panel, 10), copies: 2 }
+  expect designs(sorts, request) fails UnevenSpan { step: 12, span: 30 }
+}
+
 // The rest of this file makes up small jobs, and judges their designs a square point at a time.
 type Side = Int where 1 <= it <= 3
 type Few = Int where 0 <= it <= 9
@@ -149,6 +156,16 @@ fn expect_rules(sorts: [Sort], design: Design, copies: Copies) {
   expect_symmetry(design)
 }
 
+// The refusal is right if every block that a copy can have is in those steps, and the span isn't.
+fn expect_uneven(sorts: [Sort], request: Request, refusal: UnevenSpan) {
+  UnevenSpan { step, span } = refusal
+  expect request.panel.spans().has(span) and span % step != 0
+  for sort in sorts {
+    if sort.quantity is :only(owned) and owned < request.copies { continue }
+    expect sort.face.extent.width % step == 0 and sort.face.extent.height % step == 0
+  }
+}
+
 test "any design is within her stock, exactly full and symmetrical" (
   blocks: [Block; 3],
   long_spacers: Few,
@@ -164,7 +181,12 @@ test "any design is within her stock, exactly full and symmetrical" (
   panel = Panel(extent, title, if is_raised { 0 } else { none })
   for copies in [1, Int(several)] {
     request = Request { ..request_for(panel, 10, seed), copies }
-    for design in designs(sorts, request) { expect_rules(sorts, design, copies) }
+    found = designs(sorts, request) catch UnevenSpan(refusal) {
+      expect_uneven(sorts, request, refusal)
+      continue
+    }
+
+    for design in found { expect_rules(sorts, design, copies) }
   }
 }
 
@@ -211,8 +233,12 @@ fn expect_same_again(sorts: [Sort], design: Design) {
 
 fn expect_plan_kept(sorts: [Sort], request: Request) {
   kept = request.plan
-  found = designs(sorts, request) catch NoSymmetry { obstacles } {
-    expect obstacles.map(each => each.0) == request.symmetries
+  found = designs(sorts, request) catch e {
+    match e {
+      NoSymmetry { obstacles } => { expect obstacles.map(each => each.0) == request.symmetries }
+      UnevenSpan(refusal) => expect_uneven(sorts, request, refusal)
+    }
+
     return
   }
 

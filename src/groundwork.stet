@@ -1,11 +1,11 @@
 // Completes a plan for a symmetry, by adding the images that she didn't write.
-import ./case { Sort }
 import ./catalog { Catalog }
 import ./geometry { Motion, Rect }
 import ./layout { Placement }
 import ./panel { Panel, Symmetry }
 import ./pattern { Pattern }
 import ./plan { Plan }
+import ./share { Share }
 
 // What a search starts from, and never takes away.
 pub data Groundwork {
@@ -25,7 +25,7 @@ pub data Obstacle { line: Int, lack: Lack }
 
 // Fails at the first line whose images can't be added.
 pub fn Groundwork.new(
-  sorts: [Sort],
+  share: Share,
   catalog: Catalog,
   panel: Panel,
   plan: Plan,
@@ -35,8 +35,8 @@ pub fn Groundwork.new(
 
   var ornaments = plan.ornaments.map(kept => {
     pose = kept.piece.pose
-    look = catalog.find(sorts[pose.sort].face.moved(Motion { turn: pose.turn }))
-      else panic("a plan only has ornaments that she owns")
+    look = catalog.find(share.sorts[pose.sort].face.moved(Motion { turn: pose.turn }))
+      else panic("a plan only has ornaments that are in the share")
     Placement { look, rect: kept.piece.rect }
   })
 

@@ -1,3 +1,4 @@
+import ./case
 import ./geometry { Extent }
 
 const small_case = """
@@ -17,7 +18,8 @@ const small_case = """
 fn completed(text: Str, symmetry: Symmetry) -> Groundwork {
   sorts = case.parse(small_case)
   panel = Panel(Extent { width: 60, height: 60 }, Extent { width: 12, height: 12 })
-  Groundwork(sorts, Catalog(sorts), panel, plan.parse(text, sorts, panel), symmetry)
+  share = Share(sorts, copies: 1)
+  Groundwork(share, Catalog(share, sorts), panel, plan.parse(text, sorts, panel), symmetry)
 }
 
 fn places(text: Str, symmetry: Symmetry) -> List<(Int, Int)> {

@@ -1,6 +1,5 @@
-// Grows vines on a panel, an orbit at a time, and never beyond her stock.
+// Grows vines on a panel, an orbit at a time, and never beyond one copy's share.
 import random { Rng }
-import ./case { Sort }
 import ./catalog { Catalog }
 import ./clearings
 import ./curves { fine_per_point }
@@ -9,6 +8,7 @@ import ./groundwork { Groundwork }
 import ./layout { Layout, Placement, loose_tip_cost }
 import ./panel { Panel }
 import ./pattern { Orbit, Pattern }
+import ./share { Share }
 import ./tips { Tip, join_quality }
 
 // How far chance can sway the choice of a block, in the units of the score.
@@ -34,15 +34,15 @@ fn nearest_multiple(fine: Int, unit: Int) -> Int {
   (fine + unit * fine_per_point / 2).floor_div(unit * fine_per_point) * unit
 }
 
-// Returns none if she has no ornament that suits the symmetry.
-pub fn Grower.of(sorts: [Sort], catalog: Catalog, panel: Panel, groundwork: Groundwork) -> Grower? {
+// Returns none if the share has no ornament that suits the symmetry.
+pub fn Grower.of(share: Share, catalog: Catalog, panel: Panel, groundwork: Groundwork) -> Grower? {
   pattern = Pattern(catalog, panel.extent, groundwork.symmetry)
   usable_looks =
     List.filled_by(catalog.looks.size, look => look).filter(look => pattern.can_use(look))
   if usable_looks.is_empty() { return none }
 
-  // Blocks may be staggered, but only by lengths that her metal could make up.
-  stagger = case.finest_step(sorts)
+  // Blocks may be staggered, but only by lengths that the share's metal could make up.
+  stagger = share.finest_step()
   sequels = catalog.looks.map(look => {
     look.tips.map(tip => find_sequels(catalog, usable_looks, look.face.extent, tip, stagger))
   })
@@ -136,7 +136,7 @@ fn Grower.is_free(self, rect: Rect) -> Bool {
 
 fn Grower.family(self, placement: Placement) -> Int { @catalog.looks[placement.look].family }
 
-// The seed's orbit, if there's room for it and she has the blocks.
+// The seed's orbit, if there's room for it and the share has the blocks.
 fn Grower.affordable_orbit(self, seed: Placement) -> Orbit? {
   if @used[@family(seed)] >= @catalog.family_stock[@family(seed)] { return none }
 

@@ -1,3 +1,4 @@
+import ./case { Sort }
 import ./panel { Symmetry }
 
 fn wide_panel() -> Panel {
@@ -7,9 +8,10 @@ fn wide_panel() -> Panel {
 // Plants once, and then continues every tip that it can.
 fn grown(text: Str, symmetry: Symmetry, seed: Int) -> layout.Score? {
   sorts = case.parse(text)
-  catalog = Catalog(sorts)
+  share = Share(sorts, copies: 1)
+  catalog = Catalog(share, sorts)
   groundwork = Groundwork { symmetry }
-  var grower = try Grower.of(sorts, catalog, wide_panel(), groundwork)
+  var grower = try Grower.of(share, catalog, wide_panel(), groundwork)
   var rng = random.new(seed)
   var next = 0
   expect grower.plant(edit rng)
@@ -38,7 +40,8 @@ test "nothing grows in a mirror from a lone hand" {
 }
 
 test "a slanting stem's sequel is set in line with it, though both stop short of their edges" {
-  catalog = Catalog(case.parse("ornament bud 12x12 quantity 4\nstem 1 M 7 11 L 11.5 6.5"))
+  catalog =
+    Catalog.for_one_copy(case.parse("ornament bud 12x12 quantity 4\nstem 1 M 7 11 L 11.5 6.5"))
   bud = catalog.looks[0]
   expect find_sequels(catalog, [2], bud.face.extent, bud.tips[0], 1)
     == [Placement { look: 2, rect: bud.face.extent.at(12, 0) }]
@@ -71,7 +74,7 @@ test "a straight line that's cut across two blocks is put back together, and joi
       {stem_from(0, 230 - 20 * insets[1], run, -rise, shortfalls[1])}
     """)
     .map(sort => Sort { ..sort, face: sort.face.moved(motion) })
-  catalog = Catalog(sorts)
+  catalog = Catalog.for_one_copy(sorts)
   looks = [0, 1].map(sort => catalog.find(sorts[sort].face) else panic("she owns it"))
   block = Extent { width: 12, height: 12 }
   beside = block.at(12, insets[0] + insets[1] - 11).moved(motion, block)

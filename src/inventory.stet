@@ -24,7 +24,7 @@ pub fn pairing_text(sorts: [Sort], catalog: Catalog, sort: Int) -> Text {
 }
 
 pub fn report(sorts: [Sort]) -> Text {
-  catalog = Catalog(sorts)
+  catalog = Catalog.for_one_copy(sorts)
   var text = ""
   for index, sort in sorts {
     if sort.is_spacer() {

@@ -226,7 +226,7 @@ pub fn Layout.score(self) -> Score {
   quality = @tips.sum(tip => Int(tip.quality))
   loose_tips = @tips.count(tip => tip.quality == 0)
   ink = ink_worth * @placements.sum(placement => placement.rect.extent().area())
-    / @catalog.average_area()
+    / @catalog.average_area
   framing = @framing(@panel.title) + @framing(@panel.bounds())
   lean = @lean()
   costs = lean + loose_tip_cost * loose_tips + extra_vine_cost * max(@vines - 1, 0)

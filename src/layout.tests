@@ -23,7 +23,7 @@ const square = Extent { width: 12, height: 12 }
 fn test_panel() -> Panel { Panel(Extent { width: 60, height: 90 }, square, 66) }
 
 fn score_of(blocks: [(Int, Turn, Int, Int)]) -> Score {
-  catalog = Catalog(case.parse(rules_and_buds))
+  catalog = Catalog.for_one_copy(case.parse(rules_and_buds))
   var layout = Layout(catalog, test_panel())
   for (sort, turn, left, top) in blocks {
     look = catalog.looks.find_where(each => each.poses.has(Pose { sort, turn }))
@@ -81,7 +81,7 @@ test "lining the title or the panel earns a share of the framing" {
 type Slot = Int where 0 <= it <= 8
 
 test "the cells find the same neighbors as a look at every pair" (drops: List<(u8, Slot, Slot)>) {
-  catalog = Catalog(case.parse(rules_and_buds))
+  catalog = Catalog.for_one_copy(case.parse(rules_and_buds))
   var layout = Layout(catalog, test_panel())
   layout.add(Placement { look: 0, rect: square.at(12, 12) })
   layout.clear()
@@ -137,7 +137,7 @@ fn count_vines(ends: [End]) -> Int {
 }
 
 test "a crowded layout has the joins and vines that a count by hand gives" (seed: Int) {
-  catalog = Catalog(case.parse(rules_and_buds))
+  catalog = Catalog.for_one_copy(case.parse(rules_and_buds))
   var layout = Layout(catalog, test_panel()), rng = random.new(seed)
   for _ in 0..2 {
     layout.clear()

@@ -4,7 +4,7 @@ import io
 import system
 import ./case { Copies, Sort }
 import ./chase
-import ./compose { Design, Request }
+import ./compose { Design, NoSymmetry, Request, UnevenSpan }
 import ./drawing
 import ./geometry { Extent }
 import ./inventory
@@ -174,6 +174,13 @@ fn sharing_note(copies: Copies) -> Text {
   if copies > 1 { " (the case is shared among {copies} copies)" } else { "" }
 }
 
+fn why_no_symmetry(failure: NoSymmetry) -> Text {
+  faults = failure.obstacles.map(
+    ((symmetry, fault)) => "for {symmetry}, line {fault.line} lacks {fault.lack.label}"
+  )
+  "no symmetry suits the plan: {faults.join("; ")}"
+}
+
 fn why_no_design(request: Request) -> Text {
   if not request.is_plan_only {
     "found no design: one needs ornaments that fit beside the title, the copies or "
@@ -191,23 +198,14 @@ fn compose_panel(case_file: cli.File, options: Options) -> Text {
   var request = make_request(options)
   sorts = read_case(case_file)
   if options.keep is some(file) { request.plan = read_plan(file, sorts, request) }
-  step = case.finest_step(case.share(sorts, request.copies))
-  if step > 0 and request.panel.spans().first_where(span => span % step != 0) is some(span) {
-    fail Failure {
-      trouble: :no_design,
-      message: "the case's metal comes in steps of {step} points, so it can't fill a span of {span}"
-        + sharing_note(request.copies),
-    }
-  }
-
   designs = compose.designs(sorts, request) catch e {
-    faults = e.obstacles.map(
-      ((symmetry, fault)) => "for {symmetry}, line {fault.line} lacks {fault.lack.label}"
-    )
-    fail Failure {
-      trouble: :no_design,
-      message: "no symmetry suits the plan: {faults.join("; ")}" + sharing_note(request.copies),
+    reason = match e {
+      UnevenSpan { step, span } =>
+        "the case's metal comes in steps of {step} points, so it can't fill a span of {span}"
+      NoSymmetry(failure) => why_no_symmetry(failure)
     }
+
+    fail Failure { trouble: :no_design, message: reason + sharing_note(request.copies) }
   }
 
   if designs.is_empty() {

@@ -1,8 +1,8 @@
-// Makes one try at filling gaps, with some of her spacers.
-import ./case { Sort }
+// Makes one try at filling gaps, with some of the spacers in one copy's share.
 import ./catalog { Pose }
 import ./forme { Piece }
 import ./geometry { Extent, Point, Rect, cut_out }
+import ./share { Share }
 
 // `stuck` holds the least area that was left empty, in square points.
 pub type Fill = filled(List<Piece>) | stuck(Int)
@@ -56,18 +56,18 @@ fn first_corner(gaps: [Rect], method: Method) -> Point? {
 data Choice { shape: Int, rect: Rect }
 
 // Some spacer's corner has to go in the first empty corner, so this tries each there in turn.
-pub fn pack(sorts: [Sort], way: Way, empty: [Rect]) -> Fill {
+pub fn pack(share: Share, way: Way, empty: [Rect]) -> Fill {
   Way { shapes, method } = way
   thinnest = shapes.map(shape => shape.extent.width).min() else 1
   var least_area = area_of(empty)
-  var gaps = copy empty, choices = List<Choice>(), used = List.filled(sorts.size, 0)
+  var gaps = copy empty, choices = List<Choice>(), used = List.filled(share.sorts.size, 0)
   var first_untried = 0
   var retreats = 0
   var trouble = Rect { left: 0, top: 0, right: 0, bottom: 0 }
   while first_corner(gaps, method) is some(Point { x, y }) {
     fitting = shapes[first_untried..].find_where(shape => {
       rect = shape.extent.at(x, y)
-      sorts[shape.pose.sort].quantity.exceeds(used[shape.pose.sort])
+      share.sorts[shape.pose.sort].quantity.exceeds(used[shape.pose.sort])
         and is_open(gaps, rect)
         and (method is :plain or not leaves_sliver(gaps, rect, thinnest))
     })

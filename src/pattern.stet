@@ -9,7 +9,7 @@ pub type Orbit = List<Placement>
 pub type Pattern {
   panel: Extent,
   motions: List<Motion>,
-  images: List<List<Int>>,  // for each look, what each motion makes of it, where she owns that
+  images: List<List<Int>>,  // for each look, what each motion makes of it, if it's in the catalog
 }
 
 pub fn Pattern.new(catalog: Catalog, panel: Extent, symmetry: Symmetry) -> Pattern {
@@ -19,7 +19,7 @@ pub fn Pattern.new(catalog: Catalog, panel: Extent, symmetry: Symmetry) -> Patte
   Pattern { panel, motions, images }
 }
 
-// Whether she owns a block for each image of this look.
+// Whether the catalog has each image of this look.
 pub fn Pattern.can_use(self, look: Int) -> Bool { @images[look].size == @motions.size }
 
 // Returns the seed and then its images, or none if one can't be printed or they collide. A block on

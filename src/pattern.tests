@@ -6,7 +6,8 @@ const bud = "ornament bud 12x12 quantity 8\nstem 1 M 6 12 V 3\n"
 
 // How many blocks it takes to set the first sort here, upright, in a 60-point square.
 fn orbit_size(text: Str, symmetry: Symmetry, left: Int, top: Int) -> Int? {
-  pattern = Pattern(Catalog(case.parse(text)), Extent { width: 60, height: 60 }, symmetry)
+  pattern =
+    Pattern(Catalog.for_one_copy(case.parse(text)), Extent { width: 60, height: 60 }, symmetry)
   pattern.orbit(Placement { look: 0, rect: Extent { width: 12, height: 12 }.at(left, top) })?.size
 }
 

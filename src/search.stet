@@ -1,6 +1,5 @@
 // Simulated annealing: prune a patch of the layout, let it grow back, and keep what scores well.
 import random { Rng }
-import ./case { Sort }
 import ./catalog { Catalog }
 import ./forme { Piece }
 import ./geometry { Rect, cut_out }
@@ -9,6 +8,7 @@ import ./grower { Grower }
 import ./layout { Layout, Placement, Score }
 import ./panel { Panel }
 import ./pattern { Orbit }
+import ./share { Share }
 import ./spacing
 
 // Ornaments, with the groundwork's first, and the spacers that fill the rest of the panel.
@@ -98,35 +98,35 @@ fn gaps_around(panel: Panel, groundwork: Groundwork, orbits: [Orbit]) -> List<Re
 
 // The groundwork with nothing added but spacers, if it has an ornament and they can fill it.
 pub fn as_it_stands(
-  sorts: [Sort],
+  share: Share,
   catalog: Catalog,
   panel: Panel,
   groundwork: Groundwork,
 ) -> Proposal? {
   ornaments = groundwork.ornaments
   if ornaments.is_empty() { return none }
-  :filled(spacers) = spacing.fill(sorts, gaps_around(panel, groundwork, [])) else return none
+  :filled(spacers) = spacing.fill(share, gaps_around(panel, groundwork, [])) else return none
   var layout = Layout(catalog, panel)
   for ornament in ornaments { layout.add(ornament) }
   Proposal { score: layout.score(), ornaments, spacers }
 }
 
-// Returns the best layout that it met that has an ornament, and that her spacers can fill.
+// Returns the best layout that it met that has an ornament, and that the share's spacers can fill.
 pub fn run(
-  sorts: [Sort],
+  share: Share,
   catalog: Catalog,
   panel: Panel,
   groundwork: Groundwork,
   rounds: Int,
   edit rng: Rng,
 ) -> Proposal? {
-  var grower = try Grower.of(sorts, catalog, panel, groundwork)
+  var grower = try Grower.of(share, catalog, panel, groundwork)
   var current = List<Orbit>(), current_worth = -F64.infinity()
-  var best: Score? = as_it_stands(sorts, catalog, panel, groundwork)?.score
-  var tester = spacing.Tester(sorts)
+  var best: Score? = as_it_stands(share, catalog, panel, groundwork)?.score
+  var tester = spacing.Tester(share)
   start = first_temperature * F64(groundwork.symmetry.motions().size)
   var best_orbits = List<Orbit>(), misfits = 0, patience = max_misfits
-  can_be_bare = spacing.has_enough(sorts, gaps_around(panel, groundwork, []))
+  can_be_bare = spacing.has_enough(share, gaps_around(panel, groundwork, []))
   for round in 0..rounds {
     if misfits > max_misfits and best is some(high) {
       current = copy best_orbits
@@ -145,7 +145,7 @@ pub fn run(
     prune(edit kept, edit rng)
     if rng.chance(0.3) { prune(edit kept, edit rng) }  // This lets two patches trade scarce blocks.
 
-    // Some rounds have to end with fewer ornaments, since her spacers may only fit around fewer.
+    // Some rounds have to end with fewer ornaments, since the spacers may only fit around fewer.
     pruned = current.size - kept.size
     limit = if rng.chance(0.2) { rng.between(1, pruned + 1) } else { pruned + rng.between(1, 4) }
     grower.reset(kept)
@@ -178,7 +178,7 @@ pub fn run(
 
   score = try best
   ornaments = groundwork.ornaments + best_orbits.flat_map(orbit => orbit)
-  :filled(spacers) = spacing.fill(sorts, gaps_around(panel, groundwork, best_orbits))
+  :filled(spacers) = spacing.fill(share, gaps_around(panel, groundwork, best_orbits))
     else panic("the best layout was filled once")
   Proposal { score, ornaments, spacers }
 }

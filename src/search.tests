@@ -1,3 +1,4 @@
+import ./case
 import ./geometry { Extent }
 import ./panel { Symmetry }
 import ./plan
@@ -14,9 +15,10 @@ fn best_ring(text: Str, symmetry: Symmetry, seed: Int = 1, kept: Str = "") -> Pr
   sorts = case.parse(text)
   panel = Panel(Extent { width: 72, height: 60 }, Extent { width: 48, height: 36 })
   var rng = random.new(seed)
-  catalog = Catalog(sorts)
-  groundwork = Groundwork(sorts, catalog, panel, plan.parse(kept, sorts, panel), symmetry)
-  run(sorts, catalog, panel, groundwork, 1000, edit rng)
+  share = Share(sorts, copies: 1)
+  catalog = Catalog(share, sorts)
+  groundwork = Groundwork(share, catalog, panel, plan.parse(kept, sorts, panel), symmetry)
+  run(share, catalog, panel, groundwork, 1000, edit rng)
 }
 
 test "it finds the one border that has no loose tip, with no block to spare" {
@@ -89,10 +91,12 @@ test "a search that sets out with a layout that can't be filled still finds one 
   spacers = "spacer 12x12 quantity plenty\nspacer 18x18 quantity 1"
   sorts = case.parse(vine_case).filter(sort => not sort.is_spacer()) + case.parse(spacers)
   panel = Panel(Extent { width: 216, height: 288 }, Extent { width: 96, height: 120 })
-  (catalog, groundwork) = (Catalog(sorts), Groundwork { symmetry: each(:half_turn, :top_bottom) })
+  share = Share(sorts, copies: 1)
+  catalog = Catalog(share, sorts)
+  groundwork = Groundwork { symmetry: each(:half_turn, :top_bottom) }
   lost = List.filled_by(20, seed => seed).filter(seed => {
     var rng = random.new(seed)
-    run(sorts, catalog, panel, groundwork, 300, edit rng) is none
+    run(share, catalog, panel, groundwork, 300, edit rng) is none
   })
 
   expect lost == []

@@ -1,3 +1,4 @@
+import ./case
 import ./geometry { cut_out }
 import ./packing { max_retreats }
 
@@ -5,8 +6,10 @@ fn gap(width: Int, height: Int, left: Int = 0, top: Int = 0) -> Rect {
   Extent { width, height }.at(left, top)
 }
 
+fn share_of(spacers: Str) -> Share { Share(case.parse(spacers), copies: 1) }
+
 fn laid(spacers: Str, gaps: [Rect]) -> List<Rect> {
-  :filled(pieces) = fill(case.parse(spacers), gaps) else panic("stuck")
+  :filled(pieces) = fill(share_of(spacers), gaps) else panic("stuck")
   pieces.map(piece => piece.rect)
 }
 
@@ -27,8 +30,8 @@ test "a spacer that leaves an awkward gap is taken back" {
 test "no gaps need no spacers" { expect laid("spacer 6x6 quantity 0", []).is_empty() }
 
 test "spacers that are too few or too large leave a gap" {
-  expect fill(case.parse("spacer 6x6 quantity 3"), [gap(24, 6)]) == :stuck(144)
-  expect fill(case.parse("spacer 6x6 quantity plenty"), [gap(25, 6)]) == :stuck(6)
+  expect fill(share_of("spacer 6x6 quantity 3"), [gap(24, 6)]) == :stuck(144)
+  expect fill(share_of("spacer 6x6 quantity plenty"), [gap(25, 6)]) == :stuck(6)
 }
 
 type Side = Int where 1 <= it <= 100
@@ -54,7 +57,7 @@ test "a few spacers of an odd size don't spoil a fill that the others can make" 
 
 test "a long row that can't be filled is given up, however many spacers were laid first" {
   squares = max_retreats + each(-1..=2)
-  expect fill(case.parse("spacer 6x6 quantity plenty"), [gap(6 * squares + 1, 6)]) == :stuck(6)
+  expect fill(share_of("spacer 6x6 quantity plenty"), [gap(6 * squares + 1, 6)]) == :stuck(6)
 }
 
 // Plenty of 6x6s would fill anything.
@@ -64,7 +67,7 @@ type Few = Int where 1 <= it <= 30
 type Stock = absent | some_of(Few) | plenty
 type Units = Int where 1 <= it <= 8
 
-fn spacers_of(stocks: [Stock]) -> List<Sort> {
+fn spacers_of(stocks: [Stock]) -> Share {
   var text = ""
   for i, stock in stocks {
     quantity = match stock {
@@ -76,7 +79,7 @@ fn spacers_of(stocks: [Stock]) -> List<Sort> {
     text.add("spacer {everyday_sizes[i]} quantity {quantity}\n")
   }
 
-  case.parse(text)
+  share_of(text)
 }
 
 // The margins around a title. They are in units of 6 points, and the title is in units of 18.
@@ -85,16 +88,16 @@ fn frame(across: Units, down: Units, title: [Units; 2]) -> List<Rect> {
   gap(width + 12 * across, height + 12 * down).without(gap(width, height, 6 * across, 6 * down))
 }
 
-fn expect_filled(sorts: [Sort], gaps: [Rect]) {
-  :filled(pieces) = fill(sorts, gaps) else panic("stuck")
+fn expect_filled(share: Share, gaps: [Rect]) {
+  :filled(pieces) = fill(share, gaps) else panic("stuck")
   var uncovered = copy gaps
   for piece in pieces {
-    expect piece.rect.extent() == sorts[piece.pose.sort].face.extent.turned(piece.pose.turn)
+    expect piece.rect.extent() == share.sorts[piece.pose.sort].face.extent.turned(piece.pose.turn)
     uncovered = cut_out(uncovered, piece.rect)
   }
 
   expect uncovered.is_empty() and area_of(pieces.map(piece => piece.rect)) == area_of(gaps)
-  for index, sort in sorts {
+  for index, sort in share.sorts {
     expect sort.quantity.exceeds(pieces.count(piece => piece.pose.sort == index) - 1)
   }
 }
@@ -112,9 +115,9 @@ test "if some of her sizes fill a panel's margins, owning one more doesn't spoil
 }
 
 test "a search's tester comes round to the way that works, and then tries it first" {
-  sorts = spacers_of([:plenty, :plenty, :some_of(1), :absent, :some_of(1), :absent])
+  share = spacers_of([:plenty, :plenty, :some_of(1), :absent, :some_of(1), :absent])
   gaps = frame(7, 8, [6, 8])
-  var tester = Tester(sorts)
+  var tester = Tester(share)
   areas = List.filled_by(tester.ways.size, _ => tester.unfilled_area(gaps))
   first = areas.find(0) else panic("no way worked")
   expect first > 0 and areas[first..].all(area => area == 0)
@@ -147,7 +150,7 @@ test "holes that each take one size are filled, though they take different ones"
   holes: [(Kind, Units, Units); 4],
   others: [Stock; 6],
 ) {
-  sorts = spacers_of(List.filled_by(6, i => if holes.any(hole => hole.0 == i) {
+  share = spacers_of(List.filled_by(6, i => if holes.any(hole => hole.0 == i) {
     Stock.plenty
   } else {
     others[i]
@@ -155,11 +158,11 @@ test "holes that each take one size are filled, though they take different ones"
 
   var gaps = List<Rect>()
   for i, (kind, across, down) in holes {
-    Extent { width, height } = sorts[kind].face.extent
+    Extent { width, height } = share.sorts[kind].face.extent
     gaps.push(gap(across * width, down * height, 300 * i, 6 * i))
   }
 
-  expect_filled(sorts, gaps)
+  expect_filled(share, gaps)
 }
 
 test "a scarce spacer is kept for the hole that needs it" {
@@ -178,10 +181,10 @@ test "a fill is the same however the gaps are cut up" (
   title: [Units; 2],
   cut: Units,
 ) {
-  (sorts, gaps) = (spacers_of(stocks), frame(margins[0], margins[1], title) + [gap(36, 18, 300)])
+  (share, gaps) = (spacers_of(stocks), frame(margins[0], margins[1], title) + [gap(36, 18, 300)])
   strip = gap(6, 300, 6 * cut)
   parts = gaps.filter_map(each => each.shared_with(strip)).filter(part => not part.is_empty())
-  if fill(sorts, gaps) is :filled(pieces) {
-    expect fill(sorts, parts + cut_out(gaps, strip).reversed()) == :filled(pieces)
+  if fill(share, gaps) is :filled(pieces) {
+    expect fill(share, parts + cut_out(gaps, strip).reversed()) == :filled(pieces)
   }
 }
