@@ -22,35 +22,36 @@ pub fn in_chase(rect: Rect, panel: Panel) -> Rect {
 }
 
 // Ornaments are numbered from 1, in the order of her case.
-spec fn is_key_of(key: Int?, sorts: [Sort], sort: Int) -> Bool {
-  if not (0 <= sort < sorts.size) { return false }
-  number = key else return sorts[sort].is_spacer()
-  not sorts[sort].is_spacer() and number == sorts[..sort + 1].count(each => not each.is_spacer())
+spec fn is_key_of(key: Int?, whole_case: [Sort], sort: Int) -> Bool {
+  if not (0 <= sort < whole_case.size) { return false }
+  number = key else return whole_case[sort].is_spacer()
+  not whole_case[sort].is_spacer()
+    and number == whole_case[..sort + 1].count(each => not each.is_spacer())
 }
 
 // A key never sends her to the wrong sort.
-pub proof fn keys_differ(key: Int, sorts: [Sort], sort: Int, other: Int) {
-  claim if is_key_of(key, sorts, sort) and is_key_of(key, sorts, other) { sort == other }
+pub proof fn keys_differ(key: Int, whole_case: [Sort], sort: Int, other: Int) {
+  claim if is_key_of(key, whole_case, sort) and is_key_of(key, whole_case, other) { sort == other }
 }
 
-fn key_number(sorts: [Sort], sort: Int) -> Int? {
-  claim is_key_of(result, sorts, sort)
+fn key_number(whole_case: [Sort], sort: Int) -> Int? {
+  claim is_key_of(result, whole_case, sort)
 
-  if sorts[sort].is_spacer() { return none }
-  sorts[..sort].count(each => not each.is_spacer()) + 1
+  if whole_case[sort].is_spacer() { return none }
+  whole_case[..sort].count(each => not each.is_spacer()) + 1
 }
 
 // The chase and the pick list both get their blocks here.
 pub fn Block.new(forme: Forme, pose: Pose, rect: Rect) -> Block {
-  spec upright = forme.sorts[pose.sort].face
+  spec upright = forme.whole_case[pose.sort].face
   claim result.pose == pose and result.rect == rect
-  claim is_key_of(result.key, forme.sorts, pose.sort)
+  claim is_key_of(result.key, forme.whole_case, pose.sort)
   claim is_metal_of(result.face, upright, Motion { turn: pose.turn })
 
   printed = forme.face(pose)
   face = printed.moved(mirror)
   proof metal_mirrors_print(upright, Motion { turn: pose.turn }, printed, face)
-  Block { pose, rect, face, key: key_number(forme.sorts, pose.sort) }
+  Block { pose, rect, face, key: key_number(forme.whole_case, pose.sort) }
 }
 
 // Whether the point `to` on the metal is where `from` prints, seen from right to left.
@@ -82,14 +83,14 @@ proof fn metal_mirrors_print(upright: Face, turn: Motion, printed: Face, metal: 
 // Whether the block is the piece's mirror image, in place and in face, and has its key.
 spec fn Block.prints_as(self, piece: Piece, forme: Forme) -> Bool {
   width = forme.panel.extent.width
-  is_real(piece, forme.sorts)
+  is_real(piece, forme.whole_case)
     and @pose == piece.pose
-    and is_key_of(@key, forme.sorts, piece.pose.sort)
+    and is_key_of(@key, forme.whole_case, piece.pose.sort)
     and @rect.left + piece.rect.right == width
     and @rect.right + piece.rect.left == width
     and @rect.top == piece.rect.top
     and @rect.bottom == piece.rect.bottom
-    and is_metal_of(@face, forme.sorts[piece.pose.sort].face, Motion { turn: piece.pose.turn })
+    and is_metal_of(@face, forme.whole_case[piece.pose.sort].face, Motion { turn: piece.pose.turn })
 }
 
 pub fn blocks(forme: Forme) -> List<Block> {
@@ -126,19 +127,19 @@ pub fn picks(forme: Forme) -> List<Pick> {
   }
 
   // She's never sent for more than she owns.
-  claim every pick in result { is_within(pick.count, forme.sorts[pick.sort].quantity) }
+  claim every pick in result { is_within(pick.count, forme.whole_case[pick.sort].quantity) }
 
   in_use = Set.of(forme.pieces.map(piece => piece.pose.sort))
     .keys()
-    .sorted_by(sort => (forme.sorts[sort].is_spacer(), sort))
+    .sorted_by(sort => (forme.whole_case[sort].is_spacer(), sort))
   prove in_use.all_distinct(sort => sort)
   in_use.map(sort => Pick { sort, count: forme.copies * forme.used(sort) })
 }
 
 pub data Totals { ornaments: Int, spacers: Int }
 
-spec fn is_spacer(sorts: [Sort], sort: Int) -> Bool {
-  0 <= sort < sorts.size and sorts[sort].is_spacer()
+spec fn is_spacer(whole_case: [Sort], sort: Int) -> Bool {
+  0 <= sort < whole_case.size and whole_case[sort].is_spacer()
 }
 
 spec fn total_of(list: [Pick], is_wanted: fn(Int) -> Bool) -> Int {
@@ -147,20 +148,26 @@ spec fn total_of(list: [Pick], is_wanted: fn(Int) -> Bool) -> Int {
 
 // How much metal all the copies take.
 pub fn totals(forme: Forme) -> Totals {
-  claim result.ornaments == total_of(picks(forme), sort => not is_spacer(forme.sorts, sort)) by {
+  claim result.ornaments
+      == total_of(picks(forme), sort => not is_spacer(forme.whole_case, sort)) by {
     all_picks_add_up(
       picks(forme),
       forme.pieces,
       forme.copies,
-      sort => not is_spacer(forme.sorts, sort),
+      sort => not is_spacer(forme.whole_case, sort),
     )
   }
 
-  claim result.spacers == total_of(picks(forme), sort => is_spacer(forme.sorts, sort)) by {
-    all_picks_add_up(picks(forme), forme.pieces, forme.copies, sort => is_spacer(forme.sorts, sort))
+  claim result.spacers == total_of(picks(forme), sort => is_spacer(forme.whole_case, sort)) by {
+    all_picks_add_up(
+      picks(forme),
+      forme.pieces,
+      forme.copies,
+      sort => is_spacer(forme.whole_case, sort),
+    )
   }
 
-  spacers = forme.pieces.count(piece => forme.sorts[piece.pose.sort].is_spacer())
+  spacers = forme.pieces.count(piece => forme.whole_case[piece.pose.sort].is_spacer())
   ornaments = forme.pieces.size - spacers
   Totals { ornaments: forme.copies * ornaments, spacers: forme.copies * spacers }
 }

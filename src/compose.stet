@@ -60,25 +60,25 @@ spec fn is_set(wanted: Piece, pieces: [Piece]) -> Bool {
 spec fn follows(forme: Forme, plan: Plan) -> Bool {
   (every kept in plan.ornaments { is_set(kept.piece, forme.pieces) })
     and every piece in forme.pieces {
-      forme.sorts[piece.pose.sort].is_spacer()
+      forme.whole_case[piece.pose.sort].is_spacer()
         or every blank in plan.blanks { are_apart(piece.rect, blank) }
     }
 }
 
 // The search is trusted with nothing that could spoil a forme. A refusal here is a bug in it.
 fn set_in_metal(
-  sorts: Frozen<List<Sort>>,
+  whole_case: Frozen<List<Sort>>,
   catalog: Catalog,
   request: Request,
   candidate: Candidate,
 ) -> Design {
-  claim identical(result.forme.sorts, sorts) and result.forme.panel == request.panel
+  claim identical(result.forme.whole_case, whole_case) and result.forme.panel == request.panel
   claim result.forme.copies == request.copies
   claim follows(result.forme, request.plan)
 
   Candidate { symmetry, proposal } = candidate
   Request { panel, plan, copies, .. } = request
-  var forme = Forme(sorts, panel, plan.blanks, copies)
+  var forme = Forme(whole_case, panel, plan.blanks, copies)
 
   // Hers go first, so that no other ornament can take a block of the sort that she named.
   for kept in plan.ornaments {
@@ -196,14 +196,14 @@ fn refuse_uneven_span(share: Share, panel: Panel) {
 }
 
 // Returns up to the number of designs wanted, all different and best first.
-pub fn designs(sorts: [Sort], request: Request) -> List<Design> {
+pub fn designs(whole_case: [Sort], request: Request) -> List<Design> {
   require not request.symmetries.is_empty()
   require request.symmetries.all(symmetry => request.panel.allows(symmetry))
 
   // A forme's claims are about its own case, panel and copies, so those have to be hers.
   claim if succeeds {
     every design in result {
-      design.forme.sorts[..] == sorts
+      design.forme.whole_case[..] == whole_case
         and design.forme.panel == request.panel
         and design.forme.copies == request.copies
     }
@@ -213,9 +213,9 @@ pub fn designs(sorts: [Sort], request: Request) -> List<Design> {
     every design in result { follows(design.forme, request.plan) }
   }
 
-  share = Share(sorts, request.copies)
+  share = Share(whole_case, request.copies)
   refuse_uneven_span(share, request.panel)
-  catalog = Catalog(share, sorts)
+  catalog = Catalog(share, whole_case)
   groundworks = lay_groundworks(share, catalog, request)
   found = if request.is_plan_only {
     groundworks.filter_map(groundwork => {
@@ -226,7 +226,7 @@ pub fn designs(sorts: [Sort], request: Request) -> List<Design> {
     search_around(share, catalog, request, groundworks)
   }
 
-  whole_case = Frozen.of(copy sorts)
+  frozen_case = Frozen.of(copy whole_case)
   shortlist(catalog, request, found)
-    .map(candidate => set_in_metal(whole_case, catalog, request, candidate))
+    .map(candidate => set_in_metal(frozen_case, catalog, request, candidate))
 }

@@ -35,11 +35,11 @@ test "a seed repeats its designs, and another gives others" {
 
 test "a design is offered once, under its richest symmetry, and may mix sorts that print alike" {
   bend = "12x12 quantity 2\nstem 1 M 6 12 V 6 H 12"
-  sorts = case.parse(
+  whole_case = case.parse(
     "ornament a {bend}\nornament b {bend}\nornament rule 12x12 quantity 4\nstem 1 M 0 6 H 12"
   )
   panel = Panel(Extent { width: 36, height: 36 }, Extent { width: 12, height: 12 })
-  expect designs(sorts, request_for(panel, 300)).map(design => design.symmetry) == [:eight_way]
+  expect designs(whole_case, request_for(panel, 300)).map(design => design.symmetry) == [:eight_way]
 }
 
 const lone_hand = "ornament sprig 24x24 quantity 24\nstem 1 M 0 12 H 24 M 6 12 L 12 4"
@@ -52,36 +52,36 @@ test "a case with no pairs still gives as many designs as were asked for" {
 // From one to all of the six symmetries can be made from these numbers of blocks.
 test "a roomy panel gives every design that's asked for, whichever symmetries her case can make" {
   (wanted, owned, other_hand) = (each(1..=9), each(2, 4), each(0, 1, 2, 4))
-  sorts = case.parse("""
+  whole_case = case.parse("""
     ornament left 6x6 quantity {owned}
       dot 2 1 1
     ornament right 6x6 quantity {other_hand}
       mirror of left
     """)
   panel = Panel(Extent { width: 240, height: 240 }, Extent { width: 96, height: 96 })
-  expect designs(sorts, Request { ..request_for(panel, 3), designs: wanted }).size == wanted
+  expect designs(whole_case, Request { ..request_for(panel, 3), designs: wanted }).size == wanted
 }
 
 test "a case with no ornaments gives no designs" {
-  sorts = case.parse(each("", "ornament a 6x6 quantity 0\ndot 3 3 1"))
-  expect designs(sorts, request_for(book_panel(), 10)).is_empty()
+  whole_case = case.parse(each("", "ornament a 6x6 quantity 0\ndot 3 3 1"))
+  expect designs(whole_case, request_for(book_panel(), 10)).is_empty()
 }
 
 test "copies are alike piece for piece, so sorts that print alike can't pool what's left over" {
   dot = "6x6 quantity 3\ndot 3 3 1"
-  sorts = case.parse("ornament a {dot}\nornament b {dot}")
+  whole_case = case.parse("ornament a {dot}\nornament b {dot}")
   panel = Panel(Extent { width: 18, height: 18 }, Extent { width: 6, height: 6 })
   request = Request { ..request_for(panel, 100), symmetries: [:left_right], copies: 2 }
-  best = designs(sorts, request)[0]
+  best = designs(whole_case, request)[0]
   expect best.forme.ornaments().map(piece => piece.pose.sort) == [0, 1]
-  expect designs(sorts, Request { ..request, copies: 4 }).is_empty()
+  expect designs(whole_case, Request { ..request, copies: 4 }).is_empty()
 }
 
 test "a span is refused if the one spacer that's fine enough can't go round the copies" {
-  sorts = case.parse("{lone_hand}\nspacer 12x12 quantity plenty\nspacer 6x6 quantity 1")
+  whole_case = case.parse("{lone_hand}\nspacer 12x12 quantity plenty\nspacer 6x6 quantity 1")
   panel = Panel(Extent { width: 84, height: 84 }, Extent { width: 24, height: 24 })
   request = Request { ..request_for(panel, 10), copies: 2 }
-  expect designs(sorts, request) fails UnevenSpan { step: 12, span: 30 }
+  expect designs(whole_case, request) fails UnevenSpan { step: 12, span: 30 }
 }
 
 // The rest of this file makes up small jobs, and judges their designs a square point at a time.
@@ -120,7 +120,7 @@ fn expect_exact_fill(forme: Forme) {
 // Each dot's place and radius, found by turning its block a quarter at a time.
 fn printed_dots(forme: Forme) -> List<(Int, Int, Int)> {
   forme.ornaments().map(piece => {
-    face = forme.sorts[piece.pose.sort].face
+    face = forme.whole_case[piece.pose.sort].face
     var x = face.dots[0].center.x / 1000, y = face.dots[0].center.y / 1000
     var width = face.extent.width, height = face.extent.height
     for _ in 0..piece.pose.turn.degrees / 90 {
@@ -145,8 +145,8 @@ fn expect_symmetry(design: Design) {
   }
 }
 
-fn expect_rules(sorts: [Sort], design: Design, copies: Copies) {
-  for index, sort in sorts {
+fn expect_rules(whole_case: [Sort], design: Design, copies: Copies) {
+  for index, sort in whole_case {
     used = design.forme.pieces.count(piece => piece.pose.sort == index)
     if sort.quantity is :only(owned) { expect copies * used <= owned }
   }
@@ -157,10 +157,10 @@ fn expect_rules(sorts: [Sort], design: Design, copies: Copies) {
 }
 
 // The refusal is right if every block that a copy can have is in those steps, and the span isn't.
-fn expect_uneven(sorts: [Sort], request: Request, refusal: UnevenSpan) {
+fn expect_uneven(whole_case: [Sort], request: Request, refusal: UnevenSpan) {
   UnevenSpan { step, span } = refusal
   expect request.panel.spans().has(span) and span % step != 0
-  for sort in sorts {
+  for sort in whole_case {
     if sort.quantity is :only(owned) and owned < request.copies { continue }
     expect sort.face.extent.width % step == 0 and sort.face.extent.height % step == 0
   }
@@ -175,18 +175,18 @@ test "any design is within her stock, exactly full and symmetrical" (
   several: Several,
   seed: Int,
 ) {
-  sorts = case.parse(case_text(blocks, long_spacers, small_spacers))
+  whole_case = case.parse(case_text(blocks, long_spacers, small_spacers))
   title = Extent { width: 2 * sides[0], height: 2 * sides[1] }
   extent = Extent { width: title.width + 4 * sides[2], height: title.height + 4 * sides[3] }
   panel = Panel(extent, title, if is_raised { 0 } else { none })
   for copies in [1, Int(several)] {
     request = Request { ..request_for(panel, 10, seed), copies }
-    found = designs(sorts, request) catch UnevenSpan(refusal) {
-      expect_uneven(sorts, request, refusal)
+    found = designs(whole_case, request) catch UnevenSpan(refusal) {
+      expect_uneven(whole_case, request, refusal)
       continue
     }
 
-    for design in found { expect_rules(sorts, design, copies) }
+    for design in found { expect_rules(whole_case, design, copies) }
   }
 }
 
@@ -196,7 +196,7 @@ type PlanLine = set(sort: Coordinate, turn: Turn) | blank(width: Side, height: S
 // Leaves out each line that would be refused.
 fn plan_from(
   lines: [(PlanLine, Coordinate, Coordinate)],
-  sorts: [Sort],
+  whole_case: [Sort],
   panel: Panel,
   copies: Copies,
 ) -> Plan {
@@ -208,35 +208,35 @@ fn plan_from(
       :blank(width, height) => "blank {width}x{height} at {3 * x} {3 * y}\n"
     }
 
-    _ = plan.parse(longer, sorts, panel, copies) catch _ { continue }
+    _ = plan.parse(longer, whole_case, panel, copies) catch _ { continue }
     text = longer
   }
 
-  plan.parse(text, sorts, panel, copies)
+  plan.parse(text, whole_case, panel, copies)
 }
 
-fn expect_same_again(sorts: [Sort], design: Design) {
+fn expect_same_again(whole_case: [Sort], design: Design) {
   (panel, copies) = (design.forme.panel, design.forme.copies)
   saved = plan.text_of(design.forme, design.symmetry)
   request = Request {
     ..request_for(panel, 0),
     symmetries: [design.symmetry],
-    plan: plan.parse(saved, sorts, panel, copies),
+    plan: plan.parse(saved, whole_case, panel, copies),
     is_plan_only: true,
     copies,
   }
 
-  [again] = designs(sorts, request) else panic("expected one design")
+  [again] = designs(whole_case, request) else panic("expected one design")
   expect again.score == design.score and Set.of(again.forme.pieces) == Set.of(design.forme.pieces)
   expect plan.text_of(again.forme, again.symmetry) == saved
 }
 
-fn expect_plan_kept(sorts: [Sort], request: Request) {
+fn expect_plan_kept(whole_case: [Sort], request: Request) {
   kept = request.plan
-  found = designs(sorts, request) catch e {
+  found = designs(whole_case, request) catch e {
     match e {
       NoSymmetry { obstacles } => { expect obstacles.map(each => each.0) == request.symmetries }
-      UnevenSpan(refusal) => expect_uneven(sorts, request, refusal)
+      UnevenSpan(refusal) => expect_uneven(whole_case, request, refusal)
     }
 
     return
@@ -246,8 +246,8 @@ fn expect_plan_kept(sorts: [Sort], request: Request) {
     ornaments = design.forme.ornaments()
     expect kept.ornaments.all(each => ornaments.has(each.piece))
     expect not ornaments.any(piece => kept.blanks.any(blank => blank.overlaps(piece.rect)))
-    expect_rules(sorts, design, request.copies)
-    expect_same_again(sorts, design)
+    expect_rules(whole_case, design, request.copies)
+    expect_same_again(whole_case, design)
   }
 }
 
@@ -263,16 +263,16 @@ test "any design keeps its plan and the rules, and comes again from its own save
   seed: Int,
 ) {
   twin = "ornament twin {2 * blocks[0].width}x{2 * blocks[0].height} quantity {twins}\nmirror of b0"
-  sorts = case.parse(case_text(blocks, long_spacers, small_spacers) + twin)
+  whole_case = case.parse(case_text(blocks, long_spacers, small_spacers) + twin)
   panel = Panel(
     Extent { width: 16, height: 16 },
     Extent { width: 4, height: 4 },
     if is_raised { 0 } else { none },
   )
   for copies in [1, Int(several)] {
-    kept = plan_from(lines, sorts, panel, copies)
+    kept = plan_from(lines, whole_case, panel, copies)
     request = Request { ..request_for(panel, 10, seed), plan: kept, is_plan_only, copies }
-    expect_plan_kept(sorts, request)
+    expect_plan_kept(whole_case, request)
   }
 }
 
@@ -281,17 +281,17 @@ test "any design for several copies gets the score that its plan gets for one" (
   several: Several,
   seed: Int,
 ) {
-  sorts = case.parse(case_text(blocks, 0, none))
+  whole_case = case.parse(case_text(blocks, 0, none))
   panel = Panel(Extent { width: 16, height: 16 }, Extent { width: 4, height: 4 })
-  for design in designs(sorts, Request { ..request_for(panel, 3, seed), copies: several }) {
+  for design in designs(whole_case, Request { ..request_for(panel, 3, seed), copies: several }) {
     alone = Request {
       ..request_for(panel, 0),
       symmetries: [design.symmetry],
-      plan: plan.parse(plan.text_of(design.forme, design.symmetry), sorts, panel),
+      plan: plan.parse(plan.text_of(design.forme, design.symmetry), whole_case, panel),
       is_plan_only: true,
     }
 
-    expect designs(sorts, alone).map(again => again.score) == [design.score]
+    expect designs(whole_case, alone).map(again => again.score) == [design.score]
   }
 }
 
@@ -306,7 +306,7 @@ test "any room that blanks leave for an ornament and its images is used" (
   seed: Int,
 ) {
   (width, height) = (4 * block[0], 4 * block[1])
-  sorts = case.parse("""
+  whole_case = case.parse("""
     ornament a {width}x{height} quantity 8
       dot {width / 2} {height / 2} 1
     spacer 2x2 quantity plenty
@@ -332,8 +332,8 @@ test "any room that blanks leave for an ornament and its images is used" (
     ..request_for(panel, 20, seed),
     symmetries: [symmetry],
     designs: 1,
-    plan: plan.parse(lines.join("\n"), sorts, panel),
+    plan: plan.parse(lines.join("\n"), whole_case, panel),
   }
 
-  expect designs(sorts, request).size == 1
+  expect designs(whole_case, request).size == 1
 }

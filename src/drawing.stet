@@ -63,7 +63,8 @@ const margin = 24
 
 // Each ornament is drawn once, in its place and as its pose prints.
 fn ornaments_svg(forme: Forme) -> List<Html> {
-  claim result.size == forme.pieces.count(piece => not forme.sorts[piece.pose.sort].is_spacer())
+  claim result.size
+    == forme.pieces.count(piece => not forme.whole_case[piece.pose.sort].is_spacer())
   claim every i, piece in forme.ornaments() {
     identical(result[i], face_svg(forme.face(piece.pose), piece.rect.left, piece.rect.top))
   }

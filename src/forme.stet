@@ -14,10 +14,10 @@ pub spec fn is_within(count: Int, quantity: Quantity) -> Bool {
   if quantity is :only(owned) { count <= owned } else { true }
 }
 
-// Whether a piece is one of these sorts, at its true size.
-pub spec fn is_real(piece: Piece, sorts: [Sort]) -> Bool {
-  if not (0 <= piece.pose.sort < sorts.size) { return false }
-  body = sorts[piece.pose.sort].face.extent
+// Whether a piece is one of her sorts, at its true size.
+pub spec fn is_real(piece: Piece, whole_case: [Sort]) -> Bool {
+  if not (0 <= piece.pose.sort < whole_case.size) { return false }
+  body = whole_case[piece.pose.sort].face.extent
   width = piece.rect.right - piece.rect.left
   height = piece.rect.bottom - piece.rect.top
   if piece.pose.turn is :upright | :half {
@@ -36,7 +36,7 @@ pub spec fn are_apart(a: Rect, b: Rect) -> Bool {
 }
 
 pub type Forme {
-  pub readonly sorts: Frozen<List<Sort>>,
+  pub readonly whole_case: Frozen<List<Sort>>,
   pub readonly panel: Panel,
   pub readonly blanks: List<Rect>,
   pub readonly copies: Copies,  // how many times she sets these pieces, all from the one case
@@ -44,13 +44,14 @@ pub type Forme {
   pub readonly gaps: List<Rect>,
 }
   // No sort is used more often than she owns it, by all the copies together.
-  claim every sort in 0..@sorts.size {
-    is_within(@copies * @pieces.count(piece => piece.pose.sort == sort), @sorts[sort].quantity)
+  claim every sort in 0..@whole_case.size {
+    is_within(@copies * @pieces.count(piece => piece.pose.sort == sort), @whole_case[sort].quantity)
   }
-  claim every piece in @pieces { is_real(piece, @sorts) }
+  claim every piece in @pieces { is_real(piece, @whole_case) }
   // Only spacers lie on a blank.
   claim every piece in @pieces {
-    @sorts[piece.pose.sort].is_spacer() or every blank in @blanks { are_apart(piece.rect, blank) }
+    @whole_case[piece.pose.sort].is_spacer()
+      or every blank in @blanks { are_apart(piece.rect, blank) }
   }
   // Each spot in the panel has exactly one piece, gap or title on it, and no spot outside has any.
   claim every x: Int, y: Int {
@@ -61,26 +62,29 @@ pub type Forme {
   }
 
 pub fn Forme.new(
-  sorts: Frozen<List<Sort>>,
+  whole_case: Frozen<List<Sort>>,
   panel: Panel,
   blanks: [Rect] = [],
   copies: Copies = 1,
 ) -> Forme {
-  claim identical(result.sorts, sorts) and result.panel == panel and result.pieces.is_empty()
+  claim identical(result.whole_case, whole_case)
+    and result.panel == panel
+    and result.pieces.is_empty()
   claim result.blanks == blanks and result.copies == copies
 
-  Forme { sorts, panel, blanks, copies, pieces: [], gaps: panel.bounds().without(panel.title) }
+  Forme { whole_case, panel, blanks, copies, pieces: [], gaps: panel.bounds().without(panel.title) }
 }
 
+// This goes by the whole case, so it doesn't rely on the share that the search was given.
 pub fn Forme.has_spare(self, sort: Int) -> Bool {
-  @sorts[sort].quantity.share(@copies).exceeds(@used(sort))
+  @whole_case[sort].quantity.share(@copies).exceeds(@used(sort))
 }
 
 pub fn Forme.used(self, sort: Int) -> Int { @pieces.count(piece => piece.pose.sort == sort) }
 
 // Sets a block with its top left corner here, if there's room and she has one left for each copy.
 pub fn Forme.set(edit self, pose: Pose, left: Int, top: Int) -> Bool {
-  require 0 <= pose.sort < @sorts.size
+  require 0 <= pose.sort < @whole_case.size
   claim @pieces.size == (old @pieces).size + if result { 1 } else { 0 }
   claim if result {
     @pieces.last() is some(piece)
@@ -88,14 +92,14 @@ pub fn Forme.set(edit self, pose: Pose, left: Int, top: Int) -> Bool {
       and (piece.pose, piece.rect.left, piece.rect.top) == (pose, left, top)
   }
 
-  claim identical(@sorts, old @sorts) and @panel == old @panel and @blanks == old @blanks
+  claim identical(@whole_case, old @whole_case) and @panel == old @panel and @blanks == old @blanks
   claim @copies == old @copies
   claim if not result { identical(self, old self) }
 
-  rect = @sorts[pose.sort].face.extent.turned(pose.turn).at(left, top)
+  rect = @whole_case[pose.sort].face.extent.turned(pose.turn).at(left, top)
   if not @panel.has_room_for(rect) or not @has_spare(pose.sort) { return false }
   if @pieces.any(piece => piece.rect.overlaps(rect)) { return false }
-  if not @sorts[pose.sort].is_spacer() and @blanks.any(blank => blank.overlaps(rect)) {
+  if not @whole_case[pose.sort].is_spacer() and @blanks.any(blank => blank.overlaps(rect)) {
     return false
   }
 
@@ -118,16 +122,18 @@ pub fn Forme.is_full(self) -> Bool {
 
 // What a block prints in this pose.
 pub fn Forme.face(self, pose: Pose) -> Face {
-  claim @sorts[pose.sort].face.becomes(result, Motion { is_mirrored: false, turn: pose.turn })
+  claim @whole_case[pose.sort].face.becomes(result, Motion { is_mirrored: false, turn: pose.turn })
 
-  @sorts[pose.sort].face.moved(Motion { turn: pose.turn })
+  @whole_case[pose.sort].face.moved(Motion { turn: pose.turn })
 }
 
 pub fn Forme.ornaments(self) -> List<Piece> {
   claim every piece in result { @pieces.has(piece) }
-  claim every piece in @pieces { @sorts[piece.pose.sort].is_spacer() or result.has(piece) }
+  claim every piece in @pieces {
+    @whole_case[piece.pose.sort].is_spacer() or result.has(piece)
+  }
 
-  @pieces.filter(piece => not @sorts[piece.pose.sort].is_spacer())
+  @pieces.filter(piece => not @whole_case[piece.pose.sort].is_spacer())
 }
 
 // Where on the panel a piece prints a point of its `block`, which is its face as she described it.
@@ -138,8 +144,8 @@ pub spec fn Piece.prints(self, point: Point, block: Face) -> Spot {
 
 // Whether moving the whole panel lays one piece exactly on another, and its ink on the other's.
 spec fn Forme.moves_onto(self, piece: Piece, image: Piece, motion: Motion) -> Bool {
-  if not is_real(piece, @sorts) or not is_real(image, @sorts) { return false }
-  (block, other) = (@sorts[piece.pose.sort].face, @sorts[image.pose.sort].face)
+  if not is_real(piece, @whole_case) or not is_real(image, @whole_case) { return false }
+  (block, other) = (@whole_case[piece.pose.sort].face, @whole_case[image.pose.sort].face)
   piece.rect.becomes(image.rect, motion, @panel.extent)
     and ink_moves_onto(piece, block, image, other, motion, @panel.extent)
 }
@@ -160,7 +166,7 @@ spec fn ink_moves_onto(
 
 spec fn Forme.looks_same_after(self, motion: Motion) -> Bool {
   every piece in @pieces {
-    @sorts[piece.pose.sort].is_spacer()
+    @whole_case[piece.pose.sort].is_spacer()
       or any image in @pieces { @moves_onto(piece, image, motion) }
   }
 }
@@ -182,14 +188,14 @@ pub spec fn Forme.is_symmetrical(self, symmetry: Symmetry) -> Bool {
 }
 
 fn Forme.is_image(self, piece: Piece, image: Piece, motion: Motion) -> Bool {
-  proved require is_real(piece, @sorts) and is_real(image, @sorts)
+  proved require is_real(piece, @whole_case) and is_real(image, @whole_case)
   claim if result { @moves_onto(piece, image, motion) }
 
   (printed, printed_image) = (@face(piece.pose), @face(image.pose))
   if image.rect != piece.rect.moved(motion, @panel.extent) { return false }
   if not printed_image.is_image_of(printed, motion) { return false }
-  spec block = @sorts[piece.pose.sort].face
-  spec other = @sorts[image.pose.sort].face
+  spec block = @whole_case[piece.pose.sort].face
+  spec other = @whole_case[image.pose.sort].face
   proof blocks_move_with_panel(
     piece, block, printed, image, other, printed_image, motion, @panel.extent,
   )

@@ -29,7 +29,7 @@ test "a block can't overhang the panel, the title or another block" {
 }
 
 test "only a spacer may lie on a blank, and it may run past the edge" {
-  var forme = Forme(row().sorts, row().panel, [Extent { width: 1, height: 1 }.at(11, 11)])
+  var forme = Forme(row().whole_case, row().panel, [Extent { width: 1, height: 1 }.at(11, 11)])
   expect not forme.set(left_hook(), each(0, 11), 0)
   expect forme.set(left_hook(), 12, 0) and forme.set(standing_spacer, 6, 0)
 }
@@ -42,7 +42,7 @@ test "a sort runs out however its blocks are turned" {
 }
 
 test "a block is set only if she has one for every copy" {
-  var forme = Forme(row().sorts, row().panel, copies: 2)
+  var forme = Forme(row().whole_case, row().panel, copies: 2)
   expect forme.set(left_hook(), 0, 0) and forme.set(standing_spacer, 12, 0)
   expect not forme.set(each(left_hook(), right_hook), 36, 0)
 }

@@ -16,10 +16,11 @@ const small_case = """
 
 // Completes a plan in a square of 5 by 5 blocks, with the title in the middle one.
 fn completed(text: Str, symmetry: Symmetry) -> Groundwork {
-  sorts = case.parse(small_case)
+  whole_case = case.parse(small_case)
   panel = Panel(Extent { width: 60, height: 60 }, Extent { width: 12, height: 12 })
-  share = Share(sorts, copies: 1)
-  Groundwork(share, Catalog(share, sorts), panel, plan.parse(text, sorts, panel), symmetry)
+  share = Share(whole_case, copies: 1)
+  kept = plan.parse(text, whole_case, panel)
+  Groundwork(share, Catalog(share, whole_case), panel, kept, symmetry)
 }
 
 fn places(text: Str, symmetry: Symmetry) -> List<(Int, Int)> {

@@ -7,9 +7,9 @@ fn wide_panel() -> Panel {
 
 // Plants once, and then continues every tip that it can.
 fn grown(text: Str, symmetry: Symmetry, seed: Int) -> layout.Score? {
-  sorts = case.parse(text)
-  share = Share(sorts, copies: 1)
-  catalog = Catalog(share, sorts)
+  whole_case = case.parse(text)
+  share = Share(whole_case, copies: 1)
+  catalog = Catalog(share, whole_case)
   groundwork = Groundwork { symmetry }
   var grower = try Grower.of(share, catalog, wide_panel(), groundwork)
   var rng = random.new(seed)
@@ -67,15 +67,15 @@ test "a straight line that's cut across two blocks is put back together, and joi
 ) {
   // It leaves one block's right side near the top, and enters the other's left side near the
   // bottom.
-  sorts = case.parse("""
+  whole_case = case.parse("""
     ornament a 12x12 quantity 1
       {stem_from(240, 20 * insets[0] + 10, -run, rise, shortfalls[0])}
     ornament b 12x12 quantity 1
       {stem_from(0, 230 - 20 * insets[1], run, -rise, shortfalls[1])}
     """)
     .map(sort => Sort { ..sort, face: sort.face.moved(motion) })
-  catalog = Catalog.for_one_copy(sorts)
-  looks = [0, 1].map(sort => catalog.find(sorts[sort].face) else panic("she owns it"))
+  catalog = Catalog.for_one_copy(whole_case)
+  looks = [0, 1].map(sort => catalog.find(whole_case[sort].face) else panic("she owns it"))
   block = Extent { width: 12, height: 12 }
   beside = block.at(12, insets[0] + insets[1] - 11).moved(motion, block)
   expect find_sequels(catalog, [looks[1]], block, catalog.looks[looks[0]].tips[0], 1)

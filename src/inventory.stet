@@ -16,26 +16,25 @@ fn edge_text(at: Point, box: Extent) -> Text {
   }
 }
 
-pub fn pairing_text(sorts: [Sort], catalog: Catalog, sort: Int) -> Text {
-  look = catalog.find(sorts[sort].face.moved(mirror)) else return "no mirror image"
+pub fn pairing_text(whole_case: [Sort], catalog: Catalog, sort: Int) -> Text {
+  look = catalog.find(whole_case[sort].face.moved(mirror)) else return "no mirror image"
   poses = catalog.looks[look].poses
   if poses.any(pose => pose.sort == sort) { return "its own mirror image" }
-  "pairs with {sorts[poses[0].sort].name}"
+  "pairs with {whole_case[poses[0].sort].name}"
 }
 
-pub fn report(sorts: [Sort]) -> Text {
-  catalog = Catalog.for_one_copy(sorts)
+pub fn report(whole_case: [Sort]) -> Text {
+  catalog = Catalog.for_one_copy(whole_case)
   var text = ""
-  for index, sort in sorts {
+  for index, sort in whole_case {
     if sort.is_spacer() {
       text.add("{sort.name}: {sort.quantity}\n")
       continue
     }
 
     edges = tips.find(sort.face).map(tip => edge_text(tip.at, sort.face.fine_extent()))
-    text.add(
-      "{sort.name} {sort.face.extent}: {sort.quantity}, {pairing_text(sorts, catalog, index)}\n"
-    )
+    pairing = pairing_text(whole_case, catalog, index)
+    text.add("{sort.name} {sort.face.extent}: {sort.quantity}, {pairing}\n")
     text.add(
       if edges.is_empty() { "  reaches no edge\n" } else { "  reaches {edges.join(", ")}\n" }
     )

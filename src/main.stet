@@ -62,9 +62,9 @@ fn read_case(file: cli.File) -> List<Sort> {
   }
 }
 
-fn read_plan(file: cli.File, sorts: [Sort], request: Request) -> Plan {
+fn read_plan(file: cli.File, whole_case: [Sort], request: Request) -> Plan {
   contents = io.read(file.path()) catch e { fail Failure { trouble: :bad_input, message: "{e}" } }
-  plan.parse(contents, sorts, request.panel, request.copies) catch e {
+  plan.parse(contents, whole_case, request.panel, request.copies) catch e {
     fail Failure { trouble: :bad_input, message: "plan line {e.line}: {e.message}" }
   }
 }
@@ -196,9 +196,9 @@ fn why_no_design(request: Request) -> Text {
 
 fn compose_panel(case_file: cli.File, options: Options) -> Text {
   var request = make_request(options)
-  sorts = read_case(case_file)
-  if options.keep is some(file) { request.plan = read_plan(file, sorts, request) }
-  designs = compose.designs(sorts, request) catch e {
+  whole_case = read_case(case_file)
+  if options.keep is some(file) { request.plan = read_plan(file, whole_case, request) }
+  designs = compose.designs(whole_case, request) catch e {
     reason = match e {
       UnevenSpan { step, span } =>
         "the case's metal comes in steps of {step} points, so it can't fill a span of {span}"

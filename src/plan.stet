@@ -47,9 +47,9 @@ fn Plan.refuse_overlap(self, rect: Rect, what: Str) {
   }
 }
 
-fn Plan.keep(edit self, kept: Kept, sorts: [Sort], panel: Panel, copies: Copies) {
+fn Plan.keep(edit self, kept: Kept, whole_case: [Sort], panel: Panel, copies: Copies) {
   Piece { pose, rect } = kept.piece
-  Sort { name, quantity, .. } = sorts[pose.sort]
+  Sort { name, quantity, .. } = whole_case[pose.sort]
   used = @ornaments.count(other => other.piece.pose.sort == pose.sort)
   if not quantity.share(copies).exceeds(used) {
     for_copies = if copies > 1 { "for {copies} copies, " } else { "" }
@@ -69,7 +69,7 @@ fn Plan.read_line(
   edit self,
   line: Int,
   content: [u8],
-  sorts: [Sort],
+  whole_case: [Sort],
   panel: Panel,
   copies: Copies,
 ) {
@@ -79,10 +79,11 @@ fn Plan.read_line(
     [] => {}
     ["set", name, "at", across, down, ..] => {
       turn = read_turn(words[5..])
-      sort = sorts.find_where(each => each.name == name)  // A spacer's name is two words.
+      sort = whole_case.find_where(each => each.name == name)  // A spacer's name is two words.
         else fail Mistake { message: "the case has no ornament named {name}" }
-      rect = read_place(sorts[sort].face.extent.turned(turn), across, down, panel, name)
-      @keep(Kept { line, piece: Piece { pose: Pose { sort, turn }, rect } }, sorts, panel, copies)
+      rect = read_place(whole_case[sort].face.extent.turned(turn), across, down, panel, name)
+      piece = Piece { pose: Pose { sort, turn }, rect }
+      @keep(Kept { line, piece }, whole_case, panel, copies)
     }
     ["blank", size, "at", across, down] => {
       extent = geometry.parse_extent(size) else fail Mistake {
@@ -98,11 +99,11 @@ fn Plan.read_line(
 }
 
 // Fails at the first line that's wrong, by itself or beside those above it.
-pub fn parse(contents: [u8], sorts: [Sort], panel: Panel, copies: Copies = 1) -> Plan {
+pub fn parse(contents: [u8], whole_case: [Sort], panel: Panel, copies: Copies = 1) -> Plan {
   var plan = Plan.empty()
   for index, content in (contents.strip_prefix("\u{feff}") else contents).lines() {
     line = index + 1
-    plan.read_line(line, content, sorts, panel, copies) catch e {
+    plan.read_line(line, content, whole_case, panel, copies) catch e {
       fail PlanError { line, message: e.message }
     }
   }
@@ -118,10 +119,10 @@ fn options_text(panel: Panel, symmetry: Symmetry, copies: Copies) -> Text {
   "--panel {panel.extent} --title {title.extent()}{title_top} --symmetry {symmetry}{several}"
 }
 
-fn ornament_text(sorts: [Sort], piece: Piece) -> Text {
+fn ornament_text(whole_case: [Sort], piece: Piece) -> Text {
   Piece { pose, rect } = piece
   turn = if pose.turn is :upright { "" } else { " turn {pose.turn.degrees}" }
-  "set {sorts[pose.sort].name} at {rect.left} {rect.top}{turn}"
+  "set {whole_case[pose.sort].name} at {rect.left} {rect.top}{turn}"
 }
 
 fn reading_order(rect: Rect) -> (Int, Int) { (rect.top, rect.left) }
@@ -134,7 +135,7 @@ pub fn text_of(forme: Forme, symmetry: Symmetry) -> Text {
   }
 
   for piece in forme.ornaments().sorted_by(each => reading_order(each.rect)) {
-    text.add("{ornament_text(forme.sorts, piece)}\n")
+    text.add("{ornament_text(forme.whole_case, piece)}\n")
   }
 
   text

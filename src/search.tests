@@ -12,12 +12,12 @@ const border = """
 
 // Searches a panel of 6 by 5 squares, whose title leaves a ring of 18 squares.
 fn best_ring(text: Str, symmetry: Symmetry, seed: Int = 1, kept: Str = "") -> Proposal? {
-  sorts = case.parse(text)
+  whole_case = case.parse(text)
   panel = Panel(Extent { width: 72, height: 60 }, Extent { width: 48, height: 36 })
   var rng = random.new(seed)
-  share = Share(sorts, copies: 1)
-  catalog = Catalog(share, sorts)
-  groundwork = Groundwork(share, catalog, panel, plan.parse(kept, sorts, panel), symmetry)
+  share = Share(whole_case, copies: 1)
+  catalog = Catalog(share, whole_case)
+  groundwork = Groundwork(share, catalog, panel, plan.parse(kept, whole_case, panel), symmetry)
   run(share, catalog, panel, groundwork, 1000, edit rng)
 }
 
@@ -89,10 +89,10 @@ const vine_case: Str = embed "../examples/vine.case"
 test "a search that sets out with a layout that can't be filled still finds one that can" {
   set_time_limit(120s)
   spacers = "spacer 12x12 quantity plenty\nspacer 18x18 quantity 1"
-  sorts = case.parse(vine_case).filter(sort => not sort.is_spacer()) + case.parse(spacers)
+  whole_case = case.parse(vine_case).filter(sort => not sort.is_spacer()) + case.parse(spacers)
   panel = Panel(Extent { width: 216, height: 288 }, Extent { width: 96, height: 120 })
-  share = Share(sorts, copies: 1)
-  catalog = Catalog(share, sorts)
+  share = Share(whole_case, copies: 1)
+  catalog = Catalog(share, whole_case)
   groundwork = Groundwork { symmetry: each(:half_turn, :top_bottom) }
   lost = List.filled_by(20, seed => seed).filter(seed => {
     var rng = random.new(seed)

@@ -49,7 +49,7 @@ fn foot_svg(upright: Extent, turn: Turn, rect: Rect) -> Html {
 }
 
 fn block_svg(forme: Forme, block: Block) -> Html {
-  (rect, upright) = (block.rect, forme.sorts[block.pose.sort].face.extent)
+  (rect, upright) = (block.rect, forme.whole_case[block.pose.sort].face.extent)
   key = block.key else return "{body_svg(rect, :spacer)}{label_svg(rect, upright.text())}"
   face = face_svg(block.face, rect.left, rect.top)
   foot = foot_svg(upright, block.pose.turn, rect)
@@ -89,10 +89,10 @@ fn note_svg(text: Str, left: Int, baseline: Int) -> Html {
 fn pick_list_svg(forme: Forme, left: Int) -> (List<Html>, Rect) {
   var drawn = List<Html>(), room = Rect { left, top: 0, right: left, bottom: 0 }
   widest =
-    forme.ornaments().map(piece => forme.sorts[piece.pose.sort].face.extent.width).max() else 0
+    forme.ornaments().map(piece => forme.whole_case[piece.pose.sort].face.extent.width).max() else 0
   text_left = left + widest + 6
   for pick in chase.picks(forme) {
-    sort = forme.sorts[pick.sort]
+    sort = forme.whole_case[pick.sort]
     var height = line_height
     if not sort.is_spacer() {
       rect = sort.face.extent.at(left, room.bottom)
