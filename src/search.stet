@@ -9,22 +9,32 @@ import ./layout { Layout, Placement, Score }
 import ./panel { Panel }
 import ./pattern { Orbit }
 import ./share { Share }
-import ./spacing
+import ./spacing { Tester }
 
 // Ornaments, with the groundwork's first, and the spacers that fill the rest of the panel.
 pub data Proposal { score: Score, ornaments: List<Placement>, spacers: List<Piece> }
+
+// What has grown around the groundwork, and the score of the two together.
+data Growth { orbits: List<Orbit>, score: Score }
+
+// What a round starts from. Its worth is its score, less a cost for what the spacers can't fill.
+data Draft { orbits: List<Orbit>, worth: F64 }
+
+// Any layout that grows will replace it.
+fn Draft.bare() -> Draft { Draft { orbits: [], worth: -F64.infinity() } }
 
 // These are in the units of the score, for each motion of the symmetry, and were tuned on the
 // sample case.
 const first_temperature = 120.0
 const last_temperature = 20.0
 
-// What it costs a layout if none of the panel can be filled. It steers toward those that can.
-const unfilled_cost = 100_000
-
-// A sliver that can't be filled costs little, so the search could carry one to the end. It goes
-// back to its best layout once this many better ones in a row couldn't be filled.
-const max_misfits = 20
+// The least worth that a round's layout needs to replace the draft. It's below the draft's own by a
+// random amount, which shrinks as `progress` goes from 0 to 1.
+fn random_threshold(draft: Draft, motions: Int, progress: F64, edit rng: Rng) -> F64 {
+  cooling = (last_temperature / first_temperature).pow(progress)
+  temperature = first_temperature * F64(motions) * cooling
+  draft.worth + temperature * (1.0 - rng.float()).ln()
+}
 
 const max_pruned = 6
 
@@ -89,6 +99,21 @@ fn grow_once(
   grower.plant(edit rng)
 }
 
+// Leaves the grower with a pruned and regrown copy of the draft, and returns what `regrow` does.
+fn vary(draft: Draft, edit grower: Grower, edit rng: Rng) -> (Int, Score)? {
+  var unpruned = copy draft.orbits
+  prune(edit unpruned, edit rng)
+
+  // Pruning twice lets two patches trade scarce blocks.
+  if rng.chance(0.3) { prune(edit unpruned, edit rng) }
+
+  // Some rounds have to end with fewer ornaments, since the spacers may only fit around fewer.
+  pruned = draft.orbits.size - unpruned.size
+  limit = if rng.chance(0.2) { rng.between(1, pruned + 1) } else { pruned + rng.between(1, 4) }
+  grower.reset(unpruned)
+  regrow(edit grower, limit, edit rng)
+}
+
 fn gaps_around(panel: Panel, groundwork: Groundwork, orbits: [Orbit]) -> List<Rect> {
   var gaps = panel.bounds().without(panel.title)
   for ornament in groundwork.ornaments { gaps = cut_out(gaps, ornament.rect) }
@@ -111,6 +136,65 @@ pub fn as_it_stands(
   Proposal { score: layout.score(), ornaments, spacers }
 }
 
+// What it costs a layout if none of the panel can be filled. It steers toward those that can.
+const unfilled_cost = 100_000
+
+// A sliver that can't be filled costs little, so a search could carry one to the end. It starts
+// over after more than this many misfits in a row.
+const usual_patience = 20
+
+// Keeps the best layout that the spacers can fill. A misfit is a better one that they can't.
+type Judge {
+  panel: Panel,
+  groundwork: read Groundwork,
+  tester: Tester,
+  best: Growth?,
+  misfits: Int = 0,  // since the last new best, or the last start
+  patience: Int?,    // how many misfits to put up with, or none if starting over is no use
+}
+
+fn Judge.new(share: Share, catalog: Catalog, panel: Panel, groundwork: Groundwork) -> Judge {
+  best = as_it_stands(share, catalog, panel, groundwork)
+    .map(proposal => Growth { orbits: [], score: proposal.score })
+
+  // A search that's short of spacers has to keep adding ornaments until something can be filled.
+  can_start_over = best is not none or spacing.has_enough(share, gaps_around(panel, groundwork, []))
+  patience: Int? = if can_start_over { usual_patience } else { none }
+  Judge { panel, groundwork, tester: Tester(share), best, patience }
+}
+
+// Returns what a layout is worth as a draft, and records it if it's the best so far or a misfit.
+fn Judge.assess(edit self, orbits: [Orbit], score: Score) -> F64 {
+  // Fitting spacers is slow, so only a layout that would be the best is put to that test.
+  if @best is some(best) and score.total <= best.score.total { return F64(score.total) }
+
+  unfilled = @tester.unfilled_area(gaps_around(@panel, @groundwork, orbits))
+  if unfilled == 0 {
+    @best = Growth { orbits, score }
+    @misfits = 0
+    @patience = usual_patience
+  } else {
+    @misfits += 1
+  }
+
+  F64(score.total) - F64(unfilled_cost * unfilled) / F64(@panel.extent.area())
+}
+
+// If there have been too many misfits, forgets them and returns the draft to start over from.
+fn Judge.start_over(edit self) -> Draft? {
+  patience = try @patience
+  if @misfits <= patience { return none }
+  @misfits = 0
+  if @best is some(best) {
+    return Draft { orbits: best.orbits, worth: F64(best.score.total) }
+  }
+
+  // With no best to go back to, it starts bare, since a few ornaments are easier to fill around. It
+  // waits longer each time, in case only a crowded layout will do.
+  @patience = 2 * patience
+  Draft.bare()
+}
+
 // Returns the best layout that it met that has an ornament, and that the share's spacers can fill.
 pub fn run(
   share: Share,
@@ -121,64 +205,23 @@ pub fn run(
   edit rng: Rng,
 ) -> Proposal? {
   var grower = try Grower.of(share, catalog, panel, groundwork)
-  var current = List<Orbit>(), current_worth = -F64.infinity()
-  var best: Score? = as_it_stands(share, catalog, panel, groundwork)?.score
-  var tester = spacing.Tester(share)
-  start = first_temperature * F64(groundwork.symmetry.motions().size)
-  var best_orbits = List<Orbit>(), misfits = 0, patience = max_misfits
-  can_be_bare = spacing.has_enough(share, gaps_around(panel, groundwork, []))
+  var judge = Judge(share, catalog, panel, groundwork)
+  var draft = Draft.bare()
+  motions = groundwork.symmetry.motions().size
   for round in 0..rounds {
-    if misfits > max_misfits and best is some(high) {
-      current = copy best_orbits
-      current_worth = F64(high.total)
-      misfits = 0
-    } else if misfits > patience and can_be_bare {
-      // With no best to go back to, it starts again, since a few ornaments are easier to fill
-      // around. It waits longer each time, in case only a crowded layout will do.
-      current = []
-      current_worth = -F64.infinity()
-      misfits = 0
-      patience *= 2
-    }
+    if judge.start_over() is some(fresh) { draft = fresh }
+    (count, score) = vary(draft, edit grower, edit rng) else continue
+    threshold = random_threshold(draft, motions, F64(round) / F64(rounds), edit rng)
+    if F64(score.total) < threshold { continue }  // Its worth can't be more than its score.
 
-    var kept = copy current
-    prune(edit kept, edit rng)
-    if rng.chance(0.3) { prune(edit kept, edit rng) }  // This lets two patches trade scarce blocks.
-
-    // Some rounds have to end with fewer ornaments, since the spacers may only fit around fewer.
-    pruned = current.size - kept.size
-    limit = if rng.chance(0.2) { rng.between(1, pruned + 1) } else { pruned + rng.between(1, 4) }
-    grower.reset(kept)
-    (count, score) = regrow(edit grower, limit, edit rng) else continue
-
-    temperature = start * (last_temperature / first_temperature).pow(F64(round) / F64(rounds))
-    threshold = current_worth + temperature * (1.0 - rng.float()).ln()
-    var worth = F64(score.total)
-    if worth < threshold { continue }
-
-    // Fitting spacers is slow, so only a layout that would be the best so far is put to that test.
     orbits = grower.orbits[..count]
-    if score.total > (best?.total else Int.min_value()) {
-      unfilled = tester.unfilled_area(gaps_around(panel, groundwork, orbits))
-      if unfilled == 0 {
-        best = score
-        best_orbits = copy orbits
-        misfits = 0
-      } else {
-        worth -= F64(unfilled_cost * unfilled) / F64(panel.extent.area())
-        misfits += 1
-      }
-    }
-
-    if worth >= threshold {
-      current = copy orbits
-      current_worth = worth
-    }
+    worth = judge.assess(orbits, score)
+    if worth >= threshold { draft = Draft { orbits, worth } }
   }
 
-  score = try best
-  ornaments = groundwork.ornaments + best_orbits.flat_map(orbit => orbit)
-  :filled(spacers) = spacing.fill(share, gaps_around(panel, groundwork, best_orbits))
+  Growth { orbits, score } = try judge.best
+  ornaments = groundwork.ornaments + orbits.flat_map(orbit => orbit)
+  :filled(spacers) = spacing.fill(share, gaps_around(panel, groundwork, orbits))
     else panic("the best layout was filled once")
   Proposal { score, ornaments, spacers }
 }
