@@ -1,14 +1,14 @@
 // Grows vines on a panel, an orbit at a time, and never beyond one copy's share.
 import random { Rng }
 import ./catalog { Catalog }
-import ./clearings
 import ./curves { fine_per_point }
-import ./geometry { Extent, Rect, common_unit }
+import ./geometry { Extent, Rect }
 import ./groundwork { Groundwork }
 import ./layout { Layout, Placement, loose_tip_cost }
 import ./panel { Panel }
 import ./pattern { Orbit, Pattern }
 import ./share { Share }
+import ./sites { Sites }
 import ./tips { Tip, join_quality }
 
 // How far chance can sway the choice of a block, in the units of the score.
@@ -16,13 +16,10 @@ const whim = 250
 
 pub type Grower {
   catalog: read Catalog,
-  panel: Panel,
   groundwork: read Groundwork,
   pattern: Pattern,
   usable_looks: List<Int>,
-  pitch: Int,  // the largest length that divides every side of the usable looks
-  stagger: Int,
-  clearings: List<Rect>,  // where there's room for a block, if the plan has blanks
+  sites: Sites,
   sequels: List<List<List<Placement>>>,  // by look and tip, what continues it if it's at the origin
   used: List<Int>,  // by family
   pub readonly orbits: List<Orbit> = [],  // what has grown around the groundwork
@@ -50,13 +47,10 @@ pub fn Grower.of(share: Share, catalog: Catalog, panel: Panel, groundwork: Groun
   blocks = Set.of(usable_looks.map(look => catalog.looks[look].face.extent)).keys()
   var grower = Grower {
     catalog,
-    panel,
     groundwork,
     pattern,
     usable_looks,
-    pitch: common_unit(blocks),
-    stagger,
-    clearings: clearings_for(blocks, panel, groundwork, stagger),
+    sites: Sites(blocks, panel, groundwork, stagger),
     sequels,
     used: List.filled(catalog.family_stock.size, 0),
     layout: Layout(catalog, panel),
@@ -64,17 +58,6 @@ pub fn Grower.of(share: Share, catalog: Catalog, panel: Panel, groundwork: Groun
 
   grower.reset([])
   grower
-}
-
-fn clearings_for(
-  blocks: [Extent],
-  panel: Panel,
-  groundwork: Groundwork,
-  stagger: Int,
-) -> List<Rect> {
-  if groundwork.blanks.is_empty() { return [] }
-  obstacles = groundwork.blanks + groundwork.ornaments.map(kept => kept.rect) + [panel.title]
-  clearings.find(panel.bounds(), obstacles, blocks, stagger)
 }
 
 fn find_sequels(
@@ -212,57 +195,11 @@ pub fn Grower.continue_tip(edit self, index: Int, opening: Int, edit rng: Rng) -
   true
 }
 
-// Along one axis, a place for a block: centered, against one of the guides, or some pitches from
-// one.
-fn random_position(size: Int, span: Int, guides: [Int], pitch: Int, edit rng: Rng) -> Int {
-  if rng.chance(0.15) { return (span - size) / 2 }
-  flush = guides[rng.below(guides.size)] - if rng.chance(0.5) { size } else { 0 }
-  if rng.chance(0.5) {
-    flush
-  } else {
-    flush.floor_mod(pitch) + pitch * rng.below(span.ceil_div(pitch))
-  }
-}
-
-// A place for a block that lines up with the panel or the title.
-fn Grower.place_by_guides(self, block: Extent, edit rng: Rng) -> Rect {
-  Extent { width, height } = @panel.extent
-  title = @panel.title
-  across = [0, title.left, width / 2, title.right, width]
-  down = [0, title.top, height / 2, title.bottom, height]
-  left = random_position(block.width, width, across, @pitch, edit rng)
-  block.at(left, random_position(block.height, height, down, @pitch, edit rng))
-}
-
-// Along one axis, a place from `first` to `last`: midway, at either end, or some way from one.
-fn Grower.position_between(self, first: Int, last: Int, edit rng: Rng) -> Int {
-  if rng.chance(0.15) { return first + (last - first) / (2 * @stagger) * @stagger }
-
-  // The clearing's sides may be where her spacers can't reach, so some steps are finer.
-  step = if rng.chance(0.5) { @pitch } else { @stagger }
-  inset = if rng.chance(0.5) { 0 } else { step * rng.below((last - first) / step + 1) }
-  if rng.chance(0.5) { first + inset } else { last - inset }
-}
-
-// A place for a block in one of the clearings, or none if the one that's picked is too small.
-fn Grower.place_in_clearing(self, block: Extent, edit rng: Rng) -> Rect? {
-  clearing = @clearings[rng.below(@clearings.size)]
-  if not clearings.can_hold(clearing, block) { return none }
-  left = @position_between(clearing.left, clearing.right - block.width, edit rng)
-  block.at(left, @position_between(clearing.top, clearing.bottom - block.height, edit rng))
-}
-
 // Starts a vine at a random place. Returns false if a number of tries find no room.
 pub fn Grower.plant(edit self, edit rng: Rng) -> Bool {
   for _ in 0..30 {
     look = @usable_looks[rng.below(@usable_looks.size)]
-    block = @catalog.looks[look].face.extent
-    rect = if not @clearings.is_empty() and rng.chance(0.5) {
-      @place_in_clearing(block, edit rng) else continue
-    } else {
-      @place_by_guides(block, edit rng)
-    }
-
+    rect = @sites.pick(@catalog.looks[look].face.extent, edit rng) else continue
     @add(@affordable_orbit(Placement { look, rect }) else continue)
     return true
   }
