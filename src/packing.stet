@@ -1,6 +1,7 @@
 // Makes one try at filling gaps, with some of the spacers in one copy's share.
 import ./catalog { Pose }
 import ./forme { Piece }
+import ./gaps { Sweep, area_of, first_corner, is_open, leaves_sliver }
 import ./geometry { Extent, Point, Rect, cut_out }
 import ./share { Share }
 
@@ -14,43 +15,14 @@ pub data Shape { pose: Pose, extent: Extent }
 
 // The plain method goes by rows, as far as it can, and takes back one spacer at a time. The others
 // avoid slivers, and go straight back to a spacer that's near the trouble.
-pub type Method = plain | rows | columns
+pub table Method | sweep: Sweep {
+  plain          | :rows
+  rows           | :rows
+  columns        | :columns
+}
 
 // One try at a fill.
 pub data Way { shapes: List<Shape>, method: Method }
-
-pub fn area_of(gaps: [Rect]) -> Int { gaps.sum(gap => gap.extent().area()) }
-
-fn shared_area(a: Rect, b: Rect) -> Int {
-  if not a.overlaps(b) { return 0 }
-  (min(a.right, b.right) - max(a.left, b.left)) * (min(a.bottom, b.bottom) - max(a.top, b.top))
-}
-
-fn is_open(gaps: [Rect], rect: Rect) -> Bool {
-  gaps.sum(gap => shared_area(gap, rect)) == rect.extent().area()
-}
-
-// Whether a spacer here would leave a gap below it or beside it that's less than `thinnest` across.
-fn leaves_sliver(gaps: [Rect], rect: Rect, thinnest: Int) -> Bool {
-  gaps.any(gap => {
-    Rect { left, top, right, bottom } = gap.shared_with(rect) else return false
-    is_below = left < right and bottom == rect.bottom < gap.bottom
-    is_after = top < bottom and right == rect.right < gap.right
-    is_before = top < bottom and gap.left < left == rect.left
-    (is_below and not is_open(gaps, Rect { left, top: bottom, right, bottom: bottom + thinnest }))
-      or (is_after
-        and not is_open(gaps, Rect { left: right, top, right: right + thinnest, bottom }))
-      or (is_before and not is_open(gaps, Rect { left: left - thinnest, top, right: left, bottom }))
-  })
-}
-
-fn first_corner(gaps: [Rect], method: Method) -> Point? {
-  first = try gaps.min_by(gap => {
-    if method is :columns { (gap.left, gap.top) } else { (gap.top, gap.left) }
-  })
-
-  Point { x: first.left, y: first.top }
-}
 
 // A spacer that's been laid, by its place among the way's shapes.
 data Choice { shape: Int, rect: Rect }
@@ -64,7 +36,7 @@ pub fn pack(share: Share, way: Way, empty: [Rect]) -> Fill {
   var first_untried = 0
   var retreats = 0
   var trouble = Rect { left: 0, top: 0, right: 0, bottom: 0 }
-  while first_corner(gaps, method) is some(Point { x, y }) {
+  while first_corner(gaps, method.sweep) is some(Point { x, y }) {
     fitting = shapes[first_untried..].find_where(shape => {
       rect = shape.extent.at(x, y)
       share.sorts[shape.pose.sort].quantity.exceeds(used[shape.pose.sort])

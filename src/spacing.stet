@@ -1,9 +1,9 @@
 // Fills the gaps between ornaments with the spacers in one copy's share.
-import graph { UnionFind }
 import ./catalog { Pose }
 import ./forme { Piece }
+import ./gaps { area_of, holes_in, spans_of }
 import ./geometry { Extent, Rect, common_unit }
-import ./packing { Fill, Method, Shape, Way, area_of, pack }
+import ./packing { Fill, Method, Shape, Way, pack }
 import ./share { Share }
 
 // Each way to lay each spacer, largest first, so that there are few pieces to set.
@@ -81,31 +81,6 @@ pub fn has_enough(share: Share, gaps: [Rect]) -> Bool {
   has_metal_for(share, spacer_shapes(share), area_of(gaps))
 }
 
-// The gap that has the square point whose top left corner is here.
-fn gap_at(gaps: [Rect], x: Int, y: Int) -> Rect? {
-  try gaps.first_where(gap => gap.left <= x < gap.right and gap.top <= y < gap.bottom)
-}
-
-// How far empty ground runs across and down from a place.
-fn runs_from(gaps: [Rect], left: Int, top: Int) -> Extent {
-  var right = left, bottom = top
-  while gap_at(gaps, right, top) is some(gap) { right = gap.right }
-  while gap_at(gaps, left, bottom) is some(gap) { bottom = gap.bottom }
-  Extent { width: right - left, height: bottom - top }
-}
-
-// Some of the lengths that spacers have to make up, from wall to wall.
-fn spans_of(gaps: [Rect]) -> List<Int> {
-  var spans = List<Int>()
-  for gap in gaps {
-    runs = runs_from(gaps, gap.left, gap.top)
-    if gap_at(gaps, gap.left - 1, gap.top) is none { spans.push_unique(runs.width) }
-    if gap_at(gaps, gap.left, gap.top - 1) is none { spans.push_unique(runs.height) }
-  }
-
-  spans
-}
-
 fn is_multiple(number: Int, unit: Int) -> Bool { unit.gcd(number) == unit }
 
 // A quick test that's false only if these spacers can't fill gaps of that area and those spans.
@@ -127,24 +102,6 @@ pub fn fill(share: Share, gaps: [Rect]) -> Fill {
   }
 
   at_once
-}
-
-fn share_a_side(a: Rect, b: Rect) -> Bool {
-  a.shared_with(b) is some(border) and (border.left < border.right or border.top < border.bottom)
-}
-
-// Groups the gaps that open into each other. The smallest go first, as they leave the least choice.
-fn holes_in(gaps: [Rect]) -> List<List<Rect>> {
-  var links = UnionFind.new(), holes = Map<Int, List<Rect>>()
-  for i, gap in gaps {
-    for j in 0..i {
-      if share_a_side(gap, gaps[j]) { _ = links.union(i, j) }
-    }
-  }
-
-  for i, gap in gaps { holes.get_or_insert(links.find(i), []).push(gap) }
-  holes.values()
-    .sorted_by(hole => (area_of(hole), hole.map(gap => (gap.top, gap.left)).sorted()[0]))
 }
 
 // One hole may need a size that spoils another, so this lets each have its own way.
