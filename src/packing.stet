@@ -11,69 +11,106 @@ pub type Fill = filled(List<Piece>) | stuck(Int)
 // Packing is hard in general, and the search has other layouts to offer, so give up early.
 pub const max_retreats = 300
 
+// A spacer, upright or on end.
 pub data Shape { pose: Pose, extent: Extent }
 
-// The plain method goes by rows, as far as it can, and takes back one spacer at a time. The others
-// avoid slivers, and go straight back to a spacer that's near the trouble.
-pub table Method | sweep: Sweep {
-  plain          | :rows
-  rows           | :rows
-  columns        | :columns
+// The shapes that one try may use, in the order to try them.
+pub type Selection = List<Shape>
+
+// Where nothing fits, it takes back the last spacer, or all those from the last that's near there.
+pub type Retreat = one_spacer | to_trouble
+
+pub table Method  | sweep: Sweep | avoids_slivers: Bool | retreat: Retreat {
+  plain           | :rows        | false                | :one_spacer
+  careful_rows    | :rows        | true                 | :to_trouble
+  careful_columns | :columns     | true                 | :to_trouble
 }
 
 // One try at a fill.
-pub data Way { shapes: List<Shape>, method: Method }
+pub data Way { shapes: Selection, method: Method }
 
-// A spacer that's been laid, by its place among the way's shapes.
-data Choice { shape: Int, rect: Rect }
+// `shape` is its place in the selection.
+data LaidSpacer { shape: Int, rect: Rect }
+
+// A try that's under way.
+type Packer {
+  share: read Share,
+  shapes: [Shape],
+  method: Method,
+  thinnest: Int,  // a gap that's any narrower is a sliver
+  gaps: List<Rect>,
+  laid: List<LaidSpacer> = [],
+  used: List<Int>,  // by sort
+}
+
+fn Packer.new(share: Share, way: Way, gaps: [Rect]) -> Packer {
+  Packer {
+    share,
+    shapes: way.shapes,
+    method: way.method,
+    thinnest: way.shapes.map(shape => shape.extent.width).min() else 1,
+    gaps,
+    used: List.filled(share.sorts.size, 0),
+  }
+}
+
+fn Packer.can_lay(self, shape: Shape, corner: Point) -> Bool {
+  (sort, rect) = (shape.pose.sort, shape.extent.at(corner.x, corner.y))
+  @share.sorts[sort].quantity.exceeds(@used[sort])
+    and is_open(@gaps, rect)
+    and not (@method.avoids_slivers and leaves_sliver(@gaps, rect, @thinnest))
+}
+
+fn Packer.lay(edit self, shape: Int, corner: Point) {
+  rect = @shapes[shape].extent.at(corner.x, corner.y)
+  @gaps = cut_out(@gaps, rect)
+  @laid.push(LaidSpacer { shape, rect })
+  @used[@shapes[shape].pose.sort] += 1
+}
+
+// Which of the laid spacers to lay another way, since nothing fits in the corner at `trouble`.
+fn Packer.culprit(self, trouble: Point) -> Int? {
+  match @method.retreat {
+    :one_spacer => if @laid.is_empty() { none } else { @laid.size - 1 }
+    :to_trouble => {
+      (x, y, reach) = (trouble.x, trouble.y, 2 * @thinnest)
+      nearby = Rect { left: x - reach, top: y - reach, right: x + reach, bottom: y + reach }
+      @laid.find_last_where(spacer => spacer.rect.shared_with(nearby) is not none)
+    }
+  }
+}
+
+// Takes back that spacer, and all that were laid after it.
+fn Packer.take_back_from(edit self, first: Int) {
+  for spacer in @laid.split_off(first) {
+    @used[@shapes[spacer.shape].pose.sort] -= 1
+    @gaps.push(spacer.rect)
+  }
+}
 
 // Some spacer's corner has to go in the first empty corner, so this tries each there in turn.
-pub fn pack(share: Share, way: Way, empty: [Rect]) -> Fill {
+pub fn pack(share: Share, way: Way, gaps: [Rect]) -> Fill {
   Way { shapes, method } = way
-  thinnest = shapes.map(shape => shape.extent.width).min() else 1
-  var least_area = area_of(empty)
-  var gaps = copy empty, choices = List<Choice>(), used = List.filled(share.sorts.size, 0)
-  var first_untried = 0
-  var retreats = 0
-  var trouble = Rect { left: 0, top: 0, right: 0, bottom: 0 }
-  while first_corner(gaps, method.sweep) is some(Point { x, y }) {
-    fitting = shapes[first_untried..].find_where(shape => {
-      rect = shape.extent.at(x, y)
-      share.sorts[shape.pose.sort].quantity.exceeds(used[shape.pose.sort])
-        and is_open(gaps, rect)
-        and (method is :plain or not leaves_sliver(gaps, rect, thinnest))
-    })
-
-    if fitting is some(skipped) {
-      shape = first_untried + skipped
-      rect = shapes[shape].extent.at(x, y)
-      gaps = cut_out(gaps, rect)
-      choices.push(Choice { shape, rect })
-      used[shapes[shape].pose.sort] += 1
+  var packer = Packer(share, way, gaps)
+  var least_area = area_of(gaps), retreats = 0
+  var first_untried = 0, trouble = Point { x: 0, y: 0 }
+  while first_corner(packer.gaps, method.sweep) is some(corner) {
+    if shapes[first_untried..].find_where(shape => packer.can_lay(shape, corner)) is some(skipped) {
+      packer.lay(first_untried + skipped, corner)
       first_untried = 0
       continue
     }
 
-    least_area = min(least_area, area_of(gaps))
+    least_area = min(least_area, area_of(packer.gaps))
     retreats += 1
     if retreats > max_retreats { return :stuck(least_area) }
 
-    // The trouble is around the corner where nothing fit, until a spacer is laid another way.
-    if first_untried == 0 {
-      reach = 2 * thinnest
-      trouble = Rect { left: x - reach, top: y - reach, right: x + reach, bottom: y + reach }
-    }
-
-    culprit = choices.find_last_where(choice => {
-      method is :plain or choice.rect.shared_with(trouble) is not none
-    }) else return :stuck(least_area)
-
-    first_untried = choices[culprit].shape + 1
-    for choice in choices.split_off(culprit) {
-      used[shapes[choice.shape].pose.sort] -= 1
-      gaps.push(choice.rect)
-    }
+    // The trouble stays in the corner where nothing fit, until a spacer is laid another way.
+    if first_untried == 0 { trouble = corner }
+    culprit = packer.culprit(trouble) else return :stuck(least_area)
+    first_untried = packer.laid[culprit].shape + 1
+    packer.take_back_from(culprit)
   }
 
-  :filled(choices.map(choice => Piece { pose: shapes[choice.shape].pose, rect: choice.rect }))
+  :filled(packer.laid.map(spacer => Piece { pose: shapes[spacer.shape].pose, rect: spacer.rect }))
 }
