@@ -197,6 +197,7 @@ pub fn cut_out(gaps: [Rect], hole: Rect) -> List<Rect> {
   }
 
   var left_over = List<Rect>()
+  left_over.reserve(gaps.size + 3)  // A hole in one gap leaves up to four parts of it.
   for gap in gaps {
     if gap.overlaps(hole) { left_over.append(gap.without(hole)) } else { left_over.push(gap) }
   }

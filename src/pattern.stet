@@ -27,6 +27,7 @@ pub fn Pattern.can_use(self, look: Int) -> Bool { @images[look].size == @motions
 pub fn Pattern.orbit(self, seed: Placement) -> Orbit? {
   if not @can_use(seed.look) { return none }
   var members = List<Placement>()
+  members.reserve(@motions.size)
   for i, motion in @motions {
     image = Placement { look: @images[seed.look][i], rect: seed.rect.moved(motion, @panel) }
     if members.has(image) { continue }

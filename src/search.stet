@@ -100,7 +100,8 @@ fn grow_once(
 }
 
 // Leaves the grower with a pruned and regrown copy of the draft, and returns what `regrow` does.
-fn vary(draft: Draft, edit grower: Grower, edit rng: Rng) -> (Int, Score)? {
+// It's inline because a search measures slower with it as a call.
+inline fn vary(draft: Draft, edit grower: Grower, edit rng: Rng) -> (Int, Score)? {
   var unpruned = copy draft.orbits
   prune(edit unpruned, edit rng)
 
