@@ -35,6 +35,11 @@ fn complaint(text: Str) -> Text {
   "none"
 }
 
+test "a case may start with two byte order marks, but not three" {
+  expect parse("\u{feff}\u{feff}{sample}") == parse(sample)
+  expect complaint("\u{feff}\u{feff}\u{feff}{sample}").starts_with("1: expected 'ornament")
+}
+
 test "a mistake in a heading is reported with its line" {
   expect complaint(each("dot 1 1 1", "ornament a 6x6", "spacer 6x6 4"))
     .starts_with("1: expected 'ornament")

@@ -97,6 +97,14 @@ test "a line that isn't text is named too" {
   expect parsed(['\n', 0xff]) fails PlanError { line: 2, .. }
 }
 
+test "a mistake is reported before a later line that isn't text" {
+  expect parsed(['x', '\n', 0xff]) fails PlanError { line: 1, .. }
+}
+
+test "a plan may start with only one byte order mark" {
+  expect parsed("\u{feff}\u{feff}set bar at 0 0") fails PlanError { line: 1, .. }
+}
+
 test "a saved plan lists blanks and then ornaments in reading order, and no spacers" {
   blanks = [size(6, 3).at(0, 33), size(20, 2).at(20, 11)]
   var forme = Forme(Frozen.of(case.parse(small_case)), Panel(size(48, 36), size(24, 12)), blanks)
