@@ -2,6 +2,7 @@
 import ./curves { Curve, PathError }
 import ./face { Dot, Face, Stem }
 import ./geometry { Extent, Point, max_points, mirror }
+import ./reading { Line, Mistake, read_extent }
 
 pub type Quantity = only(Size) | plenty
 
@@ -49,11 +50,6 @@ pub fn Sort.is_spacer(self) -> Bool {
   @face.is_blank()
 }
 
-pub data CaseError { line: Int, message: Text }
-
-// What's wrong with the line that's being read.
-data Mistake { message: Text }
-
 const usual_spacer_sides = [48, 36, 24, 18, 12, 6, 3, 2, 1]
 
 fn spacer(extent: Extent, quantity: Quantity) -> Sort {
@@ -70,12 +66,6 @@ fn usual_spacers() -> List<Sort> {
   }
 
   spacers
-}
-
-fn read_extent(text: Str) -> Extent {
-  geometry.parse_extent(text) else fail Mistake {
-    message: "expected a size such as 24x12, in whole points from 1 to {max_points}",
-  }
 }
 
 fn read_count(text: Str) -> Quantity {
@@ -159,17 +149,12 @@ fn read_heading(words: [Str]) -> Sort {
   }
 }
 
-data Line { number: Int, words: List<Str> }
-
 // A sort's heading, and the lines below it.
 data Entry { heading: Line, strokes: List<Line> = [] }
 
-fn Line.error(self, message: Str) -> CaseError { CaseError { line: @number, message } }
-
 fn split_entries(text: Str) -> List<Entry> {
   var entries = List<Entry>()
-  for index, content in text.trim_prefix("\u{feff}").lines() {
-    line = Line { number: index + 1, words: content.cut('#').0.words().list() }
+  for line in reading.lines_of(text) {
     keyword = line.words.first() else continue
     if keyword is "ornament" | "spacer" or entries.is_empty() {
       entries.push(Entry { heading: line })

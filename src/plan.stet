@@ -2,8 +2,9 @@
 import ./case { Copies, Sort }
 import ./catalog { Pose }
 import ./forme { Forme, Piece }
-import ./geometry { Extent, Rect, Turn, max_points }
+import ./geometry { Extent, Rect, Turn }
 import ./panel { Panel, Symmetry }
+import ./reading { Line, Mistake, read_extent }
 
 // An ornament, and the line that sets it.
 pub data Kept { line: Int, piece: Piece }
@@ -11,11 +12,6 @@ pub data Kept { line: Int, piece: Piece }
 pub type Plan { pub readonly ornaments: List<Kept> = [], pub readonly blanks: List<Rect> = [] }
 
 pub fn Plan.empty() -> Plan { Plan {} }
-
-pub data PlanError { line: Int, message: Text }
-
-// What's wrong with the line that's being read.
-data Mistake { message: Text }
 
 fn read_points(text: Str) -> Int {
   text.to_int() else fail Mistake { message: "expected a place in whole points, but found {text}" }
@@ -65,16 +61,8 @@ fn Plan.keep(edit self, kept: Kept, whole_case: [Sort], panel: Panel, copies: Co
   @ornaments.push(kept)
 }
 
-fn Plan.read_line(
-  edit self,
-  line: Int,
-  content: [u8],
-  whole_case: [Sort],
-  panel: Panel,
-  copies: Copies,
-) {
-  text = content.utf8() else fail Mistake { message: "it isn't UTF-8 text" }
-  words = text.cut('#').0.words().list()
+fn Plan.read_line(edit self, line: Line, whole_case: [Sort], panel: Panel, copies: Copies) {
+  words = line.words
   match words {
     [] => {}
     ["set", name, "at", across, down, ..] => {
@@ -83,14 +71,10 @@ fn Plan.read_line(
         else fail Mistake { message: "the case has no ornament named {name}" }
       rect = read_place(whole_case[sort].face.extent.turned(turn), across, down, panel, name)
       piece = Piece { pose: Pose { sort, turn }, rect }
-      @keep(Kept { line, piece }, whole_case, panel, copies)
+      @keep(Kept { line: line.number, piece }, whole_case, panel, copies)
     }
     ["blank", size, "at", across, down] => {
-      extent = geometry.parse_extent(size) else fail Mistake {
-        message: "expected a size such as 24x12, in whole points from 1 to {max_points}",
-      }
-
-      rect = read_place(extent, across, down, panel, "the blank")
+      rect = read_place(read_extent(size), across, down, panel, "the blank")
       @refuse_overlap(rect, "the blank")
       @blanks.push(rect)
     }
@@ -101,13 +85,7 @@ fn Plan.read_line(
 // Fails at the first line that's wrong, by itself or beside those above it.
 pub fn parse(contents: [u8], whole_case: [Sort], panel: Panel, copies: Copies = 1) -> Plan {
   var plan = Plan.empty()
-  for index, content in (contents.strip_prefix("\u{feff}") else contents).lines() {
-    line = index + 1
-    plan.read_line(line, content, whole_case, panel, copies) catch e {
-      fail PlanError { line, message: e.message }
-    }
-  }
-
+  reading.each_line(contents, line => plan.read_line(line, whole_case, panel, copies))
   plan
 }
 

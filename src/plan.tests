@@ -1,3 +1,5 @@
+import ./reading { LineError }
+
 fn size(width: Int, height: Int) -> Extent { Extent { width, height } }
 
 test "the options give the title's top only if it isn't centered" {
@@ -50,7 +52,7 @@ test "blanks may overlap each other and the title" {
 }
 
 fn mistake(text: Str) -> Text? {
-  _ = parsed(text) catch PlanError { line, message } { return "{line}: {message}" }
+  _ = parsed(text) catch LineError { line, message } { return "{line}: {message}" }
   none
 }
 
@@ -85,24 +87,24 @@ test "a sort runs out though another prints alike, and a later mistake isn't rep
 test "each line takes a block for every copy" {
   twins = "set twin at 0 0\nset twin at 12 0\nset twin at 24 0"
   expect parsed(twins, copies: 3).ornaments.size == 3
-  expect parsed(twins, copies: 4) fails PlanError {
+  expect parsed(twins, copies: 4) fails LineError {
     line: 3,
     message: "for 4 copies, that's more of twin than the 9 in the case",
   }
 
-  expect parsed(twins, copies: 10) fails PlanError { line: 1, .. }
+  expect parsed(twins, copies: 10) fails LineError { line: 1, .. }
 }
 
 test "a line that isn't text is named too" {
-  expect parsed(['\n', 0xff]) fails PlanError { line: 2, .. }
+  expect parsed(['\n', 0xff]) fails LineError { line: 2, .. }
 }
 
 test "a mistake is reported before a later line that isn't text" {
-  expect parsed(['x', '\n', 0xff]) fails PlanError { line: 1, .. }
+  expect parsed(['x', '\n', 0xff]) fails LineError { line: 1, .. }
 }
 
 test "a plan may start with only one byte order mark" {
-  expect parsed("\u{feff}\u{feff}set bar at 0 0") fails PlanError { line: 1, .. }
+  expect parsed("\u{feff}\u{feff}set bar at 0 0") fails LineError { line: 1, .. }
 }
 
 test "a saved plan lists blanks and then ornaments in reading order, and no spacers" {
