@@ -19,29 +19,52 @@ const handed_case = """
   spacer 6x6 quantity plenty
   """
 
-const ring_case = """
-  ornament corner 12x12 quantity 4
-    stem 1 M 6 12 V 6 H 12
-  ornament bar 12x12 quantity 6
-    stem 1 M 0 6 H 12
-  ornament sprig 12x12 quantity 2
-    stem 1 M 0 6 H 12
-    dot 3 3 1
-  spacer 12x12 quantity plenty
-  """
+fn corners(count: Int) -> Text {
+  "ornament corner 12x12 quantity {count}\nstem 1 M 6 12 V 6 H 12\n"
+}
 
-fn with_tool(scene: fn()) {
-  scenarios.run(
-    main,
-    autostart: false,
-    files: [
-      ("small", small_case),
-      ("handed", handed_case),
-      ("ring", ring_case),
-      ("bad", "\nornament a 6x6 quantity 1"),
-    ],
-    scene,
-  )
+fn bars(count: Int) -> Text { "ornament bar 12x12 quantity {count}\nstem 1 M 0 6 H 12\n" }
+fn pearls(count: Int) -> Text { "ornament pearl 12x12 quantity {count}\ndot 6 6 3\n" }
+
+// A sprig has no mirror image.
+fn sprigs(count: Int) -> Text {
+  "ornament sprig 12x12 quantity {count}\nstem 1 M 0 6 H 12\ndot 3 3 1\n"
+}
+
+const em_quads = "spacer 12x12 quantity plenty\n"
+
+// It has just the corners and bars to go once around `oblong`.
+const ring_case: Text = corners(4) + bars(6) + sprigs(2) + em_quads
+
+// The same ornaments, with this many of each.
+fn ring_case_with(count: Int, spacers: Str = em_quads) -> Text {
+  corners(count) + bars(count) + sprigs(count) + spacers
+}
+
+// The title leaves a ring of ten squares.
+const oblong = "--panel 48x36 --title 24x12"
+
+// A short search for one design, in a panel of three blocks by three.
+const quick_square = "--panel 36x36 --effort 1 --designs 1"
+
+fn with_tool(scene: fn()) { scenarios.run(main, autostart: false, scene) }
+
+fn run_inspect(case_text: Str) -> CommandResult {
+  write_file("case", case_text)
+  run_command("inspect case")
+}
+
+// `keep` is the text of a plan, and `out` is the folder to save in.
+fn run_compose(case_text: Str, options: Str, keep: Str? = none, out: Str = "o") -> CommandResult {
+  write_file("case", case_text)
+  command = "compose case {options} --out {out}"
+  plan_text = keep else return run_command(command)
+  write_file("mine", plan_text)
+  run_command("{command} --keep mine")
+}
+
+fn success(lines: [Str]) -> CommandResult {
+  CommandResult { exit_code: 0, stdout: lines.join("\n") + "\n" }
 }
 
 fn refusal(exit_code: u8, message: Str) -> CommandResult {
@@ -50,14 +73,14 @@ fn refusal(exit_code: u8, message: Str) -> CommandResult {
 
 test "inspect lists tips and pairs" with scenarios {
   with_tool(() => {
-    expect run_command("inspect small").stdout.lines() == [
+    expect run_inspect(small_case).stdout.lines() == [
       "bend 12x12: 4, its own mirror image",
       "  reaches right at 6, bottom at 6",
       "rule 12x12: 4, its own mirror image",
       "  reaches left at 6, right at 6",
       "spacer 12x12: 3",
     ]
-    expect run_command("inspect handed").stdout.lines() == [
+    expect run_inspect(handed_case).stdout.lines() == [
       "left 12x12: 2, pairs with right",
       "  reaches top left corner",
       "right 12x12: 1, pairs with left",
@@ -72,17 +95,14 @@ test "inspect lists tips and pairs" with scenarios {
 test "a case that can't be read is refused" with scenarios {
   with_tool(() => {
     expect run_command("inspect x") == refusal(2, "\"x\": no such file or folder")
-    expect run_command("inspect bad") == refusal(2, "line 2: a has no strokes")
+    expect run_inspect("\nornament a 6x6 quantity 1") == refusal(2, "line 2: a has no strokes")
   })
-}
-
-fn compose_ring(options: Str, case_file: Str = "small") -> CommandResult {
-  run_command("compose {case_file} --panel 36x36 --effort 1 --designs 1 {options}")
 }
 
 test "compose saves a proof, a setting diagram and a plan, and reports on them" with scenarios {
   with_tool(() => {
-    expect compose_ring("--title 12x12 --text Odes --text 1927 --out a/b").stdout.lines() == [
+    options = "{quick_square} --title 12x12 --text Odes --text 1927"
+    expect run_compose(small_case, options, out: "a/b").stdout.lines() == [
       "Design 1: eight-way, score 13400 (proof-1.svg, setting-1.svg, plan-1.txt)",
       "  8 ornaments and 0 spacers, 1 vine, 16 of 16 tips joined, continuity 100%",
     ]
@@ -109,20 +129,21 @@ test "compose saves a proof, a setting diagram and a plan, and reports on them" 
 
 test "compose refuses a panel that can't be made as asked" with scenarios {
   with_tool(() => {
-    expect compose_ring("--title 48x12 --out o")
+    expect run_compose(small_case, "{quick_square} --title 48x12")
       == refusal(2, "the title doesn't fit inside the panel")
-    expect compose_ring("--title 12x12 --title-top 0 --symmetry half-turn --out o")
+    options = "{quick_square} --title 12x12 --title-top 0 --symmetry half-turn"
+    expect run_compose(small_case, options)
       == refusal(2, "the panel and its title area don't have half-turn symmetry")
-    expect compose_ring("--title 12 --out o").exit_code == 2
-    expect compose_ring("--title 12x12 --symmetry round --out o").exit_code == 2
+    expect run_compose(small_case, "{quick_square} --title 12").exit_code == 2
+    expect run_compose(small_case, "{quick_square} --title 12x12 --symmetry round").exit_code == 2
   })
 }
 
 test "compose saves nothing if it finds no design" with scenarios {
   with_tool(() => {
-    outcome = compose_ring("--title 36x36 --out o")
+    outcome = run_compose(small_case, "{quick_square} --title 36x36")
     expect outcome.exit_code == 1 and outcome.stderr.starts_with("fleurons: found no design")
-    expect compose_ring("--title 10x12 --out o")
+    expect run_compose(small_case, "{quick_square} --title 10x12")
       == refusal(1, "the case's metal comes in steps of 12 points, so it can't fill a span of 13")
     expect read_file("o/proof-1.svg") is none
   })
@@ -130,9 +151,10 @@ test "compose saves nothing if it finds no design" with scenarios {
 
 test "compose reports a folder that it can't make, and never overwrites the case" with scenarios {
   with_tool(() => {
-    expect compose_ring("--title 12x12 --out bad").exit_code == 3
+    write_file("taken", "A file.")
+    expect run_compose(small_case, "{quick_square} --title 12x12", out: "taken").exit_code == 3
     write_file("proof-1.svg", small_case)
-    expect compose_ring("--title 12x12 --out .", "proof-1.svg")
+    expect run_command("compose proof-1.svg {quick_square} --title 12x12 --out .")
       == refusal(2, "a picture would replace the case file")
     expect read_file("proof-1.svg") == small_case
   })
@@ -141,8 +163,8 @@ test "compose reports a folder that it can't make, and never overwrites the case
 test "compose replaces the pictures that it names, and no other file" with scenarios {
   with_tool(() => {
     for name in ["proof-1.svg", "setting-1.svg", "proof-2.svg", "notes"] { write_file(name, "old") }
-    expect compose_ring("--title 12x12 --symmetry pinwheel --out .").stdout
-      .starts_with("Design 1: pinwheel")
+    options = "{quick_square} --title 12x12 --symmetry pinwheel"
+    expect run_compose(small_case, options, out: ".").stdout.starts_with("Design 1: pinwheel")
     for name in ["proof-1.svg", "setting-1.svg"] {
       expect read_file(name)?.starts_with("<svg") == true
     }
@@ -162,21 +184,12 @@ test "compose saves nothing if any of its files would replace the case" with sce
   })
 }
 
-// The title leaves a ring of ten squares.
-fn compose_oblong(options: Str) -> CommandResult {
-  run_command("compose ring --panel 48x36 --title 24x12 {options}")
-}
-
-fn keeping(text: Str, options: Str = "") -> CommandResult {
-  write_file("mine", text)
-  compose_oblong("--keep mine --out o {options}")
-}
-
 test "compose works around a plan's ornaments and blanks" with scenarios {
   with_tool(() => {
-    outcome = keeping(
-      "set corner at 0 0\nblank 12x12 at 0 12\n",
-      "--symmetry four-way --designs 1 --effort 5",
+    outcome = run_compose(
+      ring_case,
+      "{oblong} {one_four_way} --effort 5",
+      keep: "set corner at 0 0\nblank 12x12 at 0 12\n",
     )
     expect outcome.stdout.lines() == [
       "Design 1: four-way, score 7171 (proof-1.svg, setting-1.svg, plan-1.txt)",
@@ -191,9 +204,10 @@ const corner_and_sprig = "set corner at 36 0 turn 90\nset sprig at 24 0\n"
 
 test "if no symmetry suits a plan, each is given a line at fault and what it lacks" with scenarios {
   with_tool(() => {
-    expect keeping(corner_and_sprig, "--symmetry left-right")
+    expect run_compose(ring_case, "{oblong} --symmetry left-right", keep: corner_and_sprig)
       == refusal(1, "no symmetry suits the plan: for left-right, line 2 lacks a pair")
-    expect keeping("set bar at 12 0\nset sprig at 24 0\nset sprig at 0 0") == refusal(
+    mine = "set bar at 12 0\nset sprig at 24 0\nset sprig at 0 0"
+    expect run_compose(ring_case, oblong, keep: mine) == refusal(
       1,
       "no symmetry suits the plan: for four-way, line 1 lacks room for an image; "
         + "for half-turn, line 2 lacks stock for an image; "
@@ -205,12 +219,14 @@ test "if no symmetry suits a plan, each is given a line at fault and what it lac
 
 test "a plan with a mistake is refused, and nothing is saved" with scenarios {
   with_tool(() => {
-    sprigs = "set sprig at 0 0\nset sprig at 12 0\nset sprig at 24 0 turn 180"
-    expect keeping("# I own two.\n{sprigs}\nset rose at 36 0\n")
+    three = "set sprig at 0 0\nset sprig at 12 0\nset sprig at 24 0 turn 180"
+    expect run_compose(ring_case, oblong, keep: "# I own two.\n{three}\nset rose at 36 0\n")
       == refusal(2, "plan line 4: that's more of sprig than the 2 in the case")
-    expect keeping("set bar at 12 0\nblank 48x12 at 0 12\nblank 12x12 at 23 0\n")
+    overlap = "set bar at 12 0\nblank 48x12 at 0 12\nblank 12x12 at 23 0\n"
+    expect run_compose(ring_case, oblong, keep: overlap)
       == refusal(2, "plan line 3: the blank overlaps the ornament on line 1")
-    expect compose_oblong("--keep x --out o") == refusal(2, "\"x\": no such file or folder")
+    expect run_compose(ring_case, "{oblong} --keep x")
+      == refusal(2, "\"x\": no such file or folder")
     expect read_file("o/proof-1.svg") is none
   })
 }
@@ -218,10 +234,11 @@ test "a plan with a mistake is refused, and nothing is saved" with scenarios {
 test "compose never replaces the plan that it's reading, but may save beside it" with scenarios {
   with_tool(() => {
     for name in ["plan-1.txt", "plan-2.txt"] { write_file(name, corner_and_sprig) }
-    expect compose_oblong("--keep plan-1.txt --designs 1 --effort 1 --out .")
+    expect run_compose(ring_case, "{oblong} --keep plan-1.txt --designs 1 --effort 1", out: ".")
       == refusal(2, "a new plan would replace the kept plan")
     expect read_file("plan-1.txt") == corner_and_sprig and read_file("proof-1.svg") is none
-    expect compose_oblong("--keep plan-2.txt --designs 1 --effort 1 --out .").exit_code == 0
+    options = "{oblong} --keep plan-2.txt --designs 1 --effort 1"
+    expect run_compose(ring_case, options, out: ".").exit_code == 0
     expect read_file("plan-2.txt") == corner_and_sprig
   })
 }
@@ -236,17 +253,17 @@ test "--only completes a quarter of a plan, and its saved plan gives the same de
     }
 
     quarter = "# One quarter.\nset corner at 0 0\n\nset bar at 12 0\nset bar at 0 12 turn 90  # on the axis\n"
-    expect keeping(quarter, "--only --symmetry four-way") == report
-    expect compose_oblong("--keep o/plan-1.txt --only --out second") == report
+    expect run_compose(ring_case, "{oblong} --only --symmetry four-way", keep: quarter) == report
+    expect run_compose(ring_case, "{oblong} --keep o/plan-1.txt --only", out: "second") == report
     expect read_file("second/plan-1.txt") == read_file("o/plan-1.txt")
-    expect compose_oblong("--keep o/plan-1.txt --only --out o")
+    expect run_compose(ring_case, "{oblong} --keep o/plan-1.txt --only")
       == refusal(2, "a new plan would replace the kept plan")
   })
 }
 
 test "--only passes over the symmetries that a plan can't have" with scenarios {
   with_tool(() => {
-    expect keeping(corner_and_sprig, "--only").stdout.lines() == [
+    expect run_compose(ring_case, "{oblong} --only", keep: corner_and_sprig).stdout.lines() == [
       "Design 1: half-turn, score 1685 (proof-1.svg, setting-1.svg, plan-1.txt)",
       "  4 ornaments and 6 spacers, 2 vines, 4 of 8 tips joined, continuity 50%",
     ]
@@ -255,30 +272,14 @@ test "--only passes over the symmetries that a plan can't have" with scenarios {
 
 test "--only needs a plan that has an ornament and can be spaced" with scenarios {
   with_tool(() => {
-    outcome = compose_oblong("--only --out o")
+    outcome = run_compose(ring_case, "{oblong} --only")
     expect outcome.exit_code == 2 and outcome.stderr.contains("--only needs --keep")
-    expect keeping(each("", "blank 6x6 at 0 0"), "--only") == refusal(1, "the plan has no ornament")
-    expect keeping("set bar at 1 0", "--only")
+    expect run_compose(ring_case, "{oblong} --only", keep: each("", "blank 6x6 at 0 0"))
+      == refusal(1, "the plan has no ornament")
+    expect run_compose(ring_case, "{oblong} --only", keep: "set bar at 1 0")
       == refusal(1, "found no way to fill the rest of the plan's panel with the case's spacers")
     expect read_file("o/proof-1.svg") is none
   })
-}
-
-// Gives her this many of each of the ring's ornaments.
-fn stock_ring(quantity: Int, spacers: Str = "spacer 12x12 quantity plenty") {
-  write_file(
-    "ring",
-    """
-      ornament corner 12x12 quantity {quantity}
-        stem 1 M 6 12 V 6 H 12
-      ornament bar 12x12 quantity {quantity}
-        stem 1 M 0 6 H 12
-      ornament sprig 12x12 quantity {quantity}
-        stem 1 M 0 6 H 12
-        dot 3 3 1
-      {spacers}
-      """,
-  )
 }
 
 const quarter_ring = "set corner at 0 0\nset bar at 12 0\nset bar at 0 12 turn 90\n"
@@ -290,21 +291,22 @@ const ring_report = """
 
 test "--copies counts the metal for all of them, and saves one panel" with scenarios {
   with_tool(() => {
-    stock_ring(40)
+    ample = ring_case_with(40)
     report = CommandResult {
       exit_code: 0,
       stdout: "{ring_report}  2 copies take 20 ornaments and 0 spacers\n",
     }
 
-    expect keeping(quarter_ring, "--only --symmetry four-way --copies 2") == report
+    options = "{oblong} --only --symmetry four-way"
+    expect run_compose(ample, "{options} --copies 2", keep: quarter_ring) == report
     diagram = read_file("o/setting-1.svg") else panic("no diagram")
     expect diagram.contains(">corner: 8 of 40<") and diagram.contains(">Set 2 copies.<")
     expect read_file("o/plan-1.txt")?.contains("four-way --copies 2\nset") == true
 
-    again = "--symmetry four-way --keep o/plan-1.txt --only"
-    expect compose_oblong("{again} --copies 2 --out two") == report
-    expect compose_oblong("{again} --copies 1 --out one").stdout == ring_report
-    expect compose_oblong("{again} --out plain").stdout == ring_report
+    again = "{options} --keep o/plan-1.txt"
+    expect run_compose(ample, "{again} --copies 2", out: "two") == report
+    expect run_compose(ample, "{again} --copies 1", out: "one").stdout == ring_report
+    expect run_compose(ample, again, out: "plain").stdout == ring_report
     expect read_file("two/proof-1.svg") == read_file("one/proof-1.svg")
     for name in Output.all.map(output => output.file_name(1)) {
       expect read_file("one/{name}") == read_file("plain/{name}")
@@ -314,25 +316,23 @@ test "--copies counts the metal for all of them, and saves one panel" with scena
 
 test "--copies works with a search" with scenarios {
   with_tool(() => {
-    stock_ring(40)
-    expect compose_oblong("--symmetry four-way --designs 1 --effort 5 --copies 4 --out o").stdout
+    expect run_compose(ring_case_with(40), "{oblong} {one_four_way} --effort 5 --copies 4").stdout
       == "{ring_report}  4 copies take 40 ornaments and 0 spacers\n"
   })
 }
 
 test "the copies' totals count spacers, and have commas in the thousands" with scenarios {
   with_tool(() => {
-    stock_ring(40)
-    expect keeping(corner_and_sprig, "--only --copies 3").stdout.lines() == [
+    three = run_compose(ring_case_with(40), "{oblong} --only --copies 3", keep: corner_and_sprig)
+    expect three.stdout.lines() == [
       "Design 1: half-turn, score 1685 (proof-1.svg, setting-1.svg, plan-1.txt)",
       "  4 ornaments and 6 spacers, 2 vines, 4 of 8 tips joined, continuity 50%",
       "  3 copies take 12 ornaments and 18 spacers",
     ]
 
-    stock_ring(640)
-    write_file("mine", "set corner at 0 0\n")
-    options = "--keep mine --only --symmetry four-way --copies 64 --out o"
-    expect run_command("compose ring --panel 72x48 --title 24x24 {options}").stdout.lines() == [
+    options = "--panel 72x48 --title 24x24 --only --symmetry four-way --copies 64"
+    most = run_compose(ring_case_with(640), options, keep: "set corner at 0 0\n")
+    expect most.stdout.lines() == [
       "Design 1: four-way, score 400 (proof-1.svg, setting-1.svg, plan-1.txt)",
       "  4 ornaments and 16 spacers, 4 vines, 0 of 8 tips joined, continuity 0%",
       "  64 copies take 256 ornaments and 1,024 spacers",
@@ -342,8 +342,8 @@ test "the copies' totals count spacers, and have commas in the thousands" with s
 
 test "--copies is a whole number from 1 to 64" with scenarios {
   with_tool(() => {
-    stock_ring(1000)
-    outcome = compose_oblong("--copies {each("0", "65", "-1", "1.5", "two")} --out o")
+    copies = each("0", "65", "-1", "1.5", "two")
+    outcome = run_compose(ring_case_with(1000), "{oblong} --copies {copies}")
     expect outcome.exit_code == 2 and outcome.stdout == ""
     expect outcome.stderr.lines()[0].contains("--copies")
     expect read_file("o/proof-1.svg") is none
@@ -353,45 +353,45 @@ test "--copies is a whole number from 1 to 64" with scenarios {
 test "a plan is refused if her case can't supply its lines or their images for every copy"
     with scenarios {
   with_tool(() => {
-    stock_ring(11)
-    expect keeping(quarter_ring, "--copies 6")
+    (short, enough) = (ring_case_with(11), ring_case_with(12))
+    two = "{oblong} --symmetry four-way --copies 2"
+    expect run_compose(short, "{oblong} --copies 6", keep: quarter_ring)
       == refusal(2, "plan line 3: for 6 copies, that's more of bar than the 11 in the case")
-    expect keeping(quarter_ring, "--symmetry four-way --copies 2 {each("", "--only")}") == refusal(
+    expect run_compose(short, "{two} {each("", "--only")}", keep: quarter_ring) == refusal(
       1,
       "no symmetry suits the plan: for four-way, line 3 lacks stock for an image "
         + "(the case is shared among 2 copies)",
     )
     expect read_file("o/proof-1.svg") is none
 
-    stock_ring(12)
-    expect keeping(quarter_ring, "--symmetry four-way --copies 2 --only").exit_code == 0
+    expect run_compose(enough, "{two} --only", keep: quarter_ring).exit_code == 0
     expect read_file("o/setting-1.svg")?.contains(">bar: 12 of 12<") == true
   })
 }
 
 test "the copies share her spacers too" with scenarios {
   with_tool(() => {
-    (options, note) =
-      ("--only --symmetry four-way --copies 2", "(the case is shared among 2 copies)")
-    stock_ring(8, "spacer 12x12 quantity 11\nspacer 6x6 quantity 1")
-    expect keeping("set corner at 0 0", options) == refusal(
+    options = "{oblong} --only --symmetry four-way --copies 2"
+    note = "(the case is shared among 2 copies)"
+    short = ring_case_with(8, "spacer 12x12 quantity 11\nspacer 6x6 quantity 1")
+    expect run_compose(short, options, keep: "set corner at 0 0") == refusal(
       1,
       "found no way to fill the rest of the plan's panel with the case's spacers {note}",
     )
-    expect compose_ring("--title 24x24 --copies 2 --out o", "ring") == refusal(
+    expect run_compose(short, "{quick_square} --title 24x24 --copies 2") == refusal(
       1,
       "the case's metal comes in steps of 12 points, so it can't fill a span of 6 {note}",
     )
 
-    stock_ring(8, "spacer 12x12 quantity 12")
-    expect keeping("set corner at 0 0", options).exit_code == 0
+    enough = ring_case_with(8, "spacer 12x12 quantity 12")
+    expect run_compose(enough, options, keep: "set corner at 0 0").exit_code == 0
     expect read_file("o/setting-1.svg")?.contains(">spacer 12x12: 12 of 12<") == true
   })
 }
 
 test "there's no design if no ornament is enough for the copies" with scenarios {
   with_tool(() => {
-    outcome = compose_oblong("--copies 7 --out o")
+    outcome = run_compose(ring_case, "{oblong} --copies 7")
     expect outcome.exit_code == 1 and outcome.stderr.starts_with("fleurons: found no design")
     expect outcome.stderr.ends_with(" (the case is shared among 7 copies)\n")
   })
@@ -400,36 +400,25 @@ test "there's no design if no ornament is enough for the copies" with scenarios 
 test "a panel's score is a single copy's, though the copies can't share the one large block"
     with scenarios {
   with_tool(() => {
-    write_file(
-      "ring",
-      """
-        ornament pearl 12x12 quantity 8
-          dot 6 6 3
-        ornament boss 24x24 quantity 1
-          dot 12 12 8
-        spacer 12x12 quantity plenty
-        """,
-    )
-    expect keeping("set pearl at 0 0\n", "--only --symmetry four-way --copies 2").stdout.lines()
-      == [
-        "Design 1: four-way, score 3874 (proof-1.svg, setting-1.svg, plan-1.txt)",
-        "  4 ornaments and 6 spacers, with no stems to continue",
-        "  2 copies take 8 ornaments and 12 spacers",
-      ]
+    case_text = pearls(8) + "ornament boss 24x24 quantity 1\ndot 12 12 8\n" + em_quads
+    options = "{oblong} --only --symmetry four-way --copies 2"
+    expect run_compose(case_text, options, keep: "set pearl at 0 0\n").stdout.lines() == [
+      "Design 1: four-way, score 3874 (proof-1.svg, setting-1.svg, plan-1.txt)",
+      "  4 ornaments and 6 spacers, with no stems to continue",
+      "  2 copies take 8 ornaments and 12 spacers",
+    ]
   })
 }
 
-// Sets a row of four along the head and the foot, and returns the report.
-fn rows_of(strokes: Str) -> List<Text> {
-  write_file("ribbon", "ornament ribbon 20x20 quantity 8\n{strokes}\nspacer 20x20 quantity plenty")
-  write_file("mine", [0, 20, 40, 60].map(left => "set ribbon at {left} 0\n").join(""))
-  options = "--keep mine --only --symmetry top-bottom --out o"
-  run_command("compose ribbon --panel 80x60 --title 40x20 {options}").stdout
-    .lines()
-    .map(line => "{line}")
+fn ribbon_case(strokes: Str) -> Text {
+  "ornament ribbon 20x20 quantity 8\n{strokes}\nspacer 20x20 quantity plenty"
 }
 
-const unbroken_rows: List<Text> = [
+// These set a row of four ribbons along the head, and its image along the foot.
+const ribbon_row: Text = [0, 20, 40, 60].map(left => "set ribbon at {left} 0\n").join("")
+const head_and_foot = "--panel 80x60 --title 40x20 --only --symmetry top-bottom"
+
+const unbroken_rows = [
   "Design 1: top-bottom, score 5171 (proof-1.svg, setting-1.svg, plan-1.txt)",
   "  8 ornaments and 2 spacers, 2 vines, 12 of 16 tips joined, continuity 75%",
 ]
@@ -437,36 +426,39 @@ const unbroken_rows: List<Text> = [
 const traced_leaf = "leaf m 0 9 l 6.667 -2 6.667 0 6.667 2 v 2 l -6.667 2 -6.667 0 -6.667 -2 z"
 
 test "a leaf that's traced a thousandth of a point past its edge joins the next" with scenarios {
-  with_tool(() => { expect rows_of(traced_leaf) == unbroken_rows })
+  with_tool(() => {
+    outcome = run_compose(ribbon_case(traced_leaf), head_and_foot, keep: ribbon_row)
+    expect outcome == success(unbroken_rows)
+  })
 }
 
 const traced_stem = "stem 1 M 0 10 C 0 10.001 20 10.001 20 10"
 
 test "a level stem joins the next, though its control points are a hair from its ends"
     with scenarios {
-  with_tool(() => { expect rows_of(traced_stem) == unbroken_rows })
+  with_tool(() => {
+    outcome = run_compose(ribbon_case(traced_stem), head_and_foot, keep: ribbon_row)
+    expect outcome == success(unbroken_rows)
+  })
 }
 
 test "inspect finds the tips of traced strokes" with scenarios {
   with_tool(() => {
-    write_file(
-      "traced",
+    case_text = """
+      ornament past 20x20 quantity 2
+        {traced_leaf}
+      ornament short 20x20 quantity 2
+        leaf M 0 8 H 19.998 V 12 H 0 Z
+      ornament clear 20x20 quantity 2
+        leaf M 0 7 H 19.9 V 13 H 0 Z
+      ornament twice 12x12 quantity 2
+        leaf M 0 4 L 0 8 L 8 6 Z
+        leaf M 0 4 L 0 8 L 8 6 Z
+      ornament bar 20x20 quantity 2
+        {traced_stem}
+      spacer 20x20 quantity plenty
       """
-        ornament past 20x20 quantity 2
-          {traced_leaf}
-        ornament short 20x20 quantity 2
-          leaf M 0 8 H 19.998 V 12 H 0 Z
-        ornament clear 20x20 quantity 2
-          leaf M 0 7 H 19.9 V 13 H 0 Z
-        ornament twice 12x12 quantity 2
-          leaf M 0 4 L 0 8 L 8 6 Z
-          leaf M 0 4 L 0 8 L 8 6 Z
-        ornament bar 20x20 quantity 2
-          {traced_stem}
-        spacer 20x20 quantity plenty
-        """,
-    )
-    expect run_command("inspect traced").stdout.lines() == [
+    expect run_inspect(case_text).stdout.lines() == [
       "past 20x20: 2, its own mirror image",
       "  reaches left at 10, right at 10",
       "short 20x20: 2, its own mirror image",
@@ -482,46 +474,35 @@ test "inspect finds the tips of traced strokes" with scenarios {
   })
 }
 
-// The report on the best four-way design around a plan.
-fn best_around(case_text: Str, plan_text: Str, options: Str) -> Text {
-  write_file("case", case_text)
-  write_file("mine", plan_text)
-  outcome =
-    run_command("compose case --keep mine --symmetry four-way --designs 1 --out o {options}")
-  outcome.stderr + outcome.stdout.replace(" (proof-1.svg, setting-1.svg, plan-1.txt)\n ", ";")
-}
-
-const pearls = "ornament pearl 12x12 quantity 4\ndot 6 6 3\n"
-const corners_and_bars = """
-  ornament corner 12x12 quantity 4
-    stem 1 M 6 12 V 6 H 12
-  ornament bar 12x12 quantity 200
-    stem 1 M 0 6 H 12
-
-  """
+const one_four_way = "--symmetry four-way --designs 1"
 
 test "compose uses the bands that blanks leave, 6 points in from the head and the foot"
     with scenarios {
   with_tool(() => {
-    expect best_around(
-      "{pearls}spacer 6x6 quantity plenty",
-      "blank 192x6 at 0 0\nblank 192x228 at 0 18\nblank 192x6 at 0 258\n",
-      "--panel 192x264 --title 96x120 --effort 5",
+    outcome = run_compose(
+      pearls(4) + "spacer 6x6 quantity plenty",
+      "--panel 192x264 --title 96x120 {one_four_way} --effort 5",
+      keep: "blank 192x6 at 0 0\nblank 192x228 at 0 18\nblank 192x6 at 0 258\n",
     )
-      == "Design 1: four-way, score 2557; 4 ornaments and 1,072 spacers, with no stems to continue\n"
+    expect outcome == success([
+      "Design 1: four-way, score 2557 (proof-1.svg, setting-1.svg, plan-1.txt)",
+      "  4 ornaments and 1,072 spacers, with no stems to continue",
+    ])
   })
 }
 
 test "compose closes a border in the lane that blanks leave" with scenarios {
   set_time_limit(120s)
   with_tool(() => {
-    expect best_around(
-      "{corners_and_bars}spacer 3x3 quantity plenty",
-      "blank 138x3 at 0 0\nblank 3x186 at 0 0\nblank 108x156 at 15 15\n",
-      "--panel 138x186 --title 102x150",
+    outcome = run_compose(
+      corners(4) + bars(200) + "spacer 3x3 quantity plenty",
+      "--panel 138x186 --title 102x150 {one_four_way}",
+      keep: "blank 138x3 at 0 0\nblank 3x186 at 0 0\nblank 108x156 at 15 15\n",
     )
-      == "Design 1: four-way, score 16400; 48 ornaments and 384 spacers, "
-        + "1 vine, 96 of 96 tips joined, continuity 100%\n"
+    expect outcome == success([
+      "Design 1: four-way, score 16400 (proof-1.svg, setting-1.svg, plan-1.txt)",
+      "  48 ornaments and 384 spacers, 1 vine, 96 of 96 tips joined, continuity 100%",
+    ])
   })
 }
 
@@ -529,38 +510,26 @@ const spare_square = "spacer 12x6 quantity plenty\nspacer 18x18 quantity 1"
 
 test "--only can leave a spare 18-point spacer unused" with scenarios {
   with_tool(() => {
-    expect best_around(
-      corners_and_bars + spare_square,
-      "set corner at 0 0\n",
-      "--panel 192x264 --title 108x144 --only",
+    outcome = run_compose(
+      corners(4) + bars(200) + spare_square,
+      "--panel 192x264 --title 108x144 {one_four_way} --only",
+      keep: "set corner at 0 0\n",
     )
-      == "Design 1: four-way, score -485; 4 ornaments and 480 spacers, "
-        + "4 vines, 0 of 8 tips joined, continuity 0%\n"
+    expect outcome == success([
+      "Design 1: four-way, score -485 (proof-1.svg, setting-1.svg, plan-1.txt)",
+      "  4 ornaments and 480 spacers, 4 vines, 0 of 8 tips joined, continuity 0%",
+    ])
   })
 }
 
 test "the search can leave a spare 18-point spacer unused" with scenarios {
   with_tool(() => {
-    write_file("case", pearls + spare_square)
-    options = "--symmetry four-way --designs 1 --effort 5 --out o"
-    expect run_command("compose case --panel 192x264 --title 108x144 {options}").stdout.lines() == [
+    options = "--panel 192x264 --title 108x144 {one_four_way} --effort 5"
+    expect run_compose(pearls(4) + spare_square, options).stdout.lines() == [
       "Design 1: four-way, score 2715 (proof-1.svg, setting-1.svg, plan-1.txt)",
       "  4 ornaments and 480 spacers, with no stems to continue",
     ]
   })
-}
-
-fn run_inspect(case_text: Str) -> CommandResult {
-  write_file("case", case_text)
-  run_command("inspect case")
-}
-
-fn run_compose(case_text: Str, options: Str, keep: Str? = none, out: Str = "o") -> CommandResult {
-  write_file("case", case_text)
-  command = "compose case {options} --out {out}"
-  plan_text = keep else return run_command(command)
-  write_file("mine", plan_text)
-  run_command("{command} --keep mine")
 }
 
 test "inspect pairs an ornament only with one that she has a block of" with scenarios {
@@ -631,7 +600,7 @@ test "a lopsided design can score below zero, though all its tips are joined" wi
         mirror of left
       spacer 12x12 quantity plenty
       """
-    options = "--panel 48x36 --title 24x12 --title-top 0 --only"
+    options = "{oblong} --title-top 0 --only"
     expect run_compose(case_text, options, keep: "set left at 12 24\n").stdout.lines() == [
       "Design 1: left-right, score -7172 (proof-1.svg, setting-1.svg, plan-1.txt)",
       "  2 ornaments and 8 spacers, 1 vine, 2 of 2 tips joined, continuity 100%",
@@ -641,9 +610,7 @@ test "a lopsided design can score below zero, though all its tips are joined" wi
 
 test "stems of different weights join, but with less continuity" with scenarios {
   with_tool(() => {
-    case_text = """
-      ornament corner 12x12 quantity 4
-        stem 1 M 6 12 V 6 H 12
+    case_text = corners(4) + """
       ornament bar 12x12 quantity 2
         stem 2 M 0 6 H 12
       ornament post 12x12 quantity 2
@@ -661,8 +628,8 @@ test "stems of different weights join, but with less continuity" with scenarios 
 test "a plan's lines are counted past a byte order mark, comments and CR LF" with scenarios {
   with_tool(() => {
     expect run_compose(
-      "ornament pearl 12x12 quantity 5\ndot 6 6 3\nspacer 12x12 quantity plenty",
-      "--panel 48x36 --title 24x12 --copies 3 --only",
+      pearls(5) + em_quads,
+      "{oblong} --copies 3 --only",
       keep: "\u{feff}# Each copy gets one.\r\nset pearl at 0 0\r\n"
         + "\r\nset pearl at 36 0# one too many\r\n",
     ) == refusal(2, "plan line 4: for 3 copies, that's more of pearl than the 5 in the case")
@@ -672,8 +639,8 @@ test "a plan's lines are counted past a byte order mark, comments and CR LF" wit
 test "two copies can't be spaced if she's one spacer short" with scenarios {
   with_tool(() => {
     expect run_compose(
-      "ornament pearl 12x12 quantity 8\ndot 6 6 3\nspacer 12x12 quantity 11",
-      "--panel 48x36 --title 24x12 --symmetry four-way --copies 2 --only",
+      pearls(8) + "spacer 12x12 quantity 11",
+      "{oblong} --symmetry four-way --copies 2 --only",
       keep: "set pearl at 0 0\n",
     )
       == refusal(
@@ -687,12 +654,8 @@ test "two copies can't be spaced if she's one spacer short" with scenarios {
 test "compose names the file that's in the way of its folder" with scenarios {
   with_tool(() => {
     write_file("taken", "A file, and not a folder.\n")
-    outcome = run_compose(
-      "ornament pearl 12x12 quantity 4\ndot 6 6 3\nspacer 12x12 quantity plenty",
-      "--panel 48x36 --title 24x12 --only",
-      keep: "set pearl at 0 0\n",
-      out: "taken",
-    )
+    outcome =
+      run_compose(pearls(4) + em_quads, "{oblong} --only", keep: "set pearl at 0 0\n", out: "taken")
     expect outcome.exit_code == 3 and outcome.stdout == "" and outcome.stderr.contains("taken")
   })
 }
