@@ -1,5 +1,7 @@
-// These tests run the real main on a simulated machine.
+// These tests run the real main on a simulated machine. They're grouped by subject.
 import server/scenarios { CommandResult, read_file, run_command, write_file }
+
+// ---- Cases, options and plans that several subjects use ----
 
 const small_case = """
   ornament bend 12x12 quantity 4
@@ -47,6 +49,21 @@ const oblong = "--panel 48x36 --title 24x12"
 // A short search for one design, in a panel of three blocks by three.
 const quick_square = "--panel 36x36 --effort 1 --designs 1"
 
+const one_four_way = "--symmetry four-way --designs 1"
+
+const corner_and_sprig = "set corner at 36 0 turn 90\nset sprig at 24 0\n"
+
+const quarter_ring = "set corner at 0 0\nset bar at 12 0\nset bar at 0 12 turn 90\n"
+
+// What `quarter_ring` gives, once it's completed.
+const ring_report = """
+  Design 1: four-way, score 11000 (proof-1.svg, setting-1.svg, plan-1.txt)
+    10 ornaments and 0 spacers, 1 vine, 20 of 20 tips joined, continuity 100%
+
+  """
+
+// ---- Running the program ----
+
 fn with_tool(scene: fn()) { scenarios.run(main, autostart: false, scene) }
 
 fn run_inspect(case_text: Str) -> CommandResult {
@@ -71,6 +88,8 @@ fn refusal(exit_code: u8, message: Str) -> CommandResult {
   CommandResult { exit_code, stderr: "fleurons: {message}\n" }
 }
 
+// ---- Inspecting a case ----
+
 test "inspect lists tips and pairs" with scenarios {
   with_tool(() => {
     expect run_inspect(small_case).stdout.lines() == [
@@ -92,12 +111,120 @@ test "inspect lists tips and pairs" with scenarios {
   })
 }
 
+test "inspect pairs an ornament only with one that she has a block of" with scenarios {
+  with_tool(() => {
+    case_text = """
+      ornament hook 24x12 quantity 3
+        stem 1 M 0 0 L 6 6 H 24
+      ornament crook 24x12 quantity 1
+        mirror of hook
+      spacer 6x12 quantity 7
+      ornament sprig 12x12 quantity 4
+        stem 2 M 4.5 10.5 V 3 H 9
+      ornament lost 12x12 quantity 0
+        mirror of sprig
+      ornament pearl 12x12 quantity 2
+        dot 6 6 3
+      """
+    expect run_inspect(case_text).stdout.lines() == [
+      "hook 24x12: 3, pairs with crook",
+      "  reaches top left corner, right at 6",
+      "crook 24x12: 1, pairs with hook",
+      "  reaches top right corner, left at 6",
+      "spacer 12x6: 7",
+      "sprig 12x12: 4, no mirror image",
+      "  reaches bottom at 4.5",
+      "lost 12x12: 0, pairs with sprig",
+      "  reaches bottom at 7.5",
+      "pearl 12x12: 2, its own mirror image",
+      "  reaches no edge",
+    ]
+  })
+}
+
 test "a case that can't be read is refused" with scenarios {
   with_tool(() => {
     expect run_command("inspect x") == refusal(2, "\"x\": no such file or folder")
     expect run_inspect("\nornament a 6x6 quantity 1") == refusal(2, "line 2: a has no strokes")
   })
 }
+
+test "a case's lines are counted past a byte order mark, comments and CR LF" with scenarios {
+  with_tool(() => {
+    case_text = "\u{feff}# My case.\r\nornament pearl 12x12 quantity 4\r\n  dot 6 6 3# round\r\n"
+      + "\r\nspacer 12x0 quantity 4\r\n"
+    expect run_inspect(case_text)
+      == refusal(2, "line 5: expected a size such as 24x12, in whole points from 1 to 10000")
+  })
+}
+
+// ---- Traced strokes ----
+
+const traced_leaf = "leaf m 0 9 l 6.667 -2 6.667 0 6.667 2 v 2 l -6.667 2 -6.667 0 -6.667 -2 z"
+
+const traced_stem = "stem 1 M 0 10 C 0 10.001 20 10.001 20 10"
+
+test "inspect finds the tips of traced strokes" with scenarios {
+  with_tool(() => {
+    case_text = """
+      ornament past 20x20 quantity 2
+        {traced_leaf}
+      ornament short 20x20 quantity 2
+        leaf M 0 8 H 19.998 V 12 H 0 Z
+      ornament clear 20x20 quantity 2
+        leaf M 0 7 H 19.9 V 13 H 0 Z
+      ornament twice 12x12 quantity 2
+        leaf M 0 4 L 0 8 L 8 6 Z
+        leaf M 0 4 L 0 8 L 8 6 Z
+      ornament bar 20x20 quantity 2
+        {traced_stem}
+      spacer 20x20 quantity plenty
+      """
+    expect run_inspect(case_text).stdout.lines() == [
+      "past 20x20: 2, its own mirror image",
+      "  reaches left at 10, right at 10",
+      "short 20x20: 2, its own mirror image",
+      "  reaches left at 10, right at 10",
+      "clear 20x20: 2, its own mirror image",
+      "  reaches left at 10",
+      "twice 12x12: 2, its own mirror image",
+      "  reaches left at 6",
+      "bar 20x20: 2, its own mirror image",
+      "  reaches left at 10, right at 10",
+      "spacer 20x20: plenty",
+    ]
+  })
+}
+
+fn ribbon_case(strokes: Str) -> Text {
+  "ornament ribbon 20x20 quantity 8\n{strokes}\nspacer 20x20 quantity plenty"
+}
+
+// These set a row of four ribbons along the head, and its image along the foot.
+const ribbon_row: Text = [0, 20, 40, 60].map(left => "set ribbon at {left} 0\n").join("")
+const head_and_foot = "--panel 80x60 --title 40x20 --only --symmetry top-bottom"
+
+const unbroken_rows = [
+  "Design 1: top-bottom, score 5171 (proof-1.svg, setting-1.svg, plan-1.txt)",
+  "  8 ornaments and 2 spacers, 2 vines, 12 of 16 tips joined, continuity 75%",
+]
+
+test "a leaf that's traced a thousandth of a point past its edge joins the next" with scenarios {
+  with_tool(() => {
+    outcome = run_compose(ribbon_case(traced_leaf), head_and_foot, keep: ribbon_row)
+    expect outcome == success(unbroken_rows)
+  })
+}
+
+test "a level stem joins the next, though its control points are a hair from its ends"
+    with scenarios {
+  with_tool(() => {
+    outcome = run_compose(ribbon_case(traced_stem), head_and_foot, keep: ribbon_row)
+    expect outcome == success(unbroken_rows)
+  })
+}
+
+// ---- Composing and saving ----
 
 test "compose saves a proof, a setting diagram and a plan, and reports on them" with scenarios {
   with_tool(() => {
@@ -160,6 +287,15 @@ test "compose reports a folder that it can't make, and never overwrites the case
   })
 }
 
+test "compose names the file that's in the way of its folder" with scenarios {
+  with_tool(() => {
+    write_file("taken", "A file, and not a folder.\n")
+    outcome =
+      run_compose(pearls(4) + em_quads, "{oblong} --only", keep: "set pearl at 0 0\n", out: "taken")
+    expect outcome.exit_code == 3 and outcome.stdout == "" and outcome.stderr.contains("taken")
+  })
+}
+
 test "compose replaces the pictures that it names, and no other file" with scenarios {
   with_tool(() => {
     for name in ["proof-1.svg", "setting-1.svg", "proof-2.svg", "notes"] { write_file(name, "old") }
@@ -184,6 +320,75 @@ test "compose saves nothing if any of its files would replace the case" with sce
   })
 }
 
+test "compose never replaces the plan that it's reading, but may save beside it" with scenarios {
+  with_tool(() => {
+    for name in ["plan-1.txt", "plan-2.txt"] { write_file(name, corner_and_sprig) }
+    expect run_compose(ring_case, "{oblong} --keep plan-1.txt --designs 1 --effort 1", out: ".")
+      == refusal(2, "a new plan would replace the kept plan")
+    expect read_file("plan-1.txt") == corner_and_sprig and read_file("proof-1.svg") is none
+    options = "{oblong} --keep plan-2.txt --designs 1 --effort 1"
+    expect run_compose(ring_case, options, out: ".").exit_code == 0
+    expect read_file("plan-2.txt") == corner_and_sprig
+  })
+}
+
+// ---- The score ----
+
+test "each turn that prints differently counts once in the average ornament" with scenarios {
+  with_tool(() => {
+    case_text = """
+      ornament berry 12x12 quantity 4
+        dot 2 1 1
+      ornament boss 24x24 quantity 1
+        dot 12 12 8
+      spacer 12x12 quantity plenty
+      """
+    options = "--panel 60x60 --title 12x12 --only"
+    expect run_compose(case_text, options, keep: "set berry at 12 0\n").stdout.lines() == [
+      "Design 1: pinwheel, score 2850 (proof-1.svg, setting-1.svg, plan-1.txt)",
+      "  4 ornaments and 20 spacers, with no stems to continue",
+      "Design 2: half-turn, score 425 (proof-2.svg, setting-2.svg, plan-2.txt)",
+      "  2 ornaments and 22 spacers, with no stems to continue",
+    ]
+  })
+}
+
+test "a lopsided design can score below zero, though all its tips are joined" with scenarios {
+  with_tool(() => {
+    case_text = """
+      ornament left 12x12 quantity 1
+        stem 1 M 12 6 H 4 V 3
+      ornament right 12x12 quantity 1
+        mirror of left
+      spacer 12x12 quantity plenty
+      """
+    options = "{oblong} --title-top 0 --only"
+    expect run_compose(case_text, options, keep: "set left at 12 24\n").stdout.lines() == [
+      "Design 1: left-right, score -7172 (proof-1.svg, setting-1.svg, plan-1.txt)",
+      "  2 ornaments and 8 spacers, 1 vine, 2 of 2 tips joined, continuity 100%",
+    ]
+  })
+}
+
+test "stems of different weights join, but with less continuity" with scenarios {
+  with_tool(() => {
+    case_text = corners(4) + """
+      ornament bar 12x12 quantity 2
+        stem 2 M 0 6 H 12
+      ornament post 12x12 quantity 2
+        stem 2 M 6 0 V 12
+      """
+    options = "--panel 36x36 --title 12x12 --designs 1 --only"
+    outcome = run_compose(case_text, options, keep: "set corner at 0 0\nset bar at 12 0\n")
+    expect outcome.stdout.lines() == [
+      "Design 1: eight-way, score 12600 (proof-1.svg, setting-1.svg, plan-1.txt)",
+      "  8 ornaments and 0 spacers, 1 vine, 16 of 16 tips joined, continuity 50%",
+    ]
+  })
+}
+
+// ---- Keeping a plan ----
+
 test "compose works around a plan's ornaments and blanks" with scenarios {
   with_tool(() => {
     outcome = run_compose(
@@ -199,8 +404,6 @@ test "compose works around a plan's ornaments and blanks" with scenarios {
       == true
   })
 }
-
-const corner_and_sprig = "set corner at 36 0 turn 90\nset sprig at 24 0\n"
 
 test "if no symmetry suits a plan, each is given a line at fault and what it lacks" with scenarios {
   with_tool(() => {
@@ -231,27 +434,21 @@ test "a plan with a mistake is refused, and nothing is saved" with scenarios {
   })
 }
 
-test "compose never replaces the plan that it's reading, but may save beside it" with scenarios {
+test "a plan's lines are counted past a byte order mark, comments and CR LF" with scenarios {
   with_tool(() => {
-    for name in ["plan-1.txt", "plan-2.txt"] { write_file(name, corner_and_sprig) }
-    expect run_compose(ring_case, "{oblong} --keep plan-1.txt --designs 1 --effort 1", out: ".")
-      == refusal(2, "a new plan would replace the kept plan")
-    expect read_file("plan-1.txt") == corner_and_sprig and read_file("proof-1.svg") is none
-    options = "{oblong} --keep plan-2.txt --designs 1 --effort 1"
-    expect run_compose(ring_case, options, out: ".").exit_code == 0
-    expect read_file("plan-2.txt") == corner_and_sprig
+    expect run_compose(
+      pearls(5) + em_quads,
+      "{oblong} --copies 3 --only",
+      keep: "\u{feff}# Each copy gets one.\r\nset pearl at 0 0\r\n"
+        + "\r\nset pearl at 36 0# one too many\r\n",
+    ) == refusal(2, "plan line 4: for 3 copies, that's more of pearl than the 5 in the case")
   })
 }
 
 test "--only completes a quarter of a plan, and its saved plan gives the same design"
     with scenarios {
   with_tool(() => {
-    report = CommandResult {
-      exit_code: 0,
-      stdout: "Design 1: four-way, score 11000 (proof-1.svg, setting-1.svg, plan-1.txt)\n"
-        + "  10 ornaments and 0 spacers, 1 vine, 20 of 20 tips joined, continuity 100%\n",
-    }
-
+    report = CommandResult { exit_code: 0, stdout: ring_report }
     quarter = "# One quarter.\nset corner at 0 0\n\nset bar at 12 0\nset bar at 0 12 turn 90  # on the axis\n"
     expect run_compose(ring_case, "{oblong} --only --symmetry four-way", keep: quarter) == report
     expect run_compose(ring_case, "{oblong} --keep o/plan-1.txt --only", out: "second") == report
@@ -282,12 +479,67 @@ test "--only needs a plan that has an ornament and can be spaced" with scenarios
   })
 }
 
-const quarter_ring = "set corner at 0 0\nset bar at 12 0\nset bar at 0 12 turn 90\n"
-const ring_report = """
-  Design 1: four-way, score 11000 (proof-1.svg, setting-1.svg, plan-1.txt)
-    10 ornaments and 0 spacers, 1 vine, 20 of 20 tips joined, continuity 100%
+// ---- The room that blanks leave ----
 
-  """
+test "compose uses the bands that blanks leave, 6 points in from the head and the foot"
+    with scenarios {
+  with_tool(() => {
+    outcome = run_compose(
+      pearls(4) + "spacer 6x6 quantity plenty",
+      "--panel 192x264 --title 96x120 {one_four_way} --effort 5",
+      keep: "blank 192x6 at 0 0\nblank 192x228 at 0 18\nblank 192x6 at 0 258\n",
+    )
+    expect outcome == success([
+      "Design 1: four-way, score 2557 (proof-1.svg, setting-1.svg, plan-1.txt)",
+      "  4 ornaments and 1,072 spacers, with no stems to continue",
+    ])
+  })
+}
+
+test "compose closes a border in the lane that blanks leave" with scenarios {
+  set_time_limit(120s)
+  with_tool(() => {
+    outcome = run_compose(
+      corners(4) + bars(200) + "spacer 3x3 quantity plenty",
+      "--panel 138x186 --title 102x150 {one_four_way}",
+      keep: "blank 138x3 at 0 0\nblank 3x186 at 0 0\nblank 108x156 at 15 15\n",
+    )
+    expect outcome == success([
+      "Design 1: four-way, score 16400 (proof-1.svg, setting-1.svg, plan-1.txt)",
+      "  48 ornaments and 384 spacers, 1 vine, 96 of 96 tips joined, continuity 100%",
+    ])
+  })
+}
+
+// ---- Spare spacers ----
+
+const spare_square = "spacer 12x6 quantity plenty\nspacer 18x18 quantity 1"
+
+test "--only can leave a spare 18-point spacer unused" with scenarios {
+  with_tool(() => {
+    outcome = run_compose(
+      corners(4) + bars(200) + spare_square,
+      "--panel 192x264 --title 108x144 {one_four_way} --only",
+      keep: "set corner at 0 0\n",
+    )
+    expect outcome == success([
+      "Design 1: four-way, score -485 (proof-1.svg, setting-1.svg, plan-1.txt)",
+      "  4 ornaments and 480 spacers, 4 vines, 0 of 8 tips joined, continuity 0%",
+    ])
+  })
+}
+
+test "the search can leave a spare 18-point spacer unused" with scenarios {
+  with_tool(() => {
+    options = "--panel 192x264 --title 108x144 {one_four_way} --effort 5"
+    expect run_compose(pearls(4) + spare_square, options).stdout.lines() == [
+      "Design 1: four-way, score 2715 (proof-1.svg, setting-1.svg, plan-1.txt)",
+      "  4 ornaments and 480 spacers, with no stems to continue",
+    ]
+  })
+}
+
+// ---- Copies ----
 
 test "--copies counts the metal for all of them, and saves one panel" with scenarios {
   with_tool(() => {
@@ -389,6 +641,21 @@ test "the copies share her spacers too" with scenarios {
   })
 }
 
+test "two copies can't be spaced if she's one spacer short" with scenarios {
+  with_tool(() => {
+    expect run_compose(
+      pearls(8) + "spacer 12x12 quantity 11",
+      "{oblong} --symmetry four-way --copies 2 --only",
+      keep: "set pearl at 0 0\n",
+    )
+      == refusal(
+        1,
+        "found no way to fill the rest of the plan's panel with the case's spacers "
+          + "(the case is shared among 2 copies)",
+      )
+  })
+}
+
 test "there's no design if no ornament is enough for the copies" with scenarios {
   with_tool(() => {
     outcome = run_compose(ring_case, "{oblong} --copies 7")
@@ -407,255 +674,5 @@ test "a panel's score is a single copy's, though the copies can't share the one 
       "  4 ornaments and 6 spacers, with no stems to continue",
       "  2 copies take 8 ornaments and 12 spacers",
     ]
-  })
-}
-
-fn ribbon_case(strokes: Str) -> Text {
-  "ornament ribbon 20x20 quantity 8\n{strokes}\nspacer 20x20 quantity plenty"
-}
-
-// These set a row of four ribbons along the head, and its image along the foot.
-const ribbon_row: Text = [0, 20, 40, 60].map(left => "set ribbon at {left} 0\n").join("")
-const head_and_foot = "--panel 80x60 --title 40x20 --only --symmetry top-bottom"
-
-const unbroken_rows = [
-  "Design 1: top-bottom, score 5171 (proof-1.svg, setting-1.svg, plan-1.txt)",
-  "  8 ornaments and 2 spacers, 2 vines, 12 of 16 tips joined, continuity 75%",
-]
-
-const traced_leaf = "leaf m 0 9 l 6.667 -2 6.667 0 6.667 2 v 2 l -6.667 2 -6.667 0 -6.667 -2 z"
-
-test "a leaf that's traced a thousandth of a point past its edge joins the next" with scenarios {
-  with_tool(() => {
-    outcome = run_compose(ribbon_case(traced_leaf), head_and_foot, keep: ribbon_row)
-    expect outcome == success(unbroken_rows)
-  })
-}
-
-const traced_stem = "stem 1 M 0 10 C 0 10.001 20 10.001 20 10"
-
-test "a level stem joins the next, though its control points are a hair from its ends"
-    with scenarios {
-  with_tool(() => {
-    outcome = run_compose(ribbon_case(traced_stem), head_and_foot, keep: ribbon_row)
-    expect outcome == success(unbroken_rows)
-  })
-}
-
-test "inspect finds the tips of traced strokes" with scenarios {
-  with_tool(() => {
-    case_text = """
-      ornament past 20x20 quantity 2
-        {traced_leaf}
-      ornament short 20x20 quantity 2
-        leaf M 0 8 H 19.998 V 12 H 0 Z
-      ornament clear 20x20 quantity 2
-        leaf M 0 7 H 19.9 V 13 H 0 Z
-      ornament twice 12x12 quantity 2
-        leaf M 0 4 L 0 8 L 8 6 Z
-        leaf M 0 4 L 0 8 L 8 6 Z
-      ornament bar 20x20 quantity 2
-        {traced_stem}
-      spacer 20x20 quantity plenty
-      """
-    expect run_inspect(case_text).stdout.lines() == [
-      "past 20x20: 2, its own mirror image",
-      "  reaches left at 10, right at 10",
-      "short 20x20: 2, its own mirror image",
-      "  reaches left at 10, right at 10",
-      "clear 20x20: 2, its own mirror image",
-      "  reaches left at 10",
-      "twice 12x12: 2, its own mirror image",
-      "  reaches left at 6",
-      "bar 20x20: 2, its own mirror image",
-      "  reaches left at 10, right at 10",
-      "spacer 20x20: plenty",
-    ]
-  })
-}
-
-const one_four_way = "--symmetry four-way --designs 1"
-
-test "compose uses the bands that blanks leave, 6 points in from the head and the foot"
-    with scenarios {
-  with_tool(() => {
-    outcome = run_compose(
-      pearls(4) + "spacer 6x6 quantity plenty",
-      "--panel 192x264 --title 96x120 {one_four_way} --effort 5",
-      keep: "blank 192x6 at 0 0\nblank 192x228 at 0 18\nblank 192x6 at 0 258\n",
-    )
-    expect outcome == success([
-      "Design 1: four-way, score 2557 (proof-1.svg, setting-1.svg, plan-1.txt)",
-      "  4 ornaments and 1,072 spacers, with no stems to continue",
-    ])
-  })
-}
-
-test "compose closes a border in the lane that blanks leave" with scenarios {
-  set_time_limit(120s)
-  with_tool(() => {
-    outcome = run_compose(
-      corners(4) + bars(200) + "spacer 3x3 quantity plenty",
-      "--panel 138x186 --title 102x150 {one_four_way}",
-      keep: "blank 138x3 at 0 0\nblank 3x186 at 0 0\nblank 108x156 at 15 15\n",
-    )
-    expect outcome == success([
-      "Design 1: four-way, score 16400 (proof-1.svg, setting-1.svg, plan-1.txt)",
-      "  48 ornaments and 384 spacers, 1 vine, 96 of 96 tips joined, continuity 100%",
-    ])
-  })
-}
-
-const spare_square = "spacer 12x6 quantity plenty\nspacer 18x18 quantity 1"
-
-test "--only can leave a spare 18-point spacer unused" with scenarios {
-  with_tool(() => {
-    outcome = run_compose(
-      corners(4) + bars(200) + spare_square,
-      "--panel 192x264 --title 108x144 {one_four_way} --only",
-      keep: "set corner at 0 0\n",
-    )
-    expect outcome == success([
-      "Design 1: four-way, score -485 (proof-1.svg, setting-1.svg, plan-1.txt)",
-      "  4 ornaments and 480 spacers, 4 vines, 0 of 8 tips joined, continuity 0%",
-    ])
-  })
-}
-
-test "the search can leave a spare 18-point spacer unused" with scenarios {
-  with_tool(() => {
-    options = "--panel 192x264 --title 108x144 {one_four_way} --effort 5"
-    expect run_compose(pearls(4) + spare_square, options).stdout.lines() == [
-      "Design 1: four-way, score 2715 (proof-1.svg, setting-1.svg, plan-1.txt)",
-      "  4 ornaments and 480 spacers, with no stems to continue",
-    ]
-  })
-}
-
-test "inspect pairs an ornament only with one that she has a block of" with scenarios {
-  with_tool(() => {
-    case_text = """
-      ornament hook 24x12 quantity 3
-        stem 1 M 0 0 L 6 6 H 24
-      ornament crook 24x12 quantity 1
-        mirror of hook
-      spacer 6x12 quantity 7
-      ornament sprig 12x12 quantity 4
-        stem 2 M 4.5 10.5 V 3 H 9
-      ornament lost 12x12 quantity 0
-        mirror of sprig
-      ornament pearl 12x12 quantity 2
-        dot 6 6 3
-      """
-    expect run_inspect(case_text).stdout.lines() == [
-      "hook 24x12: 3, pairs with crook",
-      "  reaches top left corner, right at 6",
-      "crook 24x12: 1, pairs with hook",
-      "  reaches top right corner, left at 6",
-      "spacer 12x6: 7",
-      "sprig 12x12: 4, no mirror image",
-      "  reaches bottom at 4.5",
-      "lost 12x12: 0, pairs with sprig",
-      "  reaches bottom at 7.5",
-      "pearl 12x12: 2, its own mirror image",
-      "  reaches no edge",
-    ]
-  })
-}
-
-test "a case's lines are counted past a byte order mark, comments and CR LF" with scenarios {
-  with_tool(() => {
-    case_text = "\u{feff}# My case.\r\nornament pearl 12x12 quantity 4\r\n  dot 6 6 3# round\r\n"
-      + "\r\nspacer 12x0 quantity 4\r\n"
-    expect run_inspect(case_text)
-      == refusal(2, "line 5: expected a size such as 24x12, in whole points from 1 to 10000")
-  })
-}
-
-test "each turn that prints differently counts once in the average ornament" with scenarios {
-  with_tool(() => {
-    case_text = """
-      ornament berry 12x12 quantity 4
-        dot 2 1 1
-      ornament boss 24x24 quantity 1
-        dot 12 12 8
-      spacer 12x12 quantity plenty
-      """
-    options = "--panel 60x60 --title 12x12 --only"
-    expect run_compose(case_text, options, keep: "set berry at 12 0\n").stdout.lines() == [
-      "Design 1: pinwheel, score 2850 (proof-1.svg, setting-1.svg, plan-1.txt)",
-      "  4 ornaments and 20 spacers, with no stems to continue",
-      "Design 2: half-turn, score 425 (proof-2.svg, setting-2.svg, plan-2.txt)",
-      "  2 ornaments and 22 spacers, with no stems to continue",
-    ]
-  })
-}
-
-test "a lopsided design can score below zero, though all its tips are joined" with scenarios {
-  with_tool(() => {
-    case_text = """
-      ornament left 12x12 quantity 1
-        stem 1 M 12 6 H 4 V 3
-      ornament right 12x12 quantity 1
-        mirror of left
-      spacer 12x12 quantity plenty
-      """
-    options = "{oblong} --title-top 0 --only"
-    expect run_compose(case_text, options, keep: "set left at 12 24\n").stdout.lines() == [
-      "Design 1: left-right, score -7172 (proof-1.svg, setting-1.svg, plan-1.txt)",
-      "  2 ornaments and 8 spacers, 1 vine, 2 of 2 tips joined, continuity 100%",
-    ]
-  })
-}
-
-test "stems of different weights join, but with less continuity" with scenarios {
-  with_tool(() => {
-    case_text = corners(4) + """
-      ornament bar 12x12 quantity 2
-        stem 2 M 0 6 H 12
-      ornament post 12x12 quantity 2
-        stem 2 M 6 0 V 12
-      """
-    options = "--panel 36x36 --title 12x12 --designs 1 --only"
-    outcome = run_compose(case_text, options, keep: "set corner at 0 0\nset bar at 12 0\n")
-    expect outcome.stdout.lines() == [
-      "Design 1: eight-way, score 12600 (proof-1.svg, setting-1.svg, plan-1.txt)",
-      "  8 ornaments and 0 spacers, 1 vine, 16 of 16 tips joined, continuity 50%",
-    ]
-  })
-}
-
-test "a plan's lines are counted past a byte order mark, comments and CR LF" with scenarios {
-  with_tool(() => {
-    expect run_compose(
-      pearls(5) + em_quads,
-      "{oblong} --copies 3 --only",
-      keep: "\u{feff}# Each copy gets one.\r\nset pearl at 0 0\r\n"
-        + "\r\nset pearl at 36 0# one too many\r\n",
-    ) == refusal(2, "plan line 4: for 3 copies, that's more of pearl than the 5 in the case")
-  })
-}
-
-test "two copies can't be spaced if she's one spacer short" with scenarios {
-  with_tool(() => {
-    expect run_compose(
-      pearls(8) + "spacer 12x12 quantity 11",
-      "{oblong} --symmetry four-way --copies 2 --only",
-      keep: "set pearl at 0 0\n",
-    )
-      == refusal(
-        1,
-        "found no way to fill the rest of the plan's panel with the case's spacers "
-          + "(the case is shared among 2 copies)",
-      )
-  })
-}
-
-test "compose names the file that's in the way of its folder" with scenarios {
-  with_tool(() => {
-    write_file("taken", "A file, and not a folder.\n")
-    outcome =
-      run_compose(pearls(4) + em_quads, "{oblong} --only", keep: "set pearl at 0 0\n", out: "taken")
-    expect outcome.exit_code == 3 and outcome.stdout == "" and outcome.stderr.contains("taken")
   })
 }
