@@ -1,21 +1,16 @@
 #!/usr/bin/env python3
 """Checks the rules on a few copies from the sample case, and on the most copies of a poster."""
-import re
-from pathlib import Path
-
+from cases import VINE, vine_foundry
 from rules import check
-
-VINE = (Path(__file__).parent.parent / "examples" / "vine.case").read_text()
 
 for copies in [2, 3, 4]:
     check(VINE, (144, 192), (96, 96), "--effort 1", copies=copies)
 
 
 def poster(quantity, copies):
-    case = re.sub(r"quantity \d+", f"quantity {quantity}", re.sub(r"(?m)^spacer.*", "", VINE))
     options = "--symmetry four-way --designs 1 --effort 1"
-    [(_, report)] = check(case, (433, 575), (145, 143), options, copies=copies)
-    return report
+    [design] = check(vine_foundry(quantity), (433, 575), (145, 143), options, copies=copies)
+    return design.report
 
 
 # Each copy gets 20 of a sort, with 63 left over, so the design is the one that 20 would give.

@@ -1,25 +1,18 @@
 #!/usr/bin/env python3
 """Gives saved plans back, as they are and altered, and checks the rules on what comes of them."""
-import os
 import re
-import subprocess
 from pathlib import Path
 from random import Random
 
 from blocks import read_case
-from made_up import PANELS, case
-from rules import check, read_plan
+from cases import UNTIDY_PANELS, untidy_case
+from rules import check, compose, read_plan
 
 
-def saved_plans(designs):
-    return [Path(f"out/plan-{i + 1}.txt").read_text() for i in range(len(designs))]
-
-
-def check_same_again(plan, report):
+def check_same_again(case, plan, report):
     Path("mine.txt").write_text(plan)
     options = plan.splitlines()[0].removeprefix("#")
-    command = f"compose job.case {options} --keep mine.txt --only --out again"
-    again = subprocess.check_output([os.environ["PROGRAM"], *command.split()], text=True)
+    again = compose(case, f"{options} --keep mine.txt --only --out again")
     assert again == re.sub(r"(Design |proof-|setting-|plan-)\d+", r"\g<1>1", report), (report, again)
     assert Path("again/plan-1.txt").read_text() == plan
 
@@ -51,32 +44,28 @@ def check_kept(mine, plan, owned):
     assert not any(overlap(rect_of(each, owned), blank) for each in ornaments for blank in blanks)
 
 
-def best_score(designs):
-    return int(re.search(r"score (\S+)", designs[0][1])[1])
-
-
 for seed, copies in enumerate([1] * 20 + [2, 3] * 5):
     rng = Random(seed)
-    text, (panel, title, title_top) = case(rng), PANELS[seed % len(PANELS)]
-    owned = read_case(text)
+    case = untidy_case(rng)
+    panel, title, title_top = UNTIDY_PANELS[seed % len(UNTIDY_PANELS)]
+    owned = read_case(case)
 
-    def compose(options, mine=""):
+    def check_job(options, mine=""):
         Path("mine.txt").write_text(mine)
-        designs = check(text, panel, title, f"--effort 1 --seed {seed} {options}", title_top, copies)
-        for plan, (_, report) in zip(saved_plans(designs), designs):
-            check_kept(mine, plan, owned)
-            check_same_again(plan, report)
+        designs = check(case, panel, title, f"--effort 1 --seed {seed} {options}", title_top, copies)
+        for design in designs:
+            check_kept(mine, design.plan, owned)
+            check_same_again(case, design.plan, design.report)
         return designs
 
-    mine = altered(rng.choice(saved_plans(compose(""))), owned, panel, rng)
-    completed = compose("--keep mine.txt --only", mine)
-    assert best_score(compose("--keep mine.txt", mine)) >= best_score(completed)
+    mine = altered(rng.choice(check_job("")).plan, owned, panel, rng)
+    completed = check_job("--keep mine.txt --only", mine)
+    assert check_job("--keep mine.txt", mine)[0].score >= completed[0].score
 
 # A quarter of a poster that's solid with 9,996 ornaments.
 places = [(x, y) for x in range(0, 600, 12) for y in range(0, 600, 12)][:-1]
 Path("mine.txt").write_text("".join(f"set dot at {x} {y}\n" for x, y in places))
-Path("job.case").write_text("ornament dot 12x12 quantity 9996\ndot 6 6 2")
-command = "compose job.case --panel 1200x1200 --title 24x24 --keep mine.txt --only --designs 1 --out out"
-report = subprocess.check_output([os.environ["PROGRAM"], *command.split()], text=True)
+dots = "ornament dot 12x12 quantity 9996\ndot 6 6 2"
+report = compose(dots, "--panel 1200x1200 --title 24x24 --keep mine.txt --only --designs 1 --out out")
 assert "eight-way" in report and "9,996 ornaments and 0 spacers" in report, report
-check_same_again(Path("out/plan-1.txt").read_text(), report)
+check_same_again(dots, Path("out/plan-1.txt").read_text(), report)

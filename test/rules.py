@@ -5,6 +5,7 @@ import subprocess
 from collections import Counter
 from itertools import product
 from pathlib import Path
+from typing import NamedTuple
 from xml.etree import ElementTree
 
 import joins
@@ -14,10 +15,29 @@ from diagram import Diagram
 USUAL_SIDES = [1, 2, 3, 6, 12, 18, 24, 36, 48]
 USUAL_SPACERS = {f"spacer {long}x{short}": "plenty" for long, short in product(USUAL_SIDES, repeat=2)}
 DESIGN = re.compile(
-    r"Design \d+: (?P<symmetry>\S+), score \S+ \((?P<proof>\S+), (?P<setting>\S+), (?P<plan>\S+)\)\n"
+    r"Design \d+: (?P<symmetry>\S+), score (?P<score>\S+) "
+    r"\((?P<proof>\S+), (?P<setting>\S+), (?P<plan>\S+)\)\n"
     r"  (?P<summary>.*)\n"
     r"(  (?P<totals>.*)\n)?"
 )
+
+
+class Design(NamedTuple):
+    """A design that has passed the checks."""
+
+    symmetry: str
+    score: int
+    ornaments: int
+    report: str  # its own lines of the report
+    plan: str  # the text of its saved plan
+
+
+def compose(case, options):
+    """Runs the program on the text of a case, and returns its report unchecked."""
+    command = f"compose job.case {options}"
+    print(command)
+    Path("job.case").write_text(case)
+    return subprocess.check_output([os.environ["PROGRAM"], *command.split()], text=True)
 
 
 def moved(blocks, move):
@@ -115,43 +135,41 @@ def check_plan(plan, diagram, right):
     assert read_plan(plan)[0] == sorted(shown, key=lambda each: (each[2], each[1]))
 
 
-def check_design(case, width, height, title, design, copies):
-    """Returns how many ornaments it has."""
+def check_design(case, width, height, title, entry, copies):
+    """Checks the files that an entry of the report names, and returns its Design."""
     right, bottom = 1000 * width, 1000 * height
-    printed = read_blocks(ElementTree.parse(f"out/{design['proof']}").getroot())
-    diagram = Diagram(ElementTree.parse(f"out/{design['setting']}").getroot(), right)
+    printed = read_blocks(ElementTree.parse(f"out/{entry['proof']}").getroot())
+    diagram = Diagram(ElementTree.parse(f"out/{entry['setting']}").getroot(), right)
     in_chase = sorted(ornament.metal for ornament in diagram.in_chase)
 
-    check_symmetry(printed, design["symmetry"], right, bottom)
+    check_symmetry(printed, entry["symmetry"], right, bottom)
     assert in_chase == moved(printed, lambda x, y: (right - x, y))
     assert diagram.rects("title") == [title]
     check_fill(diagram, width, height)
     check_keys(case, diagram, printed, right)
     check_stock(case, diagram, copies)
-    plan = Path("out", design["plan"]).read_text()
+    plan = Path("out", entry["plan"]).read_text()
     check_plan(plan, diagram, right)
-    check_copies(design["totals"], diagram, plan, copies)
+    check_copies(entry["totals"], diagram, plan, copies)
     ornaments = joins.with_noun(len(printed), "ornament")
     spacers = joins.with_noun(len(diagram.rects("spacer")), "spacer")
     recount = f"{ornaments} and {spacers}, {joins.summary(printed)}"
-    assert design["summary"] == recount, f"{design[0]}but its proof has {recount}"
-    return len(printed)
+    assert entry["summary"] == recount, f"{entry[0]}but its proof has {recount}"
+    return Design(entry["symmetry"], int(entry["score"]), len(printed), entry[0], plan)
 
 
 def check(case, panel, title, options, title_top=None, copies=1):
-    """Checks every design of a run, and returns each one's count of ornaments and its report."""
+    """Checks every design of a run, and returns them best first."""
     (width, height), (across, down) = panel, title
-    command = f"compose job.case --panel {width}x{height} --title {across}x{down} --out out {options}"
+    options = f"--panel {width}x{height} --title {across}x{down} --out out {options}"
     left, top = (width - across) // 2, (height - down) // 2
     if title_top is not None:
-        command, top = f"{command} --title-top {title_top}", title_top
+        options, top = f"{options} --title-top {title_top}", title_top
     if copies > 1:
-        command += f" --copies {copies}"
+        options += f" --copies {copies}"
     title_area = Rect(*map(fine, (left, top, left + across, top + down)))
 
-    print(command)
-    Path("job.case").write_text(case)
-    report = subprocess.check_output([os.environ["PROGRAM"], *command.split()], text=True)
-    designs = list(DESIGN.finditer(report))
-    assert designs and "".join(design[0] for design in designs) == report
-    return [(check_design(case, width, height, title_area, each, copies), each[0]) for each in designs]
+    report = compose(case, options)
+    entries = list(DESIGN.finditer(report))
+    assert entries and "".join(entry[0] for entry in entries) == report
+    return [check_design(case, width, height, title_area, entry, copies) for entry in entries]
