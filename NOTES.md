@@ -31,8 +31,8 @@ None.
   weight that end together, going the same way, make one tip. The point of a V is two tips.
   A curl that starts and ends on one spot, with its control points within a hundredth of it, has none.
 - A leaf has a tip for each unbroken stretch where whole lines or curves of its outline lie along an
-  edge, apart from any that a hole takes out of it. For joins, its ink is taken to be right on the edge
-  there. The middle of the stretch has to lie on a block to join it. Dots have none.
+  edge, apart from any that a hole takes out of it. The middle of the stretch has to lie on a block to
+  join it. Dots have none.
 - A stretch that's no longer than a hundredth of a point makes a tip only if it's exactly on the edge,
   so a pointed leaf doesn't get one from rounding.
 - Tips join only if their blocks touch, at a side or a corner, and the strokes' ends overlap as seen
@@ -53,12 +53,9 @@ None.
 - Covered area is scored against the average ornament in the whole case. Each turn that prints
   differently counts once in that average, however many blocks or sorts can print it. A sort that's too
   scarce to give each copy a block counts too, but one whose quantity is 0 doesn't.
-- Copies are set piece for piece, so each sort is divided among them by itself, and what's left over
-  isn't used, even if it prints like another sort. Two such sorts of 3 give each of 2 copies 2 blocks.
-- A plan whose own lines take more of a sort than one copy's share has a mistake (exit 2), at the first
-  line that's over. If only its images do, that symmetry lacks stock, and is passed over.
 - For several copies, the diagram's last note is "Set N copies.", and a saved plan's comment ends with
-  `--copies N`. The report's counts of metal have commas in their thousands, but the pick list's don't.
-- A run replaces the files that it names in its report, one at a time, and is refused only if one of
-  those is its case or plan. It deletes nothing, so higher-numbered designs from an earlier run stay,
-  and a failed save may leave old files beside new.
+  `--copies N`. A kept plan has a mistake (exit 2) at the first line that goes over one copy's share of
+  a sort. If only its images go over, that symmetry lacks stock.
+- The report's counts of metal have commas in their thousands, but the pick list's don't.
+- A run replaces its files one at a time, so a failed save may leave old files beside new. It may save
+  in the same folder as its case or plan, so long as it replaces neither.

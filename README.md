@@ -1,19 +1,55 @@
 # Printer's Flower Cases
 
-`fleurons` composes symmetrical panels around a title, from the metal ornaments that you own. It
-finds where their strokes reach the edges of the blocks, and searches for arrangements in which those
-continue. Each design comes as an SVG proof at true size, a mirrored setting diagram with every spacer
-and a list of what to pick, and a plan that you can alter.
+`fleurons` is for a letterpress printer who owns some metal ornaments, and wants to set them in a
+symmetrical panel around a title. You describe your *case*, which is all the metal that you own, in a
+text file. The program finds where each ornament's strokes reach the edges of its block, and searches
+for arrangements in which they continue from block to block. It never mirrors a block or asks for more
+than you own, and it fills the rest of the panel with blank spacers.
+
+## Composing a panel
+
+Run these commands from this folder. They build the program, and compose a panel of 192 by 264 points
+from the sample case, with 96 by 120 points left for the title. The search takes a few seconds.
 
     stet build -o tmp/fleurons
-    tmp/fleurons inspect examples/vine.case
     tmp/fleurons compose examples/vine.case --panel 192x264 --title 96x120 \
       --text "The Garden" --text "of Cyrus" --out tmp/garden
 
-`inspect` lists each ornament's *tips*, where its strokes reach an edge, and its mirror partner.
-`compose` saves proof-1.svg, setting-1.svg, plan-1.txt and so on, best first, in a few seconds.
+It saves four designs in tmp/garden, and prints this report, with the best first:
 
-| Option | |
+    Design 1: four-way, score 23389 (proof-1.svg, setting-1.svg, plan-1.txt)
+      64 ornaments and 26 spacers, 4 vines, 112 of 112 tips joined, continuity 97%
+    Design 2: half-turn, score 22760 (proof-2.svg, setting-2.svg, plan-2.txt)
+      64 ornaments and 21 spacers, 2 vines, 116 of 116 tips joined, continuity 94%
+    Design 3: left-right, score 21336 (proof-3.svg, setting-3.svg, plan-3.txt)
+      60 ornaments and 17 spacers, 2 vines, 108 of 108 tips joined, continuity 95%
+    Design 4: top-bottom, score 21138 (proof-4.svg, setting-4.svg, plan-4.txt)
+      58 ornaments and 20 spacers, 1 vine, 106 of 106 tips joined, continuity 94%
+
+Design 1 is *four-way*, so its left half mirrors its right, and its top mirrors its bottom. It takes 64
+ornaments and 26 spacers to set. The rest of its report says how well it hangs together:
+- A *tip* is a place where a stem or a leaf reaches the edge of its block. All 112 of these meet a tip
+  on a neighboring block, so none is left loose.
+- A *vine* is a group of ornaments that are connected by joined tips, and this design has four. An
+  ornament whose tips are all loose is a vine by itself, and one with no tips isn't in any.
+- *Continuity* says how smoothly the tips continue, on average, where 100% is perfect.
+- The *score* ranks the designs, and higher is better. "The score" below says what goes into it.
+
+Each design has three files:
+- **proof-1.svg** shows the panel as it will print, at true size.
+- **setting-1.svg** is the diagram to set it from. It shows the metal face up, so it's the mirror image
+  of the proof, and it includes every spacer.
+- **plan-1.txt** lists where the ornaments go, so that you can alter the design.
+
+A *sort* is one kind of block in your case, such as the `bud` ornament or the 12x6 spacer, of which you
+may own many. The *pick list*, at the side of the diagram, says how many of each sort to take from the
+case: "bud: 6 of 8" means six of the eight that you own. Each ornament in the diagram has its sort's
+number, or *key*, which the pick list shows too. It also has a red *foot mark*, along the side that was
+at the bottom when you described the block, so that you can see which way to turn it.
+
+### Options
+
+| Option | What it does, and its default |
 |-|-|
 | `--symmetry KIND` | `left-right`, `top-bottom`, `four-way` (both), `half-turn`, or in a square `pinwheel` or `eight-way`. Without it, all that suit the panel are tried |
 | `--title-top N` | starts the title N points down, in place of centering it |
@@ -93,12 +129,38 @@ Paths are SVG's, with M, L, H, V, Q, C and Z in either case, and each place in o
 thousandth of a point. If you list no spacers, you're taken to have plenty of every size whose sides
 are 1, 2, 3, 6, 12, 18, 24, 36 or 48 points.
 
+To check what you've described, run `inspect`. It lists each ornament's tips, and the sort that's its
+mirror image, if you own one:
+
+    tmp/fleurons inspect examples/vine.case
+
 A traced path needn't be exact. The limit is **a hundredth of a point**:
 - A leaf's outline lies along an edge, and has a tip there, if it's that close to it, inside or outside.
   Leaves of one ornament that lie along the very same stretch of an edge make one tip.
 - A control point that's that close to a stem's end, both across and down, counts as being at that end.
 
-## What may be missed
+## The score
+
+A tip earns up to 100 for meeting a neighbor's in place, direction, weight and curl, and the average
+is reported as *continuity*. A loose tip costs 250, and each separate vine after the first costs 400.
+A design also gains for the area that it covers, for lining the title and the panel's edge, and for
+a richer symmetry, and loses for being lopsided.
+
+## Limits
+
+- If a plan has no blanks, a pocket between its ornaments may go unused if it's off the usual grid. That
+  grid lines blocks up with the edges of the panel and the title, and with the panel's middle.
+- A leaf within a hundredth of a point of its edge counts as on it, so a join may show 1.01 points of
+  paper.
+- A run deletes nothing, so higher-numbered files from an earlier run stay in the folder. A later run
+  can replace a plan that you edited in place, so edit a copy. Two runs at once into one folder can mix
+  their files.
+- Sorts that print alike don't pool their leftovers among copies. If you own 3 each of two such sorts,
+  each of 2 copies gets 2 blocks, and not 3.
+- A bare CR (carriage return) doesn't end a plan's line. Save a plan with LF or CR LF line endings.
+- Panels far larger than a poster can take minutes, even with `--only`.
+
+### What may be missed
 
 Spacers are fitted by trial, largest first. If that gets stuck, it's tried again in other orders and
 with some sizes left in the case, so mixes of 6-, 12- and 18-point spacers work, and a spare size can
@@ -117,17 +179,10 @@ get a barer design, when one exists:
 With plenty of a square spacer that divides every length and place in the job, such as 6x6, no fill is
 missed. The search can still miss the best design, so try another `--seed` or more `--effort`.
 
-## The score
+## What's proved
 
-A tip earns up to 100 for meeting a neighbor's in place, direction, weight and curl, and the average
-is reported as *continuity*. A loose tip costs 250, and each separate vine after the first costs 400.
-A design also gains for the area that it covers, for lining the title and the panel's edge, and for
-a richer symmetry, and loses for being lopsided.
-
-## What's proved, and what isn't
-
-What's proved starts from the case, the plan and the options as they were read, and stops before the
-files and the report are written. That reading and writing are only tested.
+The compiler proves the rules below for every input. The proofs start from the case, the plan and the
+options as they were read, and stop before the files and the report are written.
 
 **Stock and fit** (src/forme.stet). Proved of every design:
 - It has the panel, the title area and the number of copies that were asked for.
@@ -140,9 +195,7 @@ files and the report are written. That reading and writing are only tested.
 - It has each of the plan's ornaments, of that sort, in that place and turned that way.
 - None of its ornaments covers any part of a blank.
 
-A design from a plan is covered by all the other proofs and checks here too. It's only tested that a
-saved plan gives the same ornaments and score again, that a symmetry is passed over only when it has
-to be, that `--only` adds nothing else, and that a run never replaces its plan or case.
+A design from a plan is covered by all the other proofs and checks here too.
 
 **Fill and symmetry** (src/forme.stet). Both are checked on every design before it's drawn, and the
 program stops if a check fails. It's proved that the checks can't be fooled:
@@ -151,9 +204,6 @@ program stops if a check fails. It's proved that the checks can't be fooled:
   says, lays each ornament on an ornament, and each of its stems, leaves and dots on one with the same
   curves, weight or radius.
 
-It's only tested that a good design passes both, and that a true pair is always recognized. If a leaf
-draws the same outline more than once, it's only tested that its image does so as many times.
-
 **The setting diagram** (src/chase.stet). Proved of the blocks that are handed over to be drawn:
 - Each ornament and spacer is there once, in the mirror position, with its face mirrored stroke for
   stroke. The picture in proof-N.svg gets each ornament once too.
@@ -161,8 +211,6 @@ draws the same outline more than once, it's only tested that its image does so a
 - The pick list has each sort that's used, once. Its count is the number in one panel times the number
   of copies, and is never more than the case has.
 - The totals for "2 copies take …" in the report are the pick list's totals.
-
-The foot marks, the labels, the notes, the title's area and the layout of the pick list are only tested.
 
 **Joins** (src/tips.stet, src/layout.stet). Proved of every layout that the search scores:
 - A tip is on its block's edge. It's within half a point of the ink at a stem's end, both across and
@@ -173,22 +221,29 @@ The foot marks, the labels, the notes, the title's area and the layout of the pi
   point of paper may separate their ink, as it prints when it's cut off at the edges of its block. A
   leaf that stops within a hundredth of a point of its edge is taken to reach it.
 
-Working out which way a stroke runs is only tested, with the hundredth of a point for its control
-points. So are that no tip or join is missed, that a stroke's end or a shared stretch counts as just one
-tip, that a leaf has ink between those corners, what a join earns, how many vines there are, and that
-the report describes the design that was saved.
+## What's only tested
 
-**Only tested** too are the rest of the score, and the search. It isn't proved that a design is found
-whenever there is one (see "What may be missed"). Generated tests check that one more size of spacer
-doesn't spoil the fill of a panel's margins, that any room among blanks is used, and that a design
-scores the same for several copies as for one.
+- **Reading and writing.** Reading the case, the plan and the options is only tested, and so is writing
+  the files and the report. Tests check that the report describes the design that was saved, and that a
+  run never replaces its plan or case.
+- **The search.** It isn't proved that a design is found whenever there is one (see "What may be
+  missed"). Generated tests check that one more size of spacer doesn't spoil the fill of a panel's
+  margins, and that any room among blanks is used.
+- **The score.** What a join earns, how many vines there are and the rest of the score are only tested.
+  So is the rule that a design scores the same for several copies as for one.
+- **Plans.** It's only tested that a saved plan gives the same ornaments and score again, that a
+  symmetry is passed over only when it has to be, and that `--only` adds nothing else.
+- **Fill and symmetry.** It's only tested that a good design passes both checks, and that a true pair is
+  always recognized. If a leaf draws the same outline more than once, it's only tested that its image
+  does so as many times.
+- **The setting diagram.** The foot marks, the labels, the notes, the title's area and the layout of the
+  pick list are only tested.
+- **Joins.** Working out which way a stroke runs is only tested, with the hundredth of a point for its
+  control points. It's also only tested that no tip or join is missed, that a stroke's end or a shared
+  stretch counts as just one tip, and that a leaf has ink between the two corners around its tip.
 
-test/rules.py checks the rules again from the saved files, and shares no code with the program. It
-compares whole strokes, sets each design again from its keys and foot marks, and recounts the report's
-tips, vines and continuity. test/pictures.py runs it on the sample case and a poster, and
-test/made_up.py on 45 untidy cases, with false pairs, near misses, traced paths and titles that aren't
-centered.
-test/spare_spacers.py checks, on one panel, that owning one more size of spacer doesn't spoil the search,
-and test/mixed_spacers.py composes and alters designs with 12- and 18-point spacers together.
-test/plans.py alters the plans of 30 untidy jobs, composes around them, and gives every saved plan back.
-Ten of those jobs are for several copies, and test/copies.py checks the rules on up to 64.
+The scripts in test/ run the built program on sample and made-up cases, and check the rules again from
+the files that it saves. They share no code with it. These commands run the proofs and all the tests:
+
+    stet prove --thorough
+    stet test --thorough --scripts
