@@ -52,8 +52,9 @@ fn clearings_for(
   clearings.find(panel.bounds(), obstacles, blocks, stagger)
 }
 
-// Returns none if it picks a clearing that's too small for the block.
-pub fn Sites.pick(self, block: Extent, edit rng: Rng) -> Rect? {
+// Returns none if it picks a clearing that's too small for the block. Most picks in a crowded panel
+// miss, so this is a busy function, and it and its helpers are inline.
+pub inline fn Sites.pick(self, block: Extent, edit rng: Rng) -> Rect? {
   if not @clearings.is_empty() and rng.chance(clearing_odds) {
     @place_in_clearing(block, edit rng)
   } else {
@@ -61,7 +62,7 @@ pub fn Sites.pick(self, block: Extent, edit rng: Rng) -> Rect? {
   }
 }
 
-fn Sites.place_by_guides(self, block: Extent, edit rng: Rng) -> Rect {
+inline fn Sites.place_by_guides(self, block: Extent, edit rng: Rng) -> Rect {
   Extent { width, height } = @panel.extent
   title = @panel.title
   across = [0, title.left, width / 2, title.right, width]
@@ -71,7 +72,7 @@ fn Sites.place_by_guides(self, block: Extent, edit rng: Rng) -> Rect {
   block.at(left, top)
 }
 
-fn Sites.place_in_clearing(self, block: Extent, edit rng: Rng) -> Rect? {
+inline fn Sites.place_in_clearing(self, block: Extent, edit rng: Rng) -> Rect? {
   clearing = @clearings[rng.below(@clearings.size)]
   if not clearings.can_hold(clearing, block) { return none }
   Extent { width, height } = clearing.extent()
@@ -82,7 +83,7 @@ fn Sites.place_in_clearing(self, block: Extent, edit rng: Rng) -> Rect? {
 
 // Where a side of this size starts in the panel's span: centered, flush with one side of a guide,
 // or whole pitches from there.
-fn Sites.offset_by_guides(self, size: Int, span: Int, guides: [Int], edit rng: Rng) -> Int {
+inline fn Sites.offset_by_guides(self, size: Int, span: Int, guides: [Int], edit rng: Rng) -> Int {
   if rng.chance(centered_odds) { return (span - size) / 2 }
 
   guide = guides[rng.below(guides.size)]
@@ -93,7 +94,7 @@ fn Sites.offset_by_guides(self, size: Int, span: Int, guides: [Int], edit rng: R
 
 // Where a side of this size starts in a clearing's span: as near centered as the metal allows,
 // flush with one end, or whole steps from there.
-fn Sites.offset_in_clearing(self, size: Int, span: Int, edit rng: Rng) -> Int {
+inline fn Sites.offset_in_clearing(self, size: Int, span: Int, edit rng: Rng) -> Int {
   slack = span - size
   if rng.chance(centered_odds) { return slack / (2 * @stagger) * @stagger }
 
