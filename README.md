@@ -181,8 +181,8 @@ missed. The search can still miss the best design, so try another `--seed` or mo
 
 ## What's proved
 
-The compiler proves the rules below for every input. The proofs start from the case, the plan and the
-options as they were read, and stop before the files and the report are written.
+What's proved starts from the case, the plan and the options as they were read, and stops before the
+files and the report are written.
 
 **Stock and fit** (src/forme.stet). Proved of every design:
 - It has the panel, the title area and the number of copies that were asked for.
